@@ -1,0 +1,15 @@
+// Sheets that several modules' tests share.
+import ./sheet { Area, Sheet }
+
+// An hour each way, and an hour to search.
+pub fn area(name: Str) -> Area {
+  Area { name, walk_there: 60, search_time: 60, walk_back: 60, expected_detection: 50 }
+}
+
+pub fn valley() -> Sheet {
+  var valley = Sheet.new()
+  valley.add_area(Area { ..area("Ridge"), walk_there: 150, walk_back: 90, expected_detection: 80 })
+  valley.add_area(Area { ..area("Forest"), walk_there: 30, walk_back: 30 })
+  valley.add_area(area("Gorge"))
+  valley
+}

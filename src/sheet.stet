@@ -1,0 +1,41 @@
+// Everything that the coordinator has entered. Chances and assignments are worked out from this,
+// and are never stored.
+import unicode
+
+// A name is printed in briefings as it is, so it can't hold a line break or an escape code.
+pub type Name = Text where is_name(it), "must be one line of text"
+
+// No walk or search takes more than a week.
+pub type Minutes = Int where 0 <= it <= 10_080
+
+pub type Percent = Int where 0 <= it <= 100
+
+pub data Area {
+  name: Name,
+  // From the base. Uphill and downhill differ, so the walk back has a time of its own.
+  walk_there: Minutes,
+  search_time: Minutes where it > 0,
+  walk_back: Minutes,
+  // The chance that one search would spot someone who is there. It's only used for planning.
+  expected_detection: Percent where it > 0,
+}
+
+pub type Sheet { pub readonly areas: List<Area> = [] }
+
+// The name of the row that follows the areas, and stands for everywhere else.
+pub const off_map_name = "Off the map"
+
+pub fn is_name(text: Str) -> Bool {
+  not unicode.trim(text).is_empty() and not text.char_list().any(char => char.is_unsafe_to_print())
+}
+
+pub fn Sheet.new() -> Sheet { Sheet {} }
+
+// The walker is in exactly one *place*: one of the areas, or else off the map, which comes last.
+pub fn Sheet.place_count(self) -> Size { @areas.size + 1 }
+
+pub fn Sheet.place_name(self, place: Size) -> Text {
+  if place == @areas.size { off_map_name } else { @areas[place].name }
+}
+
+pub fn Sheet.add_area(edit self, take area: Area) { @areas.push(area) }

@@ -1,0 +1,13 @@
+import ./samples
+
+test "off the map is always the last place" {
+  expect Sheet.new().place_count() == 1 and Sheet.new().place_name(0) == "Off the map"
+  valley = samples.valley()
+  expect valley.place_count() == 4
+  expect valley.place_name(2) == "Gorge" and valley.place_name(3) == "Off the map"
+}
+
+test "a name is one line of text, in any script" {
+  expect is_name("Kyanjin Ri") and is_name("क्यान्जिन री")
+  expect not is_name(each("", "  ", "two\nlines", "\x1b[2J"))
+}
