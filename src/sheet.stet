@@ -20,7 +20,14 @@ pub data Area {
   expected_detection: Percent where it > 0,
 }
 
-pub type Sheet { pub readonly areas: List<Area> = [] }
+// How likely a leader finds a place, compared with the others. They needn't total 100.
+pub type Estimate = Int where 1 <= it <= 100
+
+pub data Leader { name: Name, estimates: List<Estimate> }
+
+pub type Sheet { pub readonly areas: List<Area> = [], pub readonly leaders: List<Leader> = [] }
+  // Every leader has an estimate for every place.
+  claim every leader in @leaders { leader.estimates.size == @areas.size + 1 }
 
 // The name of the row that follows the areas, and stands for everywhere else.
 pub const off_map_name = "Off the map"
@@ -38,4 +45,16 @@ pub fn Sheet.place_name(self, place: Size) -> Text {
   if place == @areas.size { off_map_name } else { @areas[place].name }
 }
 
-pub fn Sheet.add_area(edit self, take area: Area) { @areas.push(area) }
+// `estimates` has each leader's estimate for the new area.
+pub fn Sheet.add_area(edit self, take area: Area, estimates: [Estimate]) {
+  require estimates.size == @leaders.size
+
+  for at, estimate in estimates { @leaders[at].estimates.insert(@areas.size, estimate) }
+  @areas.push(area)
+}
+
+pub fn Sheet.add_leader(edit self, take leader: Leader) {
+  require leader.estimates.size == @place_count()
+
+  @leaders.push(leader)
+}
