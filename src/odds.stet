@@ -2,7 +2,65 @@
 // are exact whole numbers of any size, so no chance is ever rounded away.
 import big { Nat }
 import ./shares { Shares }
-import ./sheet { Leader, Sheet }
+import ./sheet { Leader, Search, Sheet }
+
+// What follows from a sheet's estimates and searches, for each place.
+pub data Odds { weights: List<Nat>, start: Shares, now: Shares }
+
+pub fn Odds.of(sheet: Sheet) -> Odds {
+  claim result.weights.size == sheet.place_count()
+  claim result.start.parts.size == sheet.place_count()
+  claim result.now.parts.size == sheet.place_count()
+
+  // A place is shown as 0% only if a perfect search has ruled it out, however often it's searched.
+  claim every place in 0..sheet.place_count() {
+    (result.now.parts[place] == 0) == is_ruled_out(sheet.searches, place)
+  }
+
+  prior = consensus(sheet)
+  weights = revised(prior, sheet.searches)
+  Odds { start: Shares.of(prior), now: Shares.of(weights), weights }
+}
+
+pub spec fn is_ruled_out(searches: [Search], place: Int) -> Bool {
+  any search in searches { search.area == place and search.detection == 100 }
+}
+
+// The chance that every one of these searches would come back empty if the walker were at `place`,
+// times 100 for each search.
+pub spec fn likelihood(searches: [Search], place: Int) -> Int {
+  claim result >= 0
+  claim (result == 0) == is_ruled_out(searches, place)
+
+  last = searches.last() else return 1
+  earlier = likelihood(searches[..searches.size - 1], place)
+  earlier * if last.area == place { 100 - last.detection } else { 100 }
+}
+
+pub fn revised(prior: [Nat], searches: [Search]) -> List<Nat> {
+  claim result.size == prior.size
+
+  // Bayes' rule: the posterior is proportional to the prior times the likelihood.
+  claim every place in 0..prior.size {
+    result[place].value() == prior[place].value() * likelihood(searches, place)
+  }
+
+  List.filled_by(prior.size, place => revised_weight(prior[place], place, searches))
+}
+
+fn revised_weight(prior: Nat, place: Size, searches: [Search]) -> Nat {
+  claim result.value() == prior.value() * likelihood(searches, place)
+
+  var weight = copy prior
+  for at, search in searches {
+    invariant weight.value() == prior.value() * likelihood(searches[..at], place)
+
+    spotted = if search.area == place { search.detection } else { 0 }
+    weight = weight.mul(nat(100 - spotted))
+  }
+
+  weight
+}
 
 // The average of the leaders' estimates, after each leader's are scaled to the same total. With no
 // leaders, every place counts equally.

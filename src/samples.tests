@@ -1,5 +1,5 @@
 // Sheets that several modules' tests share.
-import ./sheet { Area, Leader, Sheet }
+import ./sheet { Area, Leader, Percent, Search, Sheet }
 
 // An hour each way, and an hour to search.
 pub fn area(name: Str) -> Area {
@@ -23,4 +23,13 @@ pub fn valley() -> Sheet {
   valley.add_leader(Leader { name: "Pemba", estimates: [50, 20, 20, 10] })
   valley.add_leader(Leader { name: "Sita", estimates: [3, 4, 2, 1] })
   valley
+}
+
+// A time on 7 January 2027, in UTC.
+pub fn at(hour: Int, minute: Int) -> Moment {
+  Moment.from_seconds(1_799_280_000) + 1h * hour + 1m * minute
+}
+
+pub fn search(place: Size, detection: Percent) -> Search {
+  Search { area: place, detection, searched_by: none, recorded: at(8, 0) }
 }

@@ -25,7 +25,24 @@ pub type Estimate = Int where 1 <= it <= 100
 
 pub data Leader { name: Name, estimates: List<Estimate> }
 
-pub type Sheet { pub readonly areas: List<Area> = [], pub readonly leaders: List<Leader> = [] }
+// A search that found nobody.
+pub data Search {
+  area: Size,
+  // The chance that the party would have spotted someone who was there.
+  detection: Percent,
+  // This is only a note, so it outlives the party.
+  searched_by: Name?,
+  recorded: Moment,
+}
+
+pub type Sheet {
+  pub readonly areas: List<Area> = [],
+  pub readonly leaders: List<Leader> = [],
+  pub readonly searches: List<Search> = [],
+}
+  // Only an area on the map can be searched.
+  claim every search in @searches { search.area < @areas.size }
+
   // Every leader has an estimate for every place.
   claim every leader in @leaders { leader.estimates.size == @areas.size + 1 }
 
@@ -57,4 +74,10 @@ pub fn Sheet.add_leader(edit self, take leader: Leader) {
   require leader.estimates.size == @place_count()
 
   @leaders.push(leader)
+}
+
+pub fn Sheet.add_search(edit self, take search: Search) {
+  require search.area < @areas.size
+
+  @searches.push(search)
 }
