@@ -1,5 +1,5 @@
 // Sheets that several modules' tests share.
-import ./sheet { Area, Leader, Percent, Search, Sheet }
+import ./sheet { Area, Leader, Party, Percent, Search, Sheet, Time }
 
 // An hour each way, and an hour to search.
 pub fn area(name: Str) -> Area {
@@ -26,10 +26,14 @@ pub fn valley() -> Sheet {
 }
 
 // A time on 7 January 2027, in UTC.
-pub fn at(hour: Int, minute: Int) -> Moment {
+pub fn at(hour: Int, minute: Int) -> Time {
   Moment.from_seconds(1_799_280_000) + 1h * hour + 1m * minute
 }
 
 pub fn search(place: Size, detection: Percent) -> Search {
   Search { area: place, detection, searched_by: none, recorded: at(8, 0) }
+}
+
+pub fn party(name: Str, cutoff: Time) -> Party {
+  Party { name, cutoff, free_from: none, pace: 100 }
 }

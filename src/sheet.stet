@@ -1,5 +1,6 @@
 // Everything that the coordinator has entered. Chances and assignments are worked out from this,
 // and are never stored.
+import time
 import unicode
 
 // A name is printed in briefings as it is, so it can't hold a line break or an escape code.
@@ -9,6 +10,12 @@ pub type Name = Text where is_name(it), "must be one line of text"
 pub type Minutes = Int where 0 <= it <= 10_080
 
 pub type Percent = Int where 0 <= it <= 100
+
+pub const micros_per_minute = 60_000_000
+
+// The start of a minute, in a year that can be saved.
+pub type Time = Moment
+  where time.min_millis <= it.ms() <= time.max_millis and it.micros() % micros_per_minute == 0
 
 pub data Area {
   name: Name,
@@ -32,12 +39,19 @@ pub data Search {
   detection: Percent,
   // This is only a note, so it outlives the party.
   searched_by: Name?,
-  recorded: Moment,
+  recorded: Time,
 }
+
+// How long a party takes, as a percentage of the times that are listed for an area.
+pub type Pace = Int where 10 <= it <= 1000
+
+// A party waits at the base. One that's still out or resting has a time from which it's free.
+pub data Party { name: Name, cutoff: Time, free_from: Time?, pace: Pace }
 
 pub type Sheet {
   pub readonly areas: List<Area> = [],
   pub readonly leaders: List<Leader> = [],
+  pub readonly parties: List<Party> = [],
   pub readonly searches: List<Search> = [],
 }
   // Only an area on the map can be searched.
@@ -75,6 +89,8 @@ pub fn Sheet.add_leader(edit self, take leader: Leader) {
 
   @leaders.push(leader)
 }
+
+pub fn Sheet.add_party(edit self, take party: Party) { @parties.push(party) }
 
 pub fn Sheet.add_search(edit self, take search: Search) {
   require search.area < @areas.size

@@ -1,0 +1,47 @@
+// Whether a party can get to an area, search it and be back in time.
+import ./sheet { Area, Minutes, Party, Time, micros_per_minute }
+
+// A party's timetable, from the base and back to it.
+pub data Trip { leave: Moment, arrive: Moment, start_back: Moment, back: Moment }
+
+pub fn Trip.minutes(self) -> Int { (@back - @leave) / 1m }
+
+// True if a party that leaves at `leave` is back before its cutoff, with nothing rounded. Times in
+// claims are in microseconds.
+pub spec fn is_in_time(party: Party, area: Area, leave: Int) -> Bool {
+  listed = (area.walk_there + area.search_time + area.walk_back) * micros_per_minute
+  listed * party.pace < (party.cutoff.micros() - leave) * 100
+}
+
+// True if the party is in time whenever in this minute it's told to go, even if it has to wait
+// until it's free.
+pub spec fn is_safe(party: Party, area: Area, minute: Time) -> Bool {
+  is_in_time(party, area, minute.micros() + micros_per_minute - 1)
+    and if party.free_from is some(free) { is_in_time(party, area, free.micros()) } else { true }
+}
+
+// The rule: each leg is rounded up to a whole minute, and together they end before the cutoff.
+pub spec fn fits(party: Party, area: Area, minute: Time) -> Bool {
+  free = party.free_from else minute
+  minutes = (area.walk_there * party.pace + 99) / 100
+    + (area.search_time * party.pace + 99) / 100
+    + (area.walk_back * party.pace + 99) / 100
+  max(minute.micros(), free.micros()) + minutes * micros_per_minute < party.cutoff.micros()
+}
+
+// Returns the trip if the party leaves as soon as it can, or none if it would be back too late.
+pub fn Trip.plan(party: Party, area: Area, minute: Time) -> Trip? {
+  claim (result is not none) == fits(party, area, minute)
+  claim if result is not none { is_safe(party, area, minute) }
+  claim if result is some(trip) {
+    minute <= trip.leave <= trip.arrive < trip.start_back <= trip.back < party.cutoff
+  }
+
+  leave: Moment = max(minute, party.free_from else minute)
+  arrive = leave + at_pace(area.walk_there, party)
+  start_back = arrive + at_pace(area.search_time, party)
+  back = start_back + at_pace(area.walk_back, party)
+  if back < party.cutoff { Trip { leave, arrive, start_back, back } } else { none }
+}
+
+fn at_pace(listed: Minutes, party: Party) -> Duration { 1m * (listed * party.pace).ceil_div(100) }
