@@ -1,11 +1,11 @@
 // Where the walker is likely to be. A *weight* is proportional to a place's probability. Weights
 // are exact whole numbers of any size, so no chance is ever rounded away.
 import big { Nat }
-import ./shares { Shares }
+import ./shares { Shares, sum_of }
 import ./sheet { Leader, Search, Sheet }
 
 // What follows from a sheet's estimates and searches, for each place.
-pub data Odds { weights: List<Nat>, start: Shares, now: Shares }
+pub data Odds { weights: List<Nat>, total: Nat, start: Shares, now: Shares }
 
 pub fn Odds.of(sheet: Sheet) -> Odds {
   claim result.weights.size == sheet.place_count()
@@ -19,7 +19,7 @@ pub fn Odds.of(sheet: Sheet) -> Odds {
 
   prior = consensus(sheet)
   weights = revised(prior, sheet.searches)
-  Odds { start: Shares.of(prior), now: Shares.of(weights), weights }
+  Odds { start: Shares.of(prior), now: Shares.of(weights), total: sum_of(weights), weights }
 }
 
 pub spec fn is_ruled_out(searches: [Search], place: Int) -> Bool {

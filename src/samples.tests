@@ -1,5 +1,7 @@
 // Sheets that several modules' tests share.
-import ./sheet { Area, Leader, Party, Percent, Search, Sheet, Time }
+import big { Nat }
+import ./shares
+import ./sheet { Area, Estimate, Leader, Party, Percent, Search, Sheet, Time }
 
 // An hour each way, and an hour to search.
 pub fn area(name: Str) -> Area {
@@ -36,4 +38,53 @@ pub fn search(place: Size, detection: Percent) -> Search {
 
 pub fn party(name: Str, cutoff: Time) -> Party {
   Party { name, cutoff, free_from: none, pace: 100 }
+}
+
+// A sheet to generate. Its times are near each other, so that some trips fit and some don't.
+pub data Exercise {
+  areas: List<(Leg, Leg, Leg, Estimate, Estimate)> where it.size <= 5,
+  parties: List<(MinuteOfDay, MinuteOfDay?, NearPace)> where it.size <= 4,
+  searches: List<(u8, Percent)> where it.size <= 8,
+}
+
+pub type Leg = Int where 0 <= it <= 200
+pub type MinuteOfDay = Int where 0 <= it < 1440
+pub type NearPace = Int where 50 <= it <= 200
+
+pub fn Exercise.sheet(self) -> Sheet {
+  var drawn = Sheet.new()
+  drawn.add_leader(Leader { name: "Pemba", estimates: [10] })
+  for i, (walk_there, searching, walk_back, expected_detection, estimate) in @areas {
+    drawn.add_area(
+      Area {
+        name: "Area {i}",
+        walk_there,
+        search_time: searching + 1,
+        walk_back,
+        expected_detection,
+      },
+      [estimate],
+    )
+  }
+
+  for i, (cutoff, free, pace) in @parties {
+    free_from = free.map(minute => at(0, minute))
+    drawn.add_party(Party { name: "Party {i}", cutoff: at(8, cutoff), free_from, pace })
+  }
+
+  if @areas.is_empty() { return drawn }
+  for (place, detection) in @searches { drawn.add_search(search(place % @areas.size, detection)) }
+  drawn
+}
+
+// These two are the tests' own plain versions of what the ranking works out.
+pub fn trip_minutes(who: Party, goal: Area) -> Int {
+  [goal.walk_there, goal.search_time, goal.walk_back].sum(leg => (leg * who.pace + 99) / 100)
+}
+
+pub fn rate(valley: Sheet, weights: [Nat], who: Size, goal: Size) -> F64 {
+  total = shares.sum_of(weights).to_integer()
+  chance = weights[goal].to_integer().divide_to_float(total) else panic("it's at most 1")
+  hours = F64(trip_minutes(valley.parties[who], valley.areas[goal])) / 60.0
+  chance * F64(valley.areas[goal].expected_detection) / 100.0 / hours
 }

@@ -1,0 +1,57 @@
+import ./samples { Exercise, at }
+
+fn ranking_at(valley: Sheet, minute: Time) -> List<Text> {
+  chances = Odds.of(valley)
+  rank(valley, chances, minute).map(assignment => {
+    names = "{valley.parties[assignment.party].name} {valley.areas[assignment.area].name}"
+    "{names} {assignment.success_text(valley, chances)} {assignment.rate_text(valley, chances)}"
+  })
+}
+
+fn valley_with_alpha() -> Sheet {
+  var valley = samples.valley()
+  valley.add_party(samples.party("Alpha", at(17, 0)))
+  valley
+}
+
+test "a near area can beat a likelier one that's far away" {
+  expect ranking_at(valley_with_alpha(), at(9, 0))
+    == ["Alpha Forest 15.00% 7.50%", "Alpha Ridge 32.00% 6.40%", "Alpha Gorge 10.00% 3.33%"]
+}
+
+test "assignments drop out as the cutoff nears" {
+  counts = [at(11, 59), at(12, 0), at(14, 0), at(15, 0)].map(minute => {
+    ranking_at(valley_with_alpha(), minute).size
+  })
+
+  expect counts == [3, 2, 1, 0]
+}
+
+test "an area that's ruled out isn't offered, but a very unlikely one is" {
+  var valley = valley_with_alpha()
+  valley.add_search(samples.search(0, 100))
+  for _ in 0..400 { valley.add_search(samples.search(1, 99)) }
+  expect ranking_at(valley, at(9, 0)) == ["Alpha Gorge 33.33% 11.11%", "Alpha Forest <0.01% <0.01%"]
+}
+
+test "every assignment that fits is listed once, and the best is first" (exercise: Exercise) {
+  valley = exercise.sheet()
+  weights = Odds.of(valley).weights
+  ranked = rank(valley, Odds.of(valley), at(9, 0))
+
+  for p, party in valley.parties {
+    for a, area in valley.areas {
+      is_possible = not valley.searches.any(search => search.area == a and search.detection == 100)
+      listed = ranked.count(assignment => assignment.party == p and assignment.area == a)
+      free: Moment = max(party.free_from else at(9, 0), at(9, 0))
+      is_due = is_possible and free + 1m * samples.trip_minutes(party, area) < party.cutoff
+      expect listed == if is_due { 1 } else { 0 }
+    }
+  }
+
+  rates = ranked.map(assignment => {
+    samples.rate(valley, weights, assignment.party, assignment.area)
+  })
+
+  for i in 1..rates.size { expect rates[i - 1] * 1.000_000_001 >= rates[i] }
+}
