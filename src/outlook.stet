@@ -1,0 +1,84 @@
+// A sheet, with all that follows from it in one minute. The screen and the briefing show only this.
+import graph
+import ./odds { Odds, is_ruled_out, nat }
+import ./ranking { Assignment, is_sound, rank, rate_ratio }
+import ./sheet { Sheet, Time }
+
+pub type Outlook {
+  pub readonly sheet: Sheet,
+  pub readonly minute: Time,
+  pub readonly odds: Odds,
+  pub readonly ranked: List<Assignment>,
+  // What to do next: at most one assignment for each party, with the best first.
+  pub readonly plan: List<Assignment>,
+}
+  // Nothing is suggested unless the party can walk there, search and return before its cutoff.
+  claim every assignment in @ranked { is_sound(assignment, @sheet, @minute) }
+  claim every assignment in @plan { is_sound(assignment, @sheet, @minute) }
+
+  // No party is sent to two areas, and no two parties to one.
+  claim has_no_clash(@plan)
+
+  // Only a perfect search makes a place read as 0%.
+  claim @odds.now.parts.size == @sheet.areas.size + 1 and every place in 0..=@sheet.areas.size {
+    (@odds.now.parts[place] == 0) == is_ruled_out(@sheet.searches, place)
+  }
+
+spec fn has_no_clash(plan: [Assignment]) -> Bool {
+  every i in 0..plan.size {
+    every j in 0..i {
+      plan[i].party != plan[j].party and plan[i].area != plan[j].area
+    }
+  }
+}
+
+// The plan compares assignments to within this fraction of the best one.
+const resolution: u32 = 1 << 30
+
+pub fn Outlook.of(take sheet: Sheet, minute: Time) -> Outlook {
+  claim identical(result.sheet, sheet) and result.minute == minute
+
+  chances = Odds.of(sheet)
+  ranked = rank(sheet, chances, minute)
+  plan = accept(ranked, propose_areas(sheet, chances, ranked))
+  Outlook { sheet, minute, odds: chances, ranked, plan }
+}
+
+pub fn Outlook.planned_for(self, party: Size) -> Assignment? {
+  @plan.first_where(assignment => assignment.party == party)
+}
+
+// Pairs parties with areas so that their chances per hour add up to the most. Just going down the
+// ranking could give away the one area that a party with an early cutoff can still reach.
+fn propose_areas(sheet: Sheet, chances: Odds, ranked: [Assignment]) -> List<u32?> {
+  // Any assignment costs less than a pair that isn't ranked, which stands for staying at the base.
+  var costs = List.filled(sheet.parties.size * sheet.areas.size, resolution + 1)
+  for assignment in ranked {
+    (ours, best) = rate_ratio(assignment, ranked[0], sheet, chances)
+    division = ours.mul(nat(resolution)).div_rem(best) else panic("the best has some chance")
+    gain = division.quotient.to_u64() else panic("none beats the best")
+    costs[assignment.party * sheet.areas.size + assignment.area] = resolution - u32(gain)
+  }
+
+  graph.min_cost_assignment(sheet.parties.size, sheet.areas.size, costs)
+}
+
+// Keeps the ranked assignments that were proposed.
+fn accept(ranked: [Assignment], proposed: [u32?]) -> List<Assignment> {
+  claim has_no_clash(result)
+  claim every assignment in result { ranked.has(assignment) }
+
+  var plan = List<Assignment>()
+  for assignment in ranked {
+    if proposed[assignment.party] != u32(assignment.area) { continue }
+
+    // The library doesn't claim that it uses each area once.
+    if plan.any(other => other.party == assignment.party or other.area == assignment.area) {
+      panic("the proposal has a clash")
+    }
+
+    plan.push(assignment)
+  }
+
+  plan
+}

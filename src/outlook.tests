@@ -1,0 +1,53 @@
+import ./samples { Exercise, at }
+import ./sheet { Party }
+
+fn plan_for(parties: [Party]) -> List<Text> {
+  var valley = samples.valley()
+  for party in parties { valley.add_party(party) }
+  Outlook.of(valley, at(9, 0)).plan.map(assignment => {
+    "{valley.parties[assignment.party].name} {valley.areas[assignment.area].name}"
+  })
+}
+
+test "one party takes the best assignment, and no party means no plan" {
+  expect plan_for([samples.party("Alpha", at(17, 0))]) == ["Alpha Forest"]
+  expect plan_for([]).is_empty()
+  expect Outlook.of(Sheet.new(), at(9, 0)).plan.is_empty()
+}
+
+test "the one area that a party can reach is left for it" {
+  expect plan_for([samples.party("Alpha", at(17, 0)), samples.party("Bravo", at(11, 30))])
+    == ["Bravo Forest", "Alpha Ridge"]
+}
+
+test "a party stays at the base if nothing fits, or its areas are taken" {
+  expect plan_for([samples.party("Alpha", at(10, 0))]).is_empty()
+  quick = Party { ..samples.party("Bravo", at(11, 30)), pace: 90 }
+  expect plan_for([samples.party("Alpha", at(11, 30)), quick]) == ["Bravo Forest"]
+}
+
+// Tries every way to give areas to the parties from `party` on.
+fn best_total(outlook: Outlook, party: Size, taken: [Size]) -> F64 {
+  if party == outlook.sheet.parties.size { return 0.0 }
+  var best = best_total(outlook, party + 1, taken)
+  for option in outlook.ranked {
+    if option.party != party or taken.has(option.area) { continue }
+    rest = best_total(outlook, party + 1, taken + [option.area])
+    best = max(best, rate_of(outlook, option) + rest)
+  }
+
+  best
+}
+
+fn rate_of(outlook: Outlook, assignment: Assignment) -> F64 {
+  samples.rate(outlook.sheet, outlook.odds.weights, assignment.party, assignment.area)
+}
+
+test "no other plan has more chance per hour, or work for an idle party" (exercise: Exercise) {
+  outlook = Outlook.of(exercise.sheet(), at(9, 0))
+  total = outlook.plan.sum(assignment => rate_of(outlook, assignment))
+  expect total * 1.000_001 >= best_total(outlook, 0, [])
+  for option in outlook.ranked {
+    expect outlook.plan.any(chosen => chosen.party == option.party or chosen.area == option.area)
+  }
+}
