@@ -1,7 +1,38 @@
 // The state of the interface, and what the coordinator can do to it. This module knows nothing
-// about the screen.
-import ./sheet { Sheet }
+// about the screen, and uses no ports, so the caller says what time it is.
+import zone { Zone }
+import ./notation
+import ./outlook { Outlook }
+import ./sheet { Sheet, Time }
 
-pub type App { pub readonly sheet: Sheet, pub selected_place: Size = 0 }
+pub type App {
+  // The app is copied before each event, which a Frozen makes cheap.
+  pub readonly outlook: Frozen<Outlook>,
+  pub readonly zone: Zone,
+  pub selected_place: Size = 0,
+}
 
-pub fn App.new(take sheet: Sheet) -> App { App { sheet } }
+pub fn App.new(take sheet: Sheet, take local: Zone, now: Moment) -> App {
+  App { outlook: Frozen.of(Outlook.of(sheet, minute_of(now))), zone: local }
+}
+
+pub fn minute_of(now: Moment) -> Time {
+  claim result <= now < result + 1m
+
+  now.round_down(1m)
+}
+
+// Assignments go stale as time passes, so call this before showing any.
+pub fn App.set_time(edit self, now: Moment) {
+  claim @outlook.minute <= now < @outlook.minute + 1m
+  claim identical(@outlook.sheet, (old self).outlook.sheet)
+
+  minute = minute_of(now)
+  if minute != @outlook.minute {
+    @outlook = Frozen.of(Outlook.of(copy @outlook.sheet, minute))
+  }
+}
+
+pub fn App.time_text(self, moment: Moment) -> Text {
+  notation.time_text(moment, @zone, @outlook.minute)
+}

@@ -4,7 +4,9 @@
 import cli
 import io
 import screen_io { ScreenIo }
+import system
 import terminal
+import zone
 import extra/term_ui as ui
 import ./app { App }
 import ./sheet { Sheet }
@@ -20,7 +22,7 @@ const time_to_stop = 5s
 fn run_on_screen(edit app: App) -> ui.Ending {
   (ending, received) = terminal.full_screen(time_to_stop, screen => with ScreenIo = screen.io() {
     ui.run(edit app, (edit draft, edit provider) => with ui.View = edit provider {
-      view.show(edit draft)
+      view.show(edit draft, Clock.now())
     })
   })
 
@@ -31,7 +33,8 @@ fn run_on_screen(edit app: App) -> ui.Ending {
 
 fn main() -> u8 {
   _ = cli.read<Options>("searchsheet") catch e { return cli.report(e) }
-  var app = App.new(Sheet.new())
+  local = zone.local(system.time_zone()) catch e { return io.report(1, "searchsheet: {e}") }
+  var app = App.new(Sheet.new(), local, Clock.now())
   ending = run_on_screen(edit app) catch e {
     return io.report(1, "searchsheet: can't use the terminal: {e}")
   }

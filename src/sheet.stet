@@ -76,6 +76,10 @@ pub fn Sheet.place_name(self, place: Size) -> Text {
   if place == @areas.size { off_map_name } else { @areas[place].name }
 }
 
+pub fn Sheet.search_count(self, area: Size) -> Size {
+  @searches.count(search => search.area == area)
+}
+
 // `estimates` has each leader's estimate for the new area.
 pub fn Sheet.add_area(edit self, take area: Area, estimates: [Estimate]) {
   require estimates.size == @leaders.size

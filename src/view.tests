@@ -1,9 +1,9 @@
+import ./desk { Desk }
 import ./samples
 
-test "the areas are listed, and then everywhere off the map" {
-  var app = App.new(samples.valley()), session = ui.Session.new((80, 24))
-  frame = session.render((edit provider) => with ui.View = edit provider { show(edit app) })
-  screen = frame.text()
-  rows = screen.lines().map(line => line.words().list().join(" "))
-  expect rows[1] == "Ridge 150 60 90" and rows[4] == "Off the map"
+test "the clock follows the time" {
+  var desk = Desk.new(samples.valley())
+  expect desk.press("").contains("Thu 7 Jan 09:00")
+  desk.now += 90s
+  expect desk.press("").contains("Thu 7 Jan 09:01") and desk.app.outlook.minute == samples.at(9, 1)
 }
