@@ -1,6 +1,7 @@
 // The state of the interface, and what the coordinator can do to it. This module knows nothing
 // about the screen, and uses no ports, so the caller says what time it is.
 import zone { Zone }
+import ./entry { Entry }
 import ./notation
 import ./outlook { Outlook }
 import ./sheet { Sheet, Time }
@@ -10,6 +11,10 @@ pub type App {
   pub readonly outlook: Frozen<Outlook>,
   pub readonly zone: Zone,
   pub selected_place: Size = 0,
+  // The form that's open.
+  pub entry: Entry? = none,
+  // What was done last.
+  pub notice: Text = "",
 }
 
 pub fn App.new(take sheet: Sheet, take local: Zone, now: Moment) -> App {
@@ -35,4 +40,22 @@ pub fn App.set_time(edit self, now: Moment) {
 
 pub fn App.time_text(self, moment: Moment) -> Text {
   notation.time_text(moment, @zone, @outlook.minute)
+}
+
+// Saves the open form and closes it, or else marks its first mistake.
+pub fn App.submit(edit self) {
+  edit open = @entry else return
+  (changed, notice) = open.applied_to(@outlook.sheet) catch mistake {
+    open.mistake = mistake
+    return
+  }
+
+  if open.subject is :area(none) { @selected_place = changed.areas.size - 1 }
+  @entry = none
+  @change(changed, notice)
+}
+
+fn App.change(edit self, take changed: Sheet, take notice: Text) {
+  @outlook = Frozen.of(Outlook.of(changed, @outlook.minute))
+  @notice = notice
 }

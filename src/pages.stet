@@ -2,6 +2,7 @@
 import extra/term_ui as ui
 import extra/tui { Style }
 import ./app { App }
+import ./entry { Entry }
 import ./notation { minutes_text }
 import ./outlook { Outlook }
 import ./sheet { Area }
@@ -41,11 +42,20 @@ fn show_table(
   })
 }
 
+fn is_edit_pressed() -> Bool {
+  ui.is_pressed(:char('e'), help: "edit") or ui.is_pressed(:enter)
+}
+
 pub fn areas_page(edit app: App) {
   row_count = app.outlook.sheet.place_count() + 1
   app.selected_place = show_table("areas", area_columns, row_count, app.selected_place, place => {
     area_row(app.outlook.value, place)
   })
+
+  if ui.is_pressed(:char('a'), help: "add") { app.entry = Entry.for_area(app.outlook.sheet, none) }
+  place = app.selected_place
+  if place >= app.outlook.sheet.areas.size { return }
+  if is_edit_pressed() { app.entry = Entry.for_area(app.outlook.sheet, place) }
 }
 
 // The row after the last place has the totals.

@@ -88,6 +88,8 @@ pub fn Sheet.add_area(edit self, take area: Area, estimates: [Estimate]) {
   @areas.push(area)
 }
 
+pub fn Sheet.replace_area(edit self, at: Size, take area: Area) { @areas[at] = area }
+
 pub fn Sheet.add_leader(edit self, take leader: Leader) {
   require leader.estimates.size == @place_count()
 

@@ -2,6 +2,7 @@
 import extra/term_ui as ui
 import extra/tui { Style }
 import ./app { App }
+import ./entry { Entry }
 import ./pages
 
 // This runs again after every key or timer, so change the state only inside a handler.
@@ -19,8 +20,52 @@ pub fn show(edit app: App, now: Moment) {
     ui.separator()
     pages.areas_page(edit app)
     ui.separator()
+    ui.label(app.notice, style: Style { color: :cyan })
     ui.key_help()
   })
 
   if ui.is_pressed(:char('q'), help: "quit") { ui.quit() }
+  if app.entry is not none { entry_dialog(edit app) }
 }
+
+fn entry_dialog(edit app: App) {
+  edit open = app.entry else return
+  var is_submitted = false, is_canceled = false
+  ui.dialog("entry", copy open.title, width: :fixed(78), () => {
+    for at in 0..open.fields.size {
+      if not field_row(edit open, at) { continue }
+      open.mistake = none
+      if at + 1 < open.fields.size { ui.focus(field_name(at + 1)) } else { is_submitted = true }
+    }
+
+    ui.separator()
+    ui.label("Enter next field, then save   Ctrl-S save   Esc cancel", style: Style { dim: true })
+    if ui.is_pressed(:char('s'), mods: :ctrl) { is_submitted = true }
+    if ui.is_pressed(:escape) { is_canceled = true }
+  })
+
+  if is_canceled { app.entry = none }
+  if not is_submitted { return }
+  app.submit()
+  if app.entry?.mistake is some(mistake) { ui.focus(field_name(mistake.field)) }
+}
+
+// Returns true at Enter. A mistake is shown above its field, where it can't be scrolled away.
+fn field_row(edit open: Entry, at: Size) -> Bool {
+  if open.mistake is some(mistake) and mistake.field == at {
+    ui.label(mistake.message, style: Style { color: :red, bold: true })
+  }
+
+  edit field = open.fields[at]
+  var is_entered = false
+  ui.row(gap: 1, () => {
+    style = Style { bold: true, color: if ui.has_focus(field_name(at)) { :cyan } else { :usual } }
+    ui.label(field.label, style: style, align: :right, width: :fixed(18))
+    is_entered = ui.text_input(field_name(at), edit field.text, width: :fixed(21))
+    ui.label(field.hint, style: Style { dim: true }, width: :fill)
+  })
+
+  is_entered
+}
+
+fn field_name(at: Size) -> Text { "field {at}" }

@@ -1,0 +1,75 @@
+// The form for each thing on a sheet: what it asks, and what saving it does.
+import ./form { Field, Mistake, Reader }
+import ./notation { minutes_text }
+import ./sheet { Area, Estimate, Sheet, off_map_name }
+
+// Each has the position of what's being changed, or none if it's new.
+pub type Subject = area(Size?)
+
+pub data Entry { subject: Subject, title: Text, fields: List<Field>, mistake: Mistake? = none }
+
+pub fn Entry.for_area(current: Sheet, at: Size?) -> Entry {
+  area = at.map(index => current.areas[index])
+  var fields: List<Field> = [
+    field("Name", "", area.map(it => it.name)),
+    field(
+      "Walk there",
+      "from the base, as 45 or 1h30",
+      area.map(it => minutes_text(it.walk_there)),
+    ),
+    field("Search", "to sweep it once", area.map(it => minutes_text(it.search_time))),
+    field("Walk back", "to the base", area.map(it => minutes_text(it.walk_back))),
+    field("Spot %", "chance a sweep sees someone there", area.map(it => "{it.expected_detection}")),
+  ]
+  if area is not none {
+    return Entry { subject: :area(at), title: "Change an area", fields }
+  }
+
+  for leader in current.leaders {
+    fields.push(Field { label: leader.name, hint: "estimate before any search, 1-100" })
+  }
+
+  Entry { subject: :area(none), title: "New area", fields }
+}
+
+fn field(label: Str, hint: Str, text: Text?) -> Field { Field { label, hint, text: text else "" } }
+
+// Returns the sheet with this entry made, and a line that says what was done.
+pub fn Entry.applied_to(self, current: Sheet) -> (Sheet, Text) {
+  var changed = current, reader = Reader.new(@fields)
+  notice = match @subject {
+    :area(at) => enter_area(edit changed, at, edit reader)
+  }
+
+  (changed, notice)
+}
+
+fn enter_area(edit changed: Sheet, at: Size?, edit reader: Reader) -> Text {
+  name = reader.name(others(changed.areas.map(area => area.name), at) + [off_map_name])
+  area = Area {
+    name,
+    walk_there: reader.minutes(least: 0),
+    search_time: reader.minutes(least: 1),
+    walk_back: reader.minutes(least: 0),
+    expected_detection: reader.number(1, 100),
+  }
+
+  if at is some(index) {
+    changed.replace_area(index, area)
+  } else {
+    changed.add_area(area, read_estimates(changed.leaders.size, edit reader))
+  }
+
+  "Entered the area {name}."
+}
+
+fn read_estimates(count: Size, edit reader: Reader) -> List<Estimate> {
+  var estimates = List<Estimate>()
+  for _ in 0..count { estimates.push(reader.number(1, 100)) }
+  estimates
+}
+
+fn others(take names: List<Text>, at: Size?) -> List<Text> {
+  if at is some(index) { _ = names.remove(index) }
+  names
+}

@@ -1,0 +1,36 @@
+// Forms are tested by typing into them. Ctrl-U (\x15) clears a field, and Ctrl-S (\x13) saves.
+import ./desk { Desk }
+import ./samples
+
+test "a new area asks for each leader's estimate" {
+  var desk = Desk.new(samples.valley())
+  expect desk.press("a").contains("Sita estimate before any search")
+  screen = desk.press("ताल\r45\r2h\r1:10\r65%\r100\r10\r")
+  expect desk.app.entry is none and screen.contains("45m 2h00 1h10 65% 50.0% 50.0%")
+  expect desk.app.outlook.sheet.areas[3].name == "ताल" and desk.app.selected_place == 3
+}
+
+test "an area is changed in place, and may keep its name" {
+  var desk = Desk.new(samples.valley())
+  expect desk.press("\x1b[Be\r\x1540\x13").contains("Forest 40m 1h00 30m 50% 30.0%")
+}
+
+test "a mistake keeps the form open, at that field" {
+  var desk = Desk.new(samples.bare_valley())
+  expect desk.press("aLake\r10\r0\r10\r50\r").contains("from 1m up to a week")
+  expect desk.app.outlook.sheet.areas.size == 3
+  expect desk.press("\x1525\x13").contains("Lake 10m 25m 10m 50%")
+}
+
+test "a name can't be blank or taken" {
+  var desk = Desk.new(samples.valley())
+  expect desk.press("a \x13").contains("Type a name")
+  expect desk.press("{each("ridge ", "OFF THE MAP")}\x13").contains("That name is taken")
+}
+
+test "Escape drops a form, and q is just a letter in one" {
+  var desk = Desk.new(samples.valley())
+  _ = desk.press("equarry\x1b")
+  expect desk.app.entry is none and not desk.session.has_quit()
+  expect desk.app.outlook.sheet == samples.valley()
+}

@@ -1,0 +1,42 @@
+// A form's fields as they were typed, and the checks that turn them into values.
+import unicode
+import ./notation
+import ./sheet { Minutes, Name }
+
+pub data Field { label: Text, hint: Text = "", text: Text = "" }
+
+pub data Mistake { field: Size, message: Text }
+
+// Takes a form's fields in order.
+pub type Reader { fields: [Field], next: Size = 0 }
+
+pub fn Reader.new(fields: [Field]) -> Reader { Reader { fields } }
+
+fn Reader.text(edit self) -> Text {
+  @next += 1
+  unicode.trim(@fields[@next - 1].text)
+}
+
+// A mistake in the field that was read last.
+fn Reader.mistake(self, message: Str) -> Mistake { Mistake { field: @next - 1, message } }
+
+pub fn Reader.name(edit self, taken: [Text]) -> Name {
+  name = Name.of(@text()) else fail @mistake("Type a name, on one line.")
+  key = unicode.name_key(name)
+  if taken.any(other => unicode.name_key(other) == key) { fail @mistake("That name is taken.") }
+  name
+}
+
+pub fn Reader.number(edit self, low: Int, high: Int) -> Int {
+  claim if succeeds { low <= result <= high }
+
+  if notation.parse_number(@text()) is some(number) and low <= number <= high { return number }
+  fail @mistake("Type a whole number from {low} to {high}.")
+}
+
+pub fn Reader.minutes(edit self, least: Int) -> Minutes {
+  claim if succeeds { result >= least }
+
+  if notation.parse_minutes(@text()) is some(minutes) and minutes >= least { return minutes }
+  fail @mistake("Type a time such as 45 or 1h30, from {least}m up to a week.")
+}
