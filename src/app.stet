@@ -15,6 +15,8 @@ pub type App {
   pub entry: Entry? = none,
   // What was done last.
   pub notice: Text = "",
+  pub readonly is_saved: Bool = true,
+  pub save_problem: Text? = none,
 }
 
 pub fn App.new(take sheet: Sheet, take local: Zone, now: Moment) -> App {
@@ -58,4 +60,7 @@ pub fn App.submit(edit self) {
 fn App.change(edit self, take changed: Sheet, take notice: Text) {
   @outlook = Frozen.of(Outlook.of(changed, @outlook.minute))
   @notice = notice
+  @is_saved = false
 }
+
+pub fn App.mark_saved(edit self) { (@is_saved, @save_problem) = (true, none) }

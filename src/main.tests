@@ -3,7 +3,7 @@ import sockets { FakeSignals }
 import system { FakeDisk, FakeEnv, FakeLog, FakeStdin, FakeStdout }
 import unix { FakeTerminal }
 
-with Env = FakeEnv.new(),
+with Env = FakeEnv { arguments: ["drill"] },
   Fs, Disk, FileInfo, FileControl = FakeDisk.new(),
   Log = FakeLog.new(),
   Signals = FakeSignals.new(),
@@ -11,28 +11,54 @@ with Env = FakeEnv.new(),
   Stdout, Console = FakeStdout.new(),
   Terminal = FakeTerminal.new()
 
-test "q quits, and the terminal is put back" {
+const add_ridge = "aRidge\r60\r60\r60\r50\r"
+
+fn saved_areas() -> List<Text> {
+  saved = folder.load("drill") else return []
+  saved.areas.map(area => area.name)
+}
+
+fn has_logged(text: Str) -> Bool { Log.lines.any(line => line.contains(text)) }
+
+test "q saves and quits, and the terminal is put back" {
   // If the q were lost, the program would rightly keep running.
   run_as_written()
-  Stdin.after(2s, "q")
+  Stdin.after(1s, add_ridge + "q")
   expect main() == 0 and Terminal.mode is :normal
-  expect Stdout.out.contains("Off the map")
+  expect Stdout.out.contains("Off the map") and saved_areas() == ["Ridge"]
 }
 
-test "Ctrl-C isn't a success" {
+test "Ctrl-C saves, but isn't a success" {
   run_as_written()
-  Stdin.after(1s, "\x03")
-  expect main() == 130
+  Stdin.after(1s, add_ridge + "\x03")
+  expect main() == 130 and saved_areas() == ["Ridge"]
 }
 
-test "the terminal is put back after SIGTERM" {
+test "after SIGTERM, the sheet is saved and the terminal is put back" {
   run_as_written()  // If the signal were lost, the program would rightly keep running.
-  Signals.after(1s, :term)
+  Stdin.after(1s, add_ridge)
+  Signals.after(1010ms, :term)
   _ = main()
   expect Terminal.mode is :normal and Signals.exit_signal == :term
+  expect saved_areas() == ["Ridge"]
+}
+
+test "a sheet that can't be saved says so, and is printed at the end" {
+  run_as_written()
+  Fs.free_bytes = 0
+  Stdin.after(1s, add_ridge)
+  Stdin.after(2s, "q")
+  expect main() == 1
+  expect Stdout.out.contains("NOT SAVED") and Stdout.out.contains(`"name": "Ridge"`)
+}
+
+test "a damaged sheet is left alone" {
+  run_as_written()
+  Fs.files["drill/sheet.json"] = copy "shopping list".bytes
+  expect main() == 1 and has_logged("damaged") and Fs.files["drill/sheet.json"] == "shopping list"
 }
 
 test "it says so if there's no terminal" {
   Terminal.attached = false
-  expect main() == 1 and Log.lines.any(line => line.contains("can't use the terminal"))
+  expect main() == 1 and has_logged("can't use the terminal")
 }

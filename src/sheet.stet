@@ -1,5 +1,6 @@
 // Everything that the coordinator has entered. Chances and assignments are worked out from this,
 // and are never stored.
+import json { Json }
 import time
 import unicode
 
@@ -59,6 +60,8 @@ pub type Sheet {
 
   // Every leader has an estimate for every place.
   claim every leader in @leaders { leader.estimates.size == @areas.size + 1 }
+
+pub Sheet is Json { is_saved = true }
 
 // The name of the row that follows the areas, and stands for everywhere else.
 pub const off_map_name = "Off the map"

@@ -5,6 +5,8 @@ import ./app { App }
 import ./entry { Entry }
 import ./pages
 
+const alarm = Style { color: :red, bold: true }
+
 // This runs again after every key or timer, so change the state only inside a handler.
 pub fn show(edit app: App, now: Moment) {
   // The timer's only job is to make the view run again.
@@ -20,6 +22,7 @@ pub fn show(edit app: App, now: Moment) {
     ui.separator()
     pages.areas_page(edit app)
     ui.separator()
+    if app.save_problem is some(problem) { ui.label(problem, style: alarm) }
     ui.label(app.notice, style: Style { color: :cyan })
     ui.key_help()
   })
@@ -53,7 +56,7 @@ fn entry_dialog(edit app: App) {
 // Returns true at Enter. A mistake is shown above its field, where it can't be scrolled away.
 fn field_row(edit open: Entry, at: Size) -> Bool {
   if open.mistake is some(mistake) and mistake.field == at {
-    ui.label(mistake.message, style: Style { color: :red, bold: true })
+    ui.label(mistake.message, style: alarm)
   }
 
   edit field = open.fields[at]

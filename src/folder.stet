@@ -1,0 +1,35 @@
+// An exercise is kept in a folder of its own.
+import io
+import json
+import ./sheet { Sheet }
+
+pub data Failure { message: LogLine }
+
+// Makes the folder if it's new, and keeps other copies of the program out until the lock is
+// dropped. Otherwise each would save over what the other had entered.
+pub fn claim_folder(folder: Path) -> io.Lock {
+  {
+    io.make_folders(folder)
+    io.lock("{folder}/", wait: 0s)
+  } catch e {
+    if e.reason is :busy {
+      fail Failure { message: "that sheet is already open somewhere else" }
+    }
+
+    fail Failure { message: "can't open the folder: {e}" }
+  }
+}
+
+// Returns none if nothing has been saved yet.
+pub fn load(folder: Path) -> Sheet? {
+  bytes = io.read("{folder}/sheet.json") catch e {
+    if e.reason is :missing { return none }
+    fail Failure { message: "can't read the sheet: {e}" }
+  }
+
+  json.decode_saved<Sheet>(bytes) catch e { fail Failure { message: "sheet.json is damaged: {e}" } }
+}
+
+pub fn save(folder: Path, current: Sheet) { io.save("{folder}/sheet.json", to_json(current)) }
+
+pub fn to_json(current: Sheet) -> Text { json.pretty(json.encode(current)) + "\n" }

@@ -1,0 +1,36 @@
+import system { FakeDisk }
+import ./samples { Exercise }
+
+with Fs, Disk, FileInfo, FileControl = FakeDisk.new()
+
+test "a sheet reads back as it was saved" (exercise: Exercise) {
+  expect json.decode_saved<Sheet>(to_json(exercise.sheet())) == exercise.sheet()
+}
+
+test "a sheet that breaks a rule is refused" {
+  var valley = samples.valley()
+  valley.add_search(samples.search(2, 45))
+  valley.add_party(samples.party("Alpha", samples.at(17, 0)))
+  (good, bad) = each(
+    (`"area":2`, `"area":3`),
+    (`"detection":45`, `"detection":101`),
+    ("[3,4,2,1]", "[3,4,2]"),
+    ("[3,4,2,1]", "[3,4,2,0]"),
+    ("17:00:00", "17:00:30"),
+    ("Ridge", `Ri\u001bdge`),
+    (`"parties"`, `"teams"`),
+  )
+  expect json.encode(valley).contains(good)
+  Fs.files["drill/sheet.json"] = json.encode(valley).replace(good, bad).into_bytes()
+  expect load("drill") fails Failure { .. }
+}
+
+test "a power cut during a save leaves the old sheet or the new one" {
+  _lock = claim_folder("drill")
+  save("drill", samples.bare_valley())
+  Disk.power_loss_after = each(0..8)
+  save("drill", samples.valley()) catch _ {}
+  Disk.restart(each(0..6))
+  expect load("drill") is some(found)
+    and (found == samples.bare_valley() or found == samples.valley())
+}

@@ -1,0 +1,54 @@
+// These tests run the real main as processes on a simulated machine.
+import extra/tui
+import server/scenarios {
+  HostProcess, becomes_true, read_file, run_command, set_disk_fault, start_command, wait,
+}
+import ./main
+
+with scenarios
+
+const add_ridge = "aRidge\r60\r60\r60\r50\r"
+
+fn shows(running: HostProcess, expected: Str) -> Bool {
+  becomes_true(2s, () => {
+    var pane = tui.Pane.new(80, 24, 0)
+    _ = pane.push(running.terminal_output().bytes)
+    pane.frame(0).text().contains(expected)
+  })
+}
+
+test "a second copy is kept out, and takes over after a kill with nothing lost" {
+  scenarios.run(main.main, autostart: false, () => {
+    first = start_command("drill", has_terminal: true)
+    first.type_text(add_ridge)
+    expect shows(first, "Entered the area Ridge")
+    second = run_command("drill", has_terminal: true)
+    expect second.exit_code == 1 and (second.stdout + second.stderr).contains("already open")
+
+    wait(200ms)
+    first.signal(:kill)
+    third = start_command("drill", has_terminal: true)
+    expect shows(third, "Ridge")
+    third.type_text("q")
+    expect third.wait_for_exit(1s) == 0
+  })
+}
+
+test "a save that failed is made once the disk has room" {
+  scenarios.run(main.main, autostart: false, () => {
+    running = start_command("drill", has_terminal: true)
+    expect shows(running, "Off the map")
+    set_disk_fault(:full)
+    running.type_text(add_ridge)
+    expect shows(running, "NOT SAVED")
+    set_disk_fault(:ok)
+    expect becomes_true(
+      1s,
+      () => read_file("drill/sheet.json") is some(saved) and saved.contains("Ridge"),
+    )
+    wait(1s)
+    expect not shows(running, "NOT SAVED")
+    running.type_text("q")
+    expect running.wait_for_exit(1s) == 0
+  })
+}
