@@ -6,11 +6,18 @@ import ./notation
 import ./outlook { Outlook }
 import ./sheet { Sheet, Time }
 
+pub table Page | key: Char | title: Str {
+  areas        | '1'       | "Areas"
+  leaders      | '2'       | "Leaders"
+}
+
 pub type App {
   // The app is copied before each event, which a Frozen makes cheap.
   pub readonly outlook: Frozen<Outlook>,
   pub readonly zone: Zone,
+  pub page: Page = :areas,
   pub selected_place: Size = 0,
+  pub selected_leader: Size = 0,
   // The form that's open.
   pub entry: Entry? = none,
   // What was done last.
@@ -52,7 +59,11 @@ pub fn App.submit(edit self) {
     return
   }
 
-  if open.subject is :area(none) { @selected_place = changed.areas.size - 1 }
+  match open.subject {
+    :area(at) => @selected_place = at else (changed.areas.size - 1)
+    :leader(at) => @selected_leader = at else (changed.leaders.size - 1)
+  }
+
   @entry = none
   @change(changed, notice)
 }

@@ -1,12 +1,14 @@
 // The form for each thing on a sheet: what it asks, and what saving it does.
 import ./form { Field, Mistake, Reader }
 import ./notation { minutes_text }
-import ./sheet { Area, Estimate, Sheet, off_map_name }
+import ./sheet { Area, Estimate, Leader, Sheet, off_map_name }
 
 // Each has the position of what's being changed, or none if it's new.
-pub type Subject = area(Size?)
+pub type Subject = area(Size?) | leader(Size?)
 
 pub data Entry { subject: Subject, title: Text, fields: List<Field>, mistake: Mistake? = none }
+
+const estimate_hint = "estimate before any search, 1-100"
 
 pub fn Entry.for_area(current: Sheet, at: Size?) -> Entry {
   area = at.map(index => current.areas[index])
@@ -26,10 +28,29 @@ pub fn Entry.for_area(current: Sheet, at: Size?) -> Entry {
   }
 
   for leader in current.leaders {
-    fields.push(Field { label: leader.name, hint: "estimate before any search, 1-100" })
+    fields.push(Field { label: leader.name, hint: estimate_hint })
   }
 
   Entry { subject: :area(none), title: "New area", fields }
+}
+
+pub fn Entry.for_leader(current: Sheet, at: Size?) -> Entry {
+  leader = at.map(index => current.leaders[index])
+  var fields: List<Field> = [field("Name", "", leader.map(it => it.name))]
+  for place in 0..current.place_count() {
+    hint = if place == 0 {
+      estimate_hint
+    } else if place == 1 {
+      "they needn't total 100"
+    } else {
+      ""
+    }
+
+    fields.push(field(current.place_name(place), hint, leader.map(it => "{it.estimates[place]}")))
+  }
+
+  title = if at is none { "New leader" } else { "Change a leader's estimates" }
+  Entry { subject: :leader(at), title, fields }
 }
 
 fn field(label: Str, hint: Str, text: Text?) -> Field { Field { label, hint, text: text else "" } }
@@ -39,6 +60,7 @@ pub fn Entry.applied_to(self, current: Sheet) -> (Sheet, Text) {
   var changed = current, reader = Reader.new(@fields)
   notice = match @subject {
     :area(at) => enter_area(edit changed, at, edit reader)
+    :leader(at) => enter_leader(edit changed, at, edit reader)
   }
 
   (changed, notice)
@@ -61,6 +83,13 @@ fn enter_area(edit changed: Sheet, at: Size?, edit reader: Reader) -> Text {
   }
 
   "Entered the area {name}."
+}
+
+fn enter_leader(edit changed: Sheet, at: Size?, edit reader: Reader) -> Text {
+  name = reader.name(others(changed.leaders.map(leader => leader.name), at))
+  leader = Leader { name, estimates: read_estimates(changed.place_count(), edit reader) }
+  if at is some(index) { changed.replace_leader(index, leader) } else { changed.add_leader(leader) }
+  "Entered {name}'s estimates."
 }
 
 fn read_estimates(count: Size, edit reader: Reader) -> List<Estimate> {

@@ -34,3 +34,12 @@ test "Escape drops a form, and q is just a letter in one" {
   expect desk.app.entry is none and not desk.session.has_quit()
   expect desk.app.outlook.sheet == samples.valley()
 }
+
+test "a leader's estimates are entered, and can be changed" {
+  var desk = Desk.new(samples.bare_valley())
+  expect desk.press("2aPemba\r5\r2\r2\r0\r").contains("from 1 to 100")
+  expect desk.press("\x151\r").contains("Ridge 50.0% 50.0%")
+  expect desk.press("aSita\r1\r1\r1\r1\r").contains("Ridge 50.0% 25.0% 37.5%")
+  expect desk.press("e\r\x157\x13").contains("Ridge 50.0% 70.0% 60.0%")
+  expect desk.press("1").contains("80% 60.0% 60.0%")
+}

@@ -4,13 +4,17 @@ import extra/tui { Style }
 import ./app { App }
 import ./entry { Entry }
 import ./notation { minutes_text }
+import ./odds { leader_shares }
 import ./outlook { Outlook }
+import ./shares { Shares }
 import ./sheet { Area }
 
 data Row { cells: List<Text>, style: Style = Style {} }
 
 const total_style = Style { bold: true }
+const hint_style = Style { color: :yellow }
 const bar_width = 12
+const leader_width = 10
 
 const area_columns = [
   ui.TableColumn { title: "Area" },
@@ -46,11 +50,24 @@ fn is_edit_pressed() -> Bool {
   ui.is_pressed(:char('e'), help: "edit") or ui.is_pressed(:enter)
 }
 
-pub fn areas_page(edit app: App) {
+pub fn show(edit app: App) {
+  match app.page {
+    :areas => areas_page(edit app)
+    :leaders => leaders_page(edit app)
+  }
+}
+
+fn areas_page(edit app: App) {
   row_count = app.outlook.sheet.place_count() + 1
   app.selected_place = show_table("areas", area_columns, row_count, app.selected_place, place => {
     area_row(app.outlook.value, place)
   })
+
+  if app.outlook.sheet.areas.is_empty() {
+    ui.label("Divide the valley into areas. Press a to add the first.", style: hint_style)
+  } else if app.outlook.sheet.leaders.is_empty() {
+    ui.label("Every place counts equally until a leader estimates. Press 2.", style: hint_style)
+  }
 
   if ui.is_pressed(:char('a'), help: "add") { app.entry = Entry.for_area(app.outlook.sheet, none) }
   place = app.selected_place
@@ -92,4 +109,60 @@ fn area_details(area: Area, search_count: Size) -> List<Text> {
 fn bar(value: Size, largest: Size) -> Text {
   eighths = (value * bar_width * 8).ceil_div(largest)
   "█".repeat(eighths / 8) + ["", "▏", "▎", "▍", "▌", "▋", "▊", "▉"][eighths % 8]
+}
+
+// Leaders are columns here, so Left and Right choose one.
+fn leaders_page(edit app: App) {
+  ui.with_size((width, _) => {
+    app.selected_place =
+      leaders_table(app.outlook.value, app.selected_leader, app.selected_place, width)
+  })
+
+  count = app.outlook.sheet.leaders.size
+  if count == 0 {
+    ui.label("Press a to enter the first leader's estimates.", style: hint_style)
+  }
+
+  if ui.is_pressed(:char('a'), help: "add") {
+    app.entry = Entry.for_leader(app.outlook.sheet, none)
+  }
+
+  if count == 0 { return }
+
+  at = app.selected_leader
+  ui.label("Leader {at + 1} of {count}: {app.outlook.sheet.leaders[at].name}", style: Style {
+    dim: true,
+  })
+
+  if is_edit_pressed() { app.entry = Entry.for_leader(app.outlook.sheet, at) }
+  if ui.is_pressed(:left, help: "previous") { app.selected_leader = (at + count - 1) % count }
+  if ui.is_pressed(:right, help: "next") { app.selected_leader = (at + 1) % count }
+}
+
+// Shows as many leaders as fit, including the chosen one, and then the consensus.
+fn leaders_table(outlook: Outlook, chosen: Size, selected_place: Size, width: Size) -> Size {
+  room = max(width / (leader_width + 2) - 2, 1)
+  first = chosen - chosen % room
+  var columns: List<ui.TableColumn> = [ui.TableColumn { title: "Area" }], shown = List<Shares>()
+  for leader in outlook.sheet.leaders[first..].first_items(room) {
+    columns.push(figures(leader.name, leader_width))
+    shown.push(leader_shares(leader))
+  }
+
+  columns.push(figures("Consensus", leader_width))
+  shown.push(outlook.odds.start)
+
+  total_row = outlook.sheet.place_count()
+  ui.table_list("leaders", columns, total_row + 1, selected_place, (place, column) => {
+    is_total = place == total_row
+    if column == 0 {
+      name: Text = if is_total { "Total" } else { outlook.sheet.place_name(place) }
+      return ui.label(name, style: Style { bold: is_total })
+    }
+
+    is_chosen = column < shown.size and first + column - 1 == chosen
+    style = Style { bold: is_total or is_chosen, color: if is_chosen { :cyan } else { :usual } }
+    figure = if is_total { shown[column - 1].total_text() } else { shown[column - 1].text(place) }
+    ui.label(figure, style: style, align: :right)
+  })
 }

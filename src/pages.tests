@@ -1,5 +1,6 @@
 import ./desk { Desk }
 import ./samples
+import ./sheet { Leader }
 
 test "the areas are listed with their chances, then off the map and the totals" {
   var valley = samples.valley()
@@ -13,4 +14,28 @@ test "the areas are listed with their chances, then off the map and the totals" 
     Off the map 10.0% 12.5% ████
     Total 100.0% 100.0%
     """)
+}
+
+test "the leaders' estimates are side by side, scaled to 100" {
+  var desk = Desk.new(samples.valley())
+  expect desk.press("2").contains("""
+    Area Pemba Sita Consensus
+    Ridge 50.0% 30.0% 40.0%
+    Forest 20.0% 40.0% 30.0%
+    Gorge 20.0% 20.0% 20.0%
+    Off the map 10.0% 10.0% 10.0%
+    Total 100.0% 100.0% 100.0%
+    """)
+}
+
+test "the arrows reach leaders who don't fit on the screen" {
+  var valley = samples.valley()
+  for n in 3..=9 {
+    valley.add_leader(Leader { name: "No. {n}", estimates: [1, 1, 1, 1] })
+  }
+
+  var desk = Desk.new(valley)
+  expect desk.press("2").contains("Area Pemba Sita No. 3 No. 4 Consensus")
+  expect desk.press("\x1b[D").contains("Area No. 9 Consensus")
+  expect desk.press("\x1b[C").contains("Leader 1 of 9: Pemba")
 }

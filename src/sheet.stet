@@ -99,6 +99,12 @@ pub fn Sheet.add_leader(edit self, take leader: Leader) {
   @leaders.push(leader)
 }
 
+pub fn Sheet.replace_leader(edit self, at: Size, take leader: Leader) {
+  require leader.estimates.size == @place_count()
+
+  @leaders[at] = leader
+}
+
 pub fn Sheet.add_party(edit self, take party: Party) { @parties.push(party) }
 
 pub fn Sheet.add_search(edit self, take search: Search) {

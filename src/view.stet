@@ -1,7 +1,7 @@
 // What surrounds each page of the screen, and the keys that work on all of them.
 import extra/term_ui as ui
 import extra/tui { Style }
-import ./app { App }
+import ./app { App, Page }
 import ./entry { Entry }
 import ./pages
 
@@ -15,12 +15,13 @@ pub fn show(edit app: App, now: Moment) {
 
   ui.column(padding: (1, 0), () => {
     ui.row(() => {
-      ui.label("Search sheet", style: Style { bold: true }, width: :fill)
+      for page in Page.all { tab(edit app, page) }
+      ui.spacer()
       ui.label(app.zone.format("%a %-d %b %H:%M", now), style: Style { bold: true })
     })
 
     ui.separator()
-    pages.areas_page(edit app)
+    pages.show(edit app)
     ui.separator()
     if app.save_problem is some(problem) { ui.label(problem, style: alarm) }
     ui.label(app.notice, style: Style { color: :cyan })
@@ -29,6 +30,13 @@ pub fn show(edit app: App, now: Moment) {
 
   if ui.is_pressed(:char('q'), help: "quit") { ui.quit() }
   if app.entry is not none { entry_dialog(edit app) }
+}
+
+fn tab(edit app: App, page: Page) {
+  ui.row(width: :fit, () => {
+    ui.label(" {page.key} {page.title} ", style: Style { reverse: page == app.page })
+    if ui.is_pressed(:char(page.key)) or ui.is_clicked() { app.page = page }
+  })
 }
 
 fn entry_dialog(edit app: App) {
