@@ -9,6 +9,7 @@ import ./sheet { Sheet, Time }
 pub table Page | key: Char | title: Str {
   areas        | '1'       | "Areas"
   leaders      | '2'       | "Leaders"
+  searches     | '3'       | "Searches"
 }
 
 pub type App {
@@ -18,6 +19,7 @@ pub type App {
   pub page: Page = :areas,
   pub selected_place: Size = 0,
   pub selected_leader: Size = 0,
+  pub selected_search: Size = 0,
   // The form that's open.
   pub entry: Entry? = none,
   // What was done last.
@@ -54,18 +56,22 @@ pub fn App.time_text(self, moment: Moment) -> Text {
 // Saves the open form and closes it, or else marks its first mistake.
 pub fn App.submit(edit self) {
   edit open = @entry else return
-  (changed, notice) = open.applied_to(@outlook.sheet) catch mistake {
+  (changed, notice) = open.applied_to(@outlook.sheet, @outlook.minute) catch mistake {
     open.mistake = mistake
     return
   }
 
-  match open.subject {
-    :area(at) => @selected_place = at else (changed.areas.size - 1)
-    :leader(at) => @selected_leader = at else (changed.leaders.size - 1)
-  }
-
+  (subject, before) = (open.subject, @outlook)
   @entry = none
   @change(changed, notice)
+  match subject {
+    :area(at) => @selected_place = at else before.sheet.areas.size
+    :leader(at) => @selected_leader = at else before.sheet.leaders.size
+    :search(at, area) => {
+      @selected_search = at else before.sheet.searches.size
+      @notice += " It was {before.odds.now.text(area)}, and is {@outlook.odds.now.text(area)}."
+    }
+  }
 }
 
 fn App.change(edit self, take changed: Sheet, take notice: Text) {

@@ -1,10 +1,10 @@
 // The form for each thing on a sheet: what it asks, and what saving it does.
 import ./form { Field, Mistake, Reader }
 import ./notation { minutes_text }
-import ./sheet { Area, Estimate, Leader, Sheet, off_map_name }
+import ./sheet { Area, Estimate, Leader, Search, Sheet, Time, off_map_name }
 
 // Each has the position of what's being changed, or none if it's new.
-pub type Subject = area(Size?) | leader(Size?)
+pub type Subject = area(Size?) | leader(Size?) | search(at: Size?, area: Size)
 
 pub data Entry { subject: Subject, title: Text, fields: List<Field>, mistake: Mistake? = none }
 
@@ -53,14 +53,36 @@ pub fn Entry.for_leader(current: Sheet, at: Size?) -> Entry {
   Entry { subject: :leader(at), title, fields }
 }
 
+// The chance starts blank, since it's the party's report that counts and not what was expected.
+pub fn Entry.for_new_search(current: Sheet, area: Size, party: Text?) -> Entry {
+  search_entry(current, none, area, none, party)
+}
+
+pub fn Entry.for_search(current: Sheet, at: Size) -> Entry {
+  search = current.searches[at]
+  search_entry(current, at, search.area, "{search.detection}", search.searched_by)
+}
+
+fn search_entry(current: Sheet, at: Size?, area: Size, detection: Text?, party: Text?) -> Entry {
+  Entry {
+    subject: :search(at, area),
+    title: "Nobody was found in {current.areas[area].name}",
+    fields: [
+      field("Spot %", "chance they'd have seen someone", detection),
+      field("Searched by", "optional", party),
+    ],
+  }
+}
+
 fn field(label: Str, hint: Str, text: Text?) -> Field { Field { label, hint, text: text else "" } }
 
 // Returns the sheet with this entry made, and a line that says what was done.
-pub fn Entry.applied_to(self, current: Sheet) -> (Sheet, Text) {
+pub fn Entry.applied_to(self, current: Sheet, minute: Time) -> (Sheet, Text) {
   var changed = current, reader = Reader.new(@fields)
   notice = match @subject {
     :area(at) => enter_area(edit changed, at, edit reader)
     :leader(at) => enter_leader(edit changed, at, edit reader)
+    :search(at, area) => enter_search(edit changed, at, area, minute, edit reader)
   }
 
   (changed, notice)
@@ -90,6 +112,25 @@ fn enter_leader(edit changed: Sheet, at: Size?, edit reader: Reader) -> Text {
   leader = Leader { name, estimates: read_estimates(changed.place_count(), edit reader) }
   if at is some(index) { changed.replace_leader(index, leader) } else { changed.add_leader(leader) }
   "Entered {name}'s estimates."
+}
+
+fn enter_search(
+  edit changed: Sheet,
+  at: Size?,
+  area: Size,
+  minute: Time,
+  edit reader: Reader,
+) -> Text {
+  detection = reader.number(0, 100)
+  searched_by = reader.optional_name()
+  if at is some(index) {
+    changed.replace_search(index, Search { ..changed.searches[index], detection, searched_by })
+  } else {
+    changed.add_search(Search { area, detection, searched_by, recorded: minute })
+  }
+
+  name = changed.areas[area].name
+  if detection == 100 { "A perfect search rules out {name}." } else { "Nobody found in {name}." }
 }
 
 fn read_estimates(count: Size, edit reader: Reader) -> List<Estimate> {

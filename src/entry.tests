@@ -43,3 +43,21 @@ test "a leader's estimates are entered, and can be changed" {
   expect desk.press("e\r\x157\x13").contains("Ridge 50.0% 70.0% 60.0%")
   expect desk.press("1").contains("80% 60.0% 60.0%")
 }
+
+test "an empty search is recorded for the selected area, and can be corrected" {
+  var desk = Desk.new(samples.valley())
+  expect desk.press("\x1b[Br\x13").contains("from 0 to 100")
+  expect desk.press("50\rAlpha\r").contains("Nobody found in Forest. It was 30.0%, and is 17.6%.")
+  expect desk.press("3").contains("09:00 Forest Alpha 50%")
+
+  desk.now += 1h
+  screen = desk.press("e\x15100\x13")
+  expect screen.contains("09:00 Forest Alpha 100%")
+  expect screen.contains("A perfect search rules out Forest. It was 17.6%, and is 0.0%.")
+}
+
+test "off the map can't be searched" {
+  var desk = Desk.new(samples.valley())
+  _ = desk.press("\x1b[B".repeat(each(3, 4)) + "r")
+  expect desk.app.entry is none
+}

@@ -27,6 +27,12 @@ pub fn Reader.name(edit self, taken: [Text]) -> Name {
   name
 }
 
+pub fn Reader.optional_name(edit self) -> Name? {
+  text = @text()
+  if text.is_empty() { return none }
+  Name.of(text) else fail @mistake("Type a name on one line, or leave it blank.")
+}
+
 pub fn Reader.number(edit self, low: Int, high: Int) -> Int {
   claim if succeeds { low <= result <= high }
 

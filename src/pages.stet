@@ -28,6 +28,13 @@ const area_columns = [
   ui.TableColumn { title: "", width: :fixed(bar_width) },
 ]
 
+const search_columns = [
+  ui.TableColumn { title: "Recorded", width: :fixed(16) },
+  ui.TableColumn { title: "Area" },
+  ui.TableColumn { title: "Searched by" },
+  figures("Spot", 4),
+]
+
 fn figures(title: Str, width: Size) -> ui.TableColumn {
   ui.TableColumn { title, width: :fixed(width), align: :right }
 }
@@ -50,10 +57,13 @@ fn is_edit_pressed() -> Bool {
   ui.is_pressed(:char('e'), help: "edit") or ui.is_pressed(:enter)
 }
 
+fn is_record_pressed() -> Bool { ui.is_pressed(:char('r'), help: "record empty search") }
+
 pub fn show(edit app: App) {
   match app.page {
     :areas => areas_page(edit app)
     :leaders => leaders_page(edit app)
+    :searches => searches_page(edit app)
   }
 }
 
@@ -73,6 +83,9 @@ fn areas_page(edit app: App) {
   place = app.selected_place
   if place >= app.outlook.sheet.areas.size { return }
   if is_edit_pressed() { app.entry = Entry.for_area(app.outlook.sheet, place) }
+  if is_record_pressed() {
+    app.entry = Entry.for_new_search(app.outlook.sheet, place, none)
+  }
 }
 
 // The row after the last place has the totals.
@@ -165,4 +178,31 @@ fn leaders_table(outlook: Outlook, chosen: Size, selected_place: Size, width: Si
     figure = if is_total { shown[column - 1].total_text() } else { shown[column - 1].text(place) }
     ui.label(figure, style: style, align: :right)
   })
+}
+
+fn searches_page(edit app: App) {
+  count = app.outlook.sheet.searches.size
+  app.selected_search = show_table("searches", search_columns, count, app.selected_search, at => {
+    search = app.outlook.sheet.searches[at]
+    area = app.outlook.sheet.areas[search.area]
+    Row {
+      cells: [
+        app.time_text(search.recorded),
+        area.name,
+        search.searched_by else "",
+        "{search.detection}%",
+      ],
+    }
+  })
+
+  if count == 0 {
+    return ui.label(
+      "To record an empty search, select its area on page 1 and press r.",
+      style: hint_style,
+    )
+  }
+
+  if is_edit_pressed() {
+    app.entry = Entry.for_search(app.outlook.sheet, app.selected_search)
+  }
 }

@@ -112,3 +112,9 @@ pub fn Sheet.add_search(edit self, take search: Search) {
 
   @searches.push(search)
 }
+
+pub fn Sheet.replace_search(edit self, at: Size, take search: Search) {
+  require search.area < @areas.size
+
+  @searches[at] = search
+}
