@@ -9,7 +9,8 @@ import ./sheet { Sheet, Time }
 pub table Page | key: Char | title: Str {
   areas        | '1'       | "Areas"
   leaders      | '2'       | "Leaders"
-  searches     | '3'       | "Searches"
+  parties      | '3'       | "Parties"
+  searches     | '4'       | "Searches"
 }
 
 pub type App {
@@ -19,6 +20,7 @@ pub type App {
   pub page: Page = :areas,
   pub selected_place: Size = 0,
   pub selected_leader: Size = 0,
+  pub selected_party: Size = 0,
   pub selected_search: Size = 0,
   // The form that's open.
   pub entry: Entry? = none,
@@ -56,7 +58,7 @@ pub fn App.time_text(self, moment: Moment) -> Text {
 // Saves the open form and closes it, or else marks its first mistake.
 pub fn App.submit(edit self) {
   edit open = @entry else return
-  (changed, notice) = open.applied_to(@outlook.sheet, @outlook.minute) catch mistake {
+  (changed, notice) = open.applied_to(@outlook.sheet, @zone, @outlook.minute) catch mistake {
     open.mistake = mistake
     return
   }
@@ -67,6 +69,7 @@ pub fn App.submit(edit self) {
   match subject {
     :area(at) => @selected_place = at else before.sheet.areas.size
     :leader(at) => @selected_leader = at else before.sheet.leaders.size
+    :party(at) => @selected_party = at else before.sheet.parties.size
     :search(at, area) => {
       @selected_search = at else before.sheet.searches.size
       @notice += " It was {before.odds.now.text(area)}, and is {@outlook.odds.now.text(area)}."

@@ -1,10 +1,11 @@
 // The form for each thing on a sheet: what it asks, and what saving it does.
+import zone { Zone }
 import ./form { Field, Mistake, Reader }
-import ./notation { minutes_text }
-import ./sheet { Area, Estimate, Leader, Search, Sheet, Time, off_map_name }
+import ./notation { full_time_text, minutes_text }
+import ./sheet { Area, Estimate, Leader, Party, Search, Sheet, Time, off_map_name }
 
 // Each has the position of what's being changed, or none if it's new.
-pub type Subject = area(Size?) | leader(Size?) | search(at: Size?, area: Size)
+pub type Subject = area(Size?) | leader(Size?) | party(Size?) | search(at: Size?, area: Size)
 
 pub data Entry { subject: Subject, title: Text, fields: List<Field>, mistake: Mistake? = none }
 
@@ -53,6 +54,29 @@ pub fn Entry.for_leader(current: Sheet, at: Size?) -> Entry {
   Entry { subject: :leader(at), title, fields }
 }
 
+pub fn Entry.for_party(current: Sheet, at: Size?, local: Zone, minute: Time) -> Entry {
+  party = at.map(index => current.parties[index])
+  free_from = party.map(it => it.busy_until(minute)) else none
+  Entry {
+    subject: :party(at),
+    title: if at is none { "New party" } else { "Change a party" },
+    fields: [
+      field("Name", "", party.map(it => it.name)),
+      field(
+        "Back before",
+        "cutoff: 17:30 or tomorrow 02:00",
+        party.map(it => full_time_text(it.cutoff, local)),
+      ),
+      field(
+        "Free from",
+        "blank if it can leave base now",
+        free_from.map(it => full_time_text(it, local)),
+      ),
+      field("Time taken %", "of areas' times, 125 is slower", "{party?.pace else 100}"),
+    ],
+  }
+}
+
 // The chance starts blank, since it's the party's report that counts and not what was expected.
 pub fn Entry.for_new_search(current: Sheet, area: Size, party: Text?) -> Entry {
   search_entry(current, none, area, none, party)
@@ -77,11 +101,12 @@ fn search_entry(current: Sheet, at: Size?, area: Size, detection: Text?, party: 
 fn field(label: Str, hint: Str, text: Text?) -> Field { Field { label, hint, text: text else "" } }
 
 // Returns the sheet with this entry made, and a line that says what was done.
-pub fn Entry.applied_to(self, current: Sheet, minute: Time) -> (Sheet, Text) {
+pub fn Entry.applied_to(self, current: Sheet, local: Zone, minute: Time) -> (Sheet, Text) {
   var changed = current, reader = Reader.new(@fields)
   notice = match @subject {
     :area(at) => enter_area(edit changed, at, edit reader)
     :leader(at) => enter_leader(edit changed, at, edit reader)
+    :party(at) => enter_party(edit changed, at, local, minute, edit reader)
     :search(at, area) => enter_search(edit changed, at, area, minute, edit reader)
   }
 
@@ -112,6 +137,30 @@ fn enter_leader(edit changed: Sheet, at: Size?, edit reader: Reader) -> Text {
   leader = Leader { name, estimates: read_estimates(changed.place_count(), edit reader) }
   if at is some(index) { changed.replace_leader(index, leader) } else { changed.add_leader(leader) }
   "Entered {name}'s estimates."
+}
+
+fn enter_party(
+  edit changed: Sheet,
+  at: Size?,
+  local: Zone,
+  minute: Time,
+  edit reader: Reader,
+) -> Text {
+  name = reader.name(others(changed.parties.map(party => party.name), at))
+  cutoff = reader.deadline(local, minute)
+  party = Party {
+    name,
+    cutoff,
+    free_from: reader.optional_start(local, minute),
+    pace: reader.number(10, 1000),
+  }
+
+  if at is some(index) { changed.replace_party(index, party) } else { changed.add_party(party) }
+  if cutoff <= minute {
+    "Entered {name}, but its cutoff has already passed."
+  } else {
+    "Entered {name}."
+  }
 }
 
 fn enter_search(

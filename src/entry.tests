@@ -48,7 +48,7 @@ test "an empty search is recorded for the selected area, and can be corrected" {
   var desk = Desk.new(samples.valley())
   expect desk.press("\x1b[Br\x13").contains("from 0 to 100")
   expect desk.press("50\rAlpha\r").contains("Nobody found in Forest. It was 30.0%, and is 17.6%.")
-  expect desk.press("3").contains("09:00 Forest Alpha 50%")
+  expect desk.press("4").contains("09:00 Forest Alpha 50%")
 
   desk.now += 1h
   screen = desk.press("e\x15100\x13")
@@ -60,4 +60,18 @@ test "off the map can't be searched" {
   var desk = Desk.new(samples.valley())
   _ = desk.press("\x1b[B".repeat(each(3, 4)) + "r")
   expect desk.app.entry is none
+}
+
+test "a party is entered with its cutoff, and can be changed" {
+  var desk = Desk.new(samples.valley())
+  expect desk.press("3aAlpha\r5pm\x13").contains("Type a time such as 17:30")
+  expect desk.press("\x1517:00\r2:00\x13").contains("That time has passed")
+  expect desk.press("\x1514:00\r\r").contains("Alpha 100% 14:00 17:00 Forest")
+  expect desk.press("e\r\r\r\x15150\r").contains("Alpha 150% 14:00 17:00 no open area fits in time")
+
+  // The next morning, saving the form as it is doesn't move the cutoff to that day.
+  desk.now += 24h
+  screen = desk.press("e\x13")
+  expect screen.contains("Alpha 150% now 7 Jan 17:00 its cutoff has passed")
+  expect screen.contains("its cutoff has already passed")
 }

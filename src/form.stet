@@ -1,11 +1,14 @@
 // A form's fields as they were typed, and the checks that turn them into values.
 import unicode
+import zone { Zone }
 import ./notation
-import ./sheet { Minutes, Name }
+import ./sheet { Minutes, Name, Time }
 
 pub data Field { label: Text, hint: Text = "", text: Text = "" }
 
 pub data Mistake { field: Size, message: Text }
+
+const time_help = "Type a time such as 17:30, tomorrow 02:00 or 2027-01-08 02:00."
 
 // Takes a form's fields in order.
 pub type Reader { fields: [Field], next: Size = 0 }
@@ -45,4 +48,21 @@ pub fn Reader.minutes(edit self, least: Int) -> Minutes {
 
   if notation.parse_minutes(@text()) is some(minutes) and minutes >= least { return minutes }
   fail @mistake("Type a time such as 45 or 1h30, from {least}m up to a week.")
+}
+
+pub fn Reader.deadline(edit self, local: Zone, minute: Time) -> Time {
+  notation.parse_time(@text(), local, minute, :earlier) else fail @mistake(time_help)
+}
+
+// A time that has passed is refused. It's likely a slip for the afternoon or for tomorrow, and
+// would free a party too soon.
+pub fn Reader.optional_start(edit self, local: Zone, minute: Time) -> Time? {
+  text = @text()
+  if text.is_empty() { return none }
+  start = notation.parse_time(text, local, minute, :later) else fail @mistake(time_help)
+  if start < minute {
+    fail @mistake("That time has passed. Leave it blank if they're free now.")
+  }
+
+  start
 }

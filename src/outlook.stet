@@ -48,6 +48,17 @@ pub fn Outlook.planned_for(self, party: Size) -> Assignment? {
   @plan.first_where(assignment => assignment.party == party)
 }
 
+// Says why a party has no assignment in the plan.
+pub fn Outlook.idle_reason(self, party: Size) -> Text {
+  if @sheet.parties[party].cutoff <= @minute {
+    "its cutoff has passed"
+  } else if @ranked.any(assignment => assignment.party == party) {
+    "others cover its areas"
+  } else {
+    "no open area fits in time"
+  }
+}
+
 // Pairs parties with areas so that their chances per hour add up to the most. Just going down the
 // ranking could give away the one area that a party with an early cutoff can still reach.
 fn propose_areas(sheet: Sheet, chances: Odds, ranked: [Assignment]) -> List<u32?> {

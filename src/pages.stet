@@ -28,6 +28,14 @@ const area_columns = [
   ui.TableColumn { title: "", width: :fixed(bar_width) },
 ]
 
+const party_columns = [
+  ui.TableColumn { title: "Party" },
+  figures("Takes", 5),
+  figures("Free from", 12),
+  figures("Back before", 12),
+  ui.TableColumn { title: "Next", width: :fixed(26) },
+]
+
 const search_columns = [
   ui.TableColumn { title: "Recorded", width: :fixed(16) },
   ui.TableColumn { title: "Area" },
@@ -63,6 +71,7 @@ pub fn show(edit app: App) {
   match app.page {
     :areas => areas_page(edit app)
     :leaders => leaders_page(edit app)
+    :parties => parties_page(edit app)
     :searches => searches_page(edit app)
   }
 }
@@ -178,6 +187,39 @@ fn leaders_table(outlook: Outlook, chosen: Size, selected_place: Size, width: Si
     figure = if is_total { shown[column - 1].total_text() } else { shown[column - 1].text(place) }
     ui.label(figure, style: style, align: :right)
   })
+}
+
+fn parties_page(edit app: App) {
+  count = app.outlook.sheet.parties.size
+  app.selected_party =
+    show_table("parties", party_columns, count, app.selected_party, at => party_row(app, at))
+
+  if count == 0 {
+    ui.label("Press a to add a search party and its cutoff.", style: hint_style)
+  }
+
+  if ui.is_pressed(:char('a'), help: "add") { open_party(edit app, none) }
+  if count > 0 and is_edit_pressed() { open_party(edit app, app.selected_party) }
+}
+
+fn open_party(edit app: App, at: Size?) {
+  app.entry = Entry.for_party(app.outlook.sheet, at, app.zone, app.outlook.minute)
+}
+
+fn party_row(app: App, at: Size) -> Row {
+  party = app.outlook.sheet.parties[at]
+  free: Text = if party.busy_until(app.outlook.minute) is some(time) {
+    app.time_text(time)
+  } else {
+    "now"
+  }
+
+  cells: List<Text> = [party.name, "{party.pace}%", free, app.time_text(party.cutoff)]
+  if app.outlook.planned_for(at) is some(assignment) {
+    Row { cells: cells + [app.outlook.sheet.areas[assignment.area].name] }
+  } else {
+    Row { cells: cells + [app.outlook.idle_reason(at)], style: hint_style }
+  }
 }
 
 fn searches_page(edit app: App) {

@@ -1,6 +1,6 @@
 import ./desk { Desk }
 import ./samples
-import ./sheet { Leader }
+import ./sheet { Leader, Party }
 
 test "the areas are listed with their chances, then off the map and the totals" {
   var valley = samples.valley()
@@ -38,4 +38,13 @@ test "the arrows reach leaders who don't fit on the screen" {
   expect desk.press("2").contains("Area Pemba Sita No. 3 No. 4 Consensus")
   expect desk.press("\x1b[D").contains("Area No. 9 Consensus")
   expect desk.press("\x1b[C").contains("Leader 1 of 9: Pemba")
+}
+
+test "a party whose only area went to another says so" {
+  var valley = samples.valley()
+  valley.add_party(Party { ..samples.party("Alpha", samples.at(11, 30)), pace: 90 })
+  valley.add_party(samples.party("Bravo", samples.at(11, 30)))
+  var desk = Desk.new(valley)
+  expect desk.press("3")
+    .contains("Alpha 90% now 11:30 Forest\nBravo 100% now 11:30 others cover its areas")
 }

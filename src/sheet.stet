@@ -70,6 +70,10 @@ pub fn is_name(text: Str) -> Bool {
   not unicode.trim(text).is_empty() and not text.char_list().any(char => char.is_unsafe_to_print())
 }
 
+pub fn Party.busy_until(self, minute: Time) -> Time? {
+  if @free_from is some(free) and free > minute { free } else { none }
+}
+
 pub fn Sheet.new() -> Sheet { Sheet {} }
 
 // The walker is in exactly one *place*: one of the areas, or else off the map, which comes last.
@@ -106,6 +110,8 @@ pub fn Sheet.replace_leader(edit self, at: Size, take leader: Leader) {
 }
 
 pub fn Sheet.add_party(edit self, take party: Party) { @parties.push(party) }
+
+pub fn Sheet.replace_party(edit self, at: Size, take party: Party) { @parties[at] = party }
 
 pub fn Sheet.add_search(edit self, take search: Search) {
   require search.area < @areas.size
