@@ -11,6 +11,7 @@ pub table Page | key: Char | title: Str {
   leaders      | '2'       | "Leaders"
   parties      | '3'       | "Parties"
   searches     | '4'       | "Searches"
+  next         | '5'       | "Next"
 }
 
 pub type App {
@@ -22,6 +23,7 @@ pub type App {
   pub selected_leader: Size = 0,
   pub selected_party: Size = 0,
   pub selected_search: Size = 0,
+  pub selected_assignment: Size = 0,
   // The form that's open.
   pub entry: Entry? = none,
   // What was done last.

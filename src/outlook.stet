@@ -48,6 +48,12 @@ pub fn Outlook.planned_for(self, party: Size) -> Assignment? {
   @plan.first_where(assignment => assignment.party == party)
 }
 
+// Counts the pairs of a party and an area that aren't ranked because they'd be back too late.
+pub fn Outlook.too_late_count(self) -> Size {
+  open_areas = @odds.weights[..@sheet.areas.size].count(weight => not weight.is_zero())
+  open_areas * @sheet.parties.size - @ranked.size
+}
+
 // Says why a party has no assignment in the plan.
 pub fn Outlook.idle_reason(self, party: Size) -> Text {
   if @sheet.parties[party].cutoff <= @minute {

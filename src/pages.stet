@@ -43,6 +43,17 @@ const search_columns = [
   figures("Spot", 4),
 ]
 
+const assignment_columns = [
+  figures("", 6),
+  ui.TableColumn { title: "Party" },
+  ui.TableColumn { title: "Area" },
+  figures("Per hour", 8),
+  figures("Success", 7),
+  figures("Takes", 6),
+  figures("Back at", 12),
+  figures("Spare", 6),
+]
+
 fn figures(title: Str, width: Size) -> ui.TableColumn {
   ui.TableColumn { title, width: :fixed(width), align: :right }
 }
@@ -73,6 +84,7 @@ pub fn show(edit app: App) {
     :leaders => leaders_page(edit app)
     :parties => parties_page(edit app)
     :searches => searches_page(edit app)
+    :next => next_page(edit app)
   }
 }
 
@@ -246,5 +258,58 @@ fn searches_page(edit app: App) {
 
   if is_edit_pressed() {
     app.entry = Entry.for_search(app.outlook.sheet, app.selected_search)
+  }
+}
+
+fn next_page(edit app: App) {
+  count = app.outlook.ranked.size
+  app.selected_assignment = show_table(
+    "next",
+    assignment_columns,
+    count,
+    app.selected_assignment,
+    at => { assignment_row(app, at) },
+  )
+
+  late = app.outlook.too_late_count()
+  if late > 0 {
+    ui.label(
+      "{late.with_noun("assignment", "assignments")} left out, as the party wouldn't be back before its cutoff.",
+      style: hint_style,
+    )
+  } else if count == 0 {
+    ui.label(
+      "An assignment needs a party (page 3) and an area that isn't ruled out.",
+      style: hint_style,
+    )
+  }
+
+  chosen = app.outlook.ranked.get(app.selected_assignment) else return
+  ui.label(
+    "* The plan: one area for each party, with the most chance per hour in all.",
+    style: Style { dim: true },
+  )
+  if is_record_pressed() {
+    party = app.outlook.sheet.parties[chosen.party]
+    app.entry = Entry.for_new_search(app.outlook.sheet, chosen.area, party.name)
+  }
+}
+
+fn assignment_row(app: App, at: Size) -> Row {
+  (current, chances, assignment) = (app.outlook.sheet, app.outlook.odds, app.outlook.ranked[at])
+  party = current.parties[assignment.party]
+  is_planned = app.outlook.plan.has(assignment)
+  Row {
+    cells: [
+      if is_planned { "* {at + 1}" } else { "{at + 1}" },
+      party.name,
+      current.areas[assignment.area].name,
+      assignment.rate_text(current, chances),
+      assignment.success_text(current, chances),
+      minutes_text(assignment.trip.minutes()),
+      app.time_text(assignment.trip.back),
+      minutes_text((party.cutoff - assignment.trip.back) / 1m),
+    ],
+    style: if is_planned { Style { color: :green, bold: true } } else { Style {} },
   }
 }

@@ -48,3 +48,30 @@ test "a party whose only area went to another says so" {
   expect desk.press("3")
     .contains("Alpha 90% now 11:30 Forest\nBravo 100% now 11:30 others cover its areas")
 }
+
+test "the assignments are ranked, and the plan's are starred" {
+  var desk = Desk.new(samples.valley_with_parties())
+  screen = desk.press("5")
+  expect screen.contains("""
+    Party Area Per hour Success Takes Back at Spare
+    1 Alpha Forest 7.50% 15.00% 2h00 11:00 6h00
+    * 2 Bravo Forest 7.50% 15.00% 2h00 11:00 30m
+    * 3 Alpha Ridge 6.40% 32.00% 5h00 14:00 3h00
+    4 Alpha Gorge 3.33% 10.00% 3h00 12:00 5h00
+    """)
+  expect screen.contains("2 assignments left out")
+}
+
+test "an assignment leaves the screen as soon as it's too late, with no key pressed" {
+  var desk = Desk.new(samples.valley_with_parties())
+  desk.now += 29m + 59s
+  expect desk.press("5").contains("Bravo Forest")
+  desk.now += 1s
+  expect not desk.press("").contains("Bravo")
+}
+
+test "recording an assignment's search ranks the rest again" {
+  var desk = Desk.new(samples.valley_with_parties())
+  expect desk.press("5\x1b[Br50\r\r").contains("* 1 Alpha Ridge 7.53% 37.65%")
+  expect desk.press("4").contains("09:00 Forest Bravo 50%")
+}

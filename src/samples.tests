@@ -88,3 +88,11 @@ pub fn rate(valley: Sheet, weights: [Nat], who: Size, goal: Size) -> F64 {
   hours = F64(trip_minutes(valley.parties[who], valley.areas[goal])) / 60.0
   chance * F64(valley.areas[goal].expected_detection) / 100.0 / hours
 }
+
+// At 09:00, Alpha can reach every area, and Bravo only the forest.
+pub fn valley_with_parties() -> Sheet {
+  var staffed = valley()
+  staffed.add_party(party("Alpha", at(17, 0)))
+  staffed.add_party(party("Bravo", at(11, 30)))
+  staffed
+}
