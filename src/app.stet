@@ -14,6 +14,8 @@ pub table Page | key: Char | title: Str {
   next         | '5'       | "Next"
 }
 
+pub type Item = area(Size) | leader(Size) | party(Size) | search(Size)
+
 pub type App {
   // The app is copied before each event, which a Frozen makes cheap.
   pub readonly outlook: Frozen<Outlook>,
@@ -26,6 +28,8 @@ pub type App {
   pub selected_assignment: Size = 0,
   // The form that's open.
   pub entry: Entry? = none,
+  // What will be deleted if the coordinator confirms it.
+  pub readonly removal: Item? = none,
   // What was done last.
   pub notice: Text = "",
   pub readonly is_saved: Bool = true,
@@ -77,6 +81,45 @@ pub fn App.submit(edit self) {
       @notice += " It was {before.odds.now.text(area)}, and is {@outlook.odds.now.text(area)}."
     }
   }
+}
+
+pub fn App.describe(self, item: Item) -> Text {
+  current = @outlook.sheet
+  match item {
+    :area(at) => "the area {current.areas[at].name}"
+    :leader(at) => "{current.leaders[at].name}'s estimates"
+    :party(at) => "the party {current.parties[at].name}"
+    :search(at) => {
+      search = current.searches[at]
+      "the {search.detection}% search of {current.areas[search.area].name}"
+    }
+  }
+}
+
+pub fn App.ask_to_remove(edit self, item: Item) {
+  if item is :area(at) and @outlook.sheet.search_count(at) > 0 {
+    @notice = "That area has been searched. Delete its searches first, on page 4."
+  } else {
+    @removal = item
+  }
+}
+
+pub fn App.cancel_removal(edit self) { @removal = none }
+
+pub fn App.confirm_removal(edit self) {
+  item = @removal.take() else return
+  var changed = copy @outlook.sheet
+  match item {
+    :area(at) => changed.remove_area(at)
+    :leader(at) => {
+      changed.remove_leader(at)
+      @selected_leader = max(at - 1, 0)
+    }
+    :party(at) => changed.remove_party(at)
+    :search(at) => changed.remove_search(at)
+  }
+
+  @change(changed, "Deleted {@describe(item)}.")
 }
 
 fn App.change(edit self, take changed: Sheet, take notice: Text) {

@@ -76,6 +76,8 @@ fn is_edit_pressed() -> Bool {
   ui.is_pressed(:char('e'), help: "edit") or ui.is_pressed(:enter)
 }
 
+fn is_delete_pressed() -> Bool { ui.is_pressed(:char('d'), help: "delete") }
+
 fn is_record_pressed() -> Bool { ui.is_pressed(:char('r'), help: "record empty search") }
 
 pub fn show(edit app: App) {
@@ -104,6 +106,7 @@ fn areas_page(edit app: App) {
   place = app.selected_place
   if place >= app.outlook.sheet.areas.size { return }
   if is_edit_pressed() { app.entry = Entry.for_area(app.outlook.sheet, place) }
+  if is_delete_pressed() { app.ask_to_remove(:area(place)) }
   if is_record_pressed() {
     app.entry = Entry.for_new_search(app.outlook.sheet, place, none)
   }
@@ -169,6 +172,7 @@ fn leaders_page(edit app: App) {
   })
 
   if is_edit_pressed() { app.entry = Entry.for_leader(app.outlook.sheet, at) }
+  if is_delete_pressed() { app.ask_to_remove(:leader(at)) }
   if ui.is_pressed(:left, help: "previous") { app.selected_leader = (at + count - 1) % count }
   if ui.is_pressed(:right, help: "next") { app.selected_leader = (at + 1) % count }
 }
@@ -212,6 +216,7 @@ fn parties_page(edit app: App) {
 
   if ui.is_pressed(:char('a'), help: "add") { open_party(edit app, none) }
   if count > 0 and is_edit_pressed() { open_party(edit app, app.selected_party) }
+  if count > 0 and is_delete_pressed() { app.ask_to_remove(:party(app.selected_party)) }
 }
 
 fn open_party(edit app: App, at: Size?) {
@@ -259,6 +264,8 @@ fn searches_page(edit app: App) {
   if is_edit_pressed() {
     app.entry = Entry.for_search(app.outlook.sheet, app.selected_search)
   }
+
+  if is_delete_pressed() { app.ask_to_remove(:search(app.selected_search)) }
 }
 
 fn next_page(edit app: App) {

@@ -97,6 +97,21 @@ pub fn Sheet.add_area(edit self, take area: Area, estimates: [Estimate]) {
 
 pub fn Sheet.replace_area(edit self, at: Size, take area: Area) { @areas[at] = area }
 
+pub fn Sheet.remove_area(edit self, at: Size) {
+  require at < @areas.size and @searches.all(search => search.area != at)
+
+  // Each search still belongs to the area that was searched.
+  claim @searches.size == old @searches.size and every i in 0..@searches.size {
+    @areas[@searches[i].area] == (old @areas)[(old @searches)[i].area]
+  }
+
+  _ = @areas.remove(at)
+  for edit leader in @leaders { _ = leader.estimates.remove(at) }
+  for edit search in @searches {
+    if search.area > at { search.area -= 1 }
+  }
+}
+
 pub fn Sheet.add_leader(edit self, take leader: Leader) {
   require leader.estimates.size == @place_count()
 
@@ -109,9 +124,13 @@ pub fn Sheet.replace_leader(edit self, at: Size, take leader: Leader) {
   @leaders[at] = leader
 }
 
+pub fn Sheet.remove_leader(edit self, at: Size) { _ = @leaders.remove(at) }
+
 pub fn Sheet.add_party(edit self, take party: Party) { @parties.push(party) }
 
 pub fn Sheet.replace_party(edit self, at: Size, take party: Party) { @parties[at] = party }
+
+pub fn Sheet.remove_party(edit self, at: Size) { _ = @parties.remove(at) }
 
 pub fn Sheet.add_search(edit self, take search: Search) {
   require search.area < @areas.size
@@ -124,3 +143,5 @@ pub fn Sheet.replace_search(edit self, at: Size, take search: Search) {
 
   @searches[at] = search
 }
+
+pub fn Sheet.remove_search(edit self, at: Size) { _ = @searches.remove(at) }

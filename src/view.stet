@@ -1,7 +1,7 @@
 // What surrounds each page of the screen, and the keys that work on all of them.
 import extra/term_ui as ui
 import extra/tui { Style }
-import ./app { App, Page }
+import ./app { App, Item, Page }
 import ./entry { Entry }
 import ./pages
 
@@ -30,12 +30,22 @@ pub fn show(edit app: App, now: Moment) {
 
   if ui.is_pressed(:char('q'), help: "quit") { ui.quit() }
   if app.entry is not none { entry_dialog(edit app) }
+  if app.removal is some(item) { removal_dialog(edit app, item) }
 }
 
 fn tab(edit app: App, page: Page) {
   ui.row(width: :fit, () => {
     ui.label(" {page.key} {page.title} ", style: Style { reverse: page == app.page })
     if ui.is_pressed(:char(page.key)) or ui.is_clicked() { app.page = page }
+  })
+}
+
+fn removal_dialog(edit app: App, item: Item) {
+  ui.dialog("removal", "Delete", () => {
+    ui.text("Delete {app.describe(item)}? This can't be undone.")
+    if ui.is_pressed(:char('y'), help: "delete") { app.confirm_removal() }
+    if ui.is_pressed(:escape, help: "keep") or ui.is_pressed(:char('n')) { app.cancel_removal() }
+    ui.key_help()
   })
 }
 

@@ -7,3 +7,51 @@ test "the clock follows the time" {
   desk.now += 90s
   expect desk.press("").contains("Thu 7 Jan 09:01") and desk.app.outlook.minute == samples.at(9, 1)
 }
+
+test "nothing is deleted without a y" {
+  var desk = Desk.new(samples.valley_with_parties())
+  expect desk.press(each("1", "2", "3") + "d").contains("Delete ")
+  _ = desk.press(each("n", "\x1b") + "y")
+  expect desk.app.outlook.sheet == samples.valley_with_parties() and desk.app.is_saved
+}
+
+test "a leader or a party is deleted" {
+  var desk = Desk.new(samples.valley_with_parties())
+  expect desk.press("2\x1b[Cdy").contains("Area Pemba Consensus\nRidge 50.0% 50.0%")
+  expect desk.press("3dy").contains("Deleted the party Alpha.")
+  expect desk.app.outlook.sheet.parties.map(party => party.name) == ["Bravo"]
+}
+
+test "an area goes with its estimates, and searches stay with their own areas" {
+  var valley = samples.valley()
+  valley.add_search(samples.search(2, 50))
+  var desk = Desk.new(valley)
+  expect desk.press("dy4").contains("08:00 Gorge 50%")
+  expect desk.app.outlook.sheet.leaders[1].estimates == [4, 2, 1]
+}
+
+test "an area that was searched stays until its searches are deleted" {
+  var valley = samples.valley()
+  valley.add_search(samples.search(0, 50))
+  var desk = Desk.new(valley)
+  expect desk.press("dy").contains("Delete its searches first")
+  expect desk.press("4dy1").contains("80% 40.0% 40.0%")
+  expect desk.press("dy").contains("Deleted the area Ridge.")
+}
+
+// Single keys, and then whole forms, since single keys would seldom fill one in.
+const steps: List<Text> = [
+  "1", "2", "3", "4", "5", "a", "e", "d", "y", "r", "\r", "\t", "\x13", "\x15", "\x1b",
+  "\x1b[A", "\x1b[B", "\x1b[C", "\x1b[D", "\x1b[F", "dy", "r99\x13", "r100\x13",
+  "1aLake\r5\r5\r5\r5\r5\r5\r", "2aDawa\r1\r2\r3\r4\r", "3aCharlie\r13:00\x13",
+]
+
+test "no keys break the screen, at any size" (presses: List<(u8, u8)>, width: u8, height: u8) {
+  var desk = Desk.new(samples.valley_with_parties())
+  desk.session.resize((width, height % 40))
+  for (choice, minutes) in presses.first_items(40) {
+    desk.now += 1m * (minutes % 16)
+    _ = desk.press(steps[choice % steps.size])
+    expect desk.app.outlook.ranked.all(assignment => assignment.trip.leave >= desk.now)
+  }
+}
