@@ -12,6 +12,7 @@ pub table Page | key: Char | title: Str {
   parties      | '3'       | "Parties"
   searches     | '4'       | "Searches"
   next         | '5'       | "Next"
+  briefing     | '6'       | "Briefing"
 }
 
 pub type Item = area(Size) | leader(Size) | party(Size) | search(Size)

@@ -1,7 +1,8 @@
-// The screen's pages. Each is a table, with keys that act on its selected row.
+// The screen's pages. Most are a table, with keys that act on its selected row.
 import extra/term_ui as ui
 import extra/tui { Style }
 import ./app { App }
+import ./briefing { briefing }
 import ./entry { Entry }
 import ./notation { minutes_text }
 import ./odds { leader_shares }
@@ -87,6 +88,7 @@ pub fn show(edit app: App) {
     :parties => parties_page(edit app)
     :searches => searches_page(edit app)
     :next => next_page(edit app)
+    :briefing => briefing_page(app)
   }
 }
 
@@ -319,4 +321,10 @@ fn assignment_row(app: App, at: Size) -> Row {
     ],
     style: if is_planned { Style { color: :green, bold: true } } else { Style {} },
   }
+}
+
+fn briefing_page(app: App) {
+  text = briefing(app.outlook.value, app.zone)
+  lines = text.lines()
+  ui.scroll_list("briefing", lines.size, at => ui.text(lines[at]))
 }

@@ -75,3 +75,9 @@ test "recording an assignment's search ranks the rest again" {
   expect desk.press("5\x1b[Br50\r\r").contains("* 1 Alpha Ridge 7.53% 37.65%")
   expect desk.press("4").contains("09:00 Forest Bravo 50%")
 }
+
+test "the briefing is on a page that scrolls" {
+  var desk = Desk.new(samples.valley_with_parties())
+  expect desk.press("6").contains("ASSIGNMENTS ┃\nBravo: search Forest ┃")
+  expect desk.press("\x1b[F").contains("None so far.")
+}

@@ -1,0 +1,107 @@
+// The briefing, as plain text for the screen or for paper.
+import unicode
+import zone { Zone }
+import ./notation { minutes_text, time_text }
+import ./outlook { Outlook }
+import ./ranking { Assignment }
+
+// How many assignments outside the plan are listed, for comparison.
+const alternative_count = 5
+
+pub fn briefing(outlook: Outlook, local: Zone) -> Text {
+  sections: List<Text> = [
+    local.format("SEARCH BRIEFING, %A %-d %B %Y, %H:%M (UTC%:z)\n", outlook.minute),
+    section("ASSIGNMENTS", orders(outlook, local), "There are no parties."),
+    "WHERE THE WALKER MAY BE\n{chances(outlook)}",
+    section("NEXT BEST", alternatives(outlook, local), "Nothing else fits before a cutoff."),
+    section("EMPTY SEARCHES", searches(outlook, local), "None so far."),
+  ]
+  sections.join("\n")
+}
+
+fn section(title: Str, body: Str, if_empty: Str) -> Text {
+  if body.is_empty() { "{title}\n{if_empty}\n" } else { "{title}\n{body}" }
+}
+
+fn orders(outlook: Outlook, local: Zone) -> Text {
+  var blocks = outlook.plan.map(assignment => order(outlook, assignment, local))
+  for at, party in outlook.sheet.parties {
+    if outlook.planned_for(at) is none {
+      blocks.push("{party.name}: no assignment, as {outlook.idle_reason(at)}.\n")
+    }
+  }
+
+  blocks.join("\n")
+}
+
+// Paper doesn't notice time passing, so this also says when it's too late to set out or to stay.
+fn order(outlook: Outlook, assignment: Assignment, local: Zone) -> Text {
+  (current, trip, now) = (outlook.sheet, assignment.trip, outlook.minute)
+  (party, area) = (current.parties[assignment.party], current.areas[assignment.area])
+  spare = party.cutoff - trip.back
+  times = [trip.leave, trip.arrive, trip.start_back, trip.back, party.cutoff].map(
+    moment => time_text(moment, local, now)
+  )
+  success = assignment.success_text(current, outlook.odds)
+  """
+    {party.name}: search {area.name}
+      Leave {times[0]}, arrive {times[1]}, start back {times[2]}, at base {times[3]}.
+      CUTOFF {times[4]}. Only set out before {time_text(trip.leave + spare, local, now)}.
+      Start back before {time_text(trip.start_back + spare, local, now)}, finished or not.
+      Chance of success {success}, or {assignment.rate_text(current, outlook.odds)} per hour.
+      Afterward, report the chance that you'd have spotted someone: ____%
+
+    """
+}
+
+fn chances(outlook: Outlook) -> Text {
+  (current, start, now) = (outlook.sheet, outlook.odds.start, outlook.odds.now)
+  var rows: List<List<Text>> = [["Area", "Start", "Now"]]
+  for place in 0..current.place_count() {
+    rows.push([current.place_name(place), start.text(place), now.text(place)])
+  }
+
+  rows.push(["Total", start.total_text(), now.total_text()])
+  source: Text = if current.leaders.is_empty() {
+    "No leader has estimated yet, so every place started equal."
+  } else {
+    "Estimated by {current.leaders.map(leader => leader.name).join(", ")}."
+  }
+
+  "{unicode.format_table(rows, [:left, :right, :right])}{source}\n"
+}
+
+fn alternatives(outlook: Outlook, local: Zone) -> Text {
+  current = outlook.sheet
+  var rows: List<List<Text>> = [["Party", "Area", "Per hour", "Success", "Takes", "Back at"]]
+  for assignment in outlook.ranked {
+    if rows.size > alternative_count { break }
+    if outlook.plan.has(assignment) { continue }
+    rows.push([
+      current.parties[assignment.party].name,
+      current.areas[assignment.area].name,
+      assignment.rate_text(current, outlook.odds),
+      assignment.success_text(current, outlook.odds),
+      minutes_text(assignment.trip.minutes()),
+      time_text(assignment.trip.back, local, outlook.minute),
+    ])
+  }
+
+  if rows.size == 1 { return "" }
+  unicode.format_table(rows, [:left, :left, :right, :right, :right, :right])
+}
+
+fn searches(outlook: Outlook, local: Zone) -> Text {
+  if outlook.sheet.searches.is_empty() { return "" }
+  var rows: List<List<Text>> = [["Recorded", "Area", "Spot", "Searched by"]]
+  for search in outlook.sheet.searches {
+    rows.push([
+      time_text(search.recorded, local, outlook.minute),
+      outlook.sheet.areas[search.area].name,
+      "{search.detection}%",
+      search.searched_by else "",
+    ])
+  }
+
+  unicode.format_table(rows, [:left, :left, :right])
+}

@@ -1,0 +1,69 @@
+import ./samples { Exercise, at }
+import ./sheet { Sheet }
+
+type Figure = Decimal(8)
+
+test "a briefing has each party's orders, the chances, the alternatives and the searches" {
+  var valley = samples.valley_with_parties()
+  valley.add_party(samples.party("Charlie", at(10, 0)))
+  valley.add_search(samples.search(0, 50))
+  nepal = zone.parse_posix("NPT-5:45") else panic("that's a zone")
+  expect briefing(Outlook.of(valley, at(9, 15)), nepal) == """
+    SEARCH BRIEFING, Thursday 7 January 2027, 15:00 (UTC+05:45)
+
+    ASSIGNMENTS
+    Bravo: search Forest
+      Leave 15:00, arrive 15:30, start back 16:30, at base 17:00.
+      CUTOFF 17:15. Only set out before 15:15.
+      Start back before 16:45, finished or not.
+      Chance of success 18.75%, or 9.38% per hour.
+      Afterward, report the chance that you'd have spotted someone: ____%
+
+    Alpha: search Gorge
+      Leave 15:00, arrive 16:00, start back 17:00, at base 18:00.
+      CUTOFF 22:45. Only set out before 19:45.
+      Start back before 21:45, finished or not.
+      Chance of success 12.50%, or 4.17% per hour.
+      Afterward, report the chance that you'd have spotted someone: ____%
+
+    Charlie: no assignment, as no open area fits in time.
+
+    WHERE THE WALKER MAY BE
+    Area          Start     Now
+    Ridge         40.0%   25.0%
+    Forest        30.0%   37.5%
+    Gorge         20.0%   25.0%
+    Off the map   10.0%   12.5%
+    Total        100.0%  100.0%
+    Estimated by Pemba, Sita.
+
+    NEXT BEST
+    Party  Area    Per hour  Success  Takes  Back at
+    Alpha  Forest     9.38%   18.75%   2h00    17:00
+    Alpha  Ridge      4.00%   20.00%   5h00    20:00
+
+    EMPTY SEARCHES
+    Recorded  Area   Spot  Searched by
+    13:45     Ridge   50%
+
+    """
+}
+
+test "an empty sheet's briefing says what's missing" {
+  text = briefing(Outlook.of(Sheet.new(), at(9, 0)), Zone.new_utc())
+  expect text.contains(each("There are no parties.", "No leader has estimated", "None so far."))
+}
+
+test "the printed percentages total exactly 100" (exercise: Exercise) {
+  text = chances(Outlook.of(exercise.sheet(), at(9, 0)))
+  rows = text.lines().filter(line => line.ends_with("%") and not line.starts_with("Total"))
+  expect rows.size == exercise.areas.size + 1
+
+  from_end = each(1, 2)
+  total = rows.sum(row => {
+    words = row.words().list()
+    Figure.read(words[words.size - from_end].trim_suffix("%")) else panic("it's a number")
+  })
+
+  expect total == 100
+}
