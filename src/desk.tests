@@ -17,8 +17,10 @@ pub fn Desk.new(take sheet: Sheet) -> Desk {
 // Returns the screen after these keys, with each line's runs of spaces reduced to one.
 pub fn Desk.press(edit self, keys: Str) -> Text {
   @session.send_keys(keys, uses_alt: false)
-  frame =
-    @session.render((edit provider) => with ui.View = edit provider { view.show(edit @app, @now) })
+  frame = @session.render((edit provider) => with ui.View = edit provider {
+    _ = view.show(edit @app, @now)
+  })
+
   screen = frame.text()
   screen.lines().map(line => line.words().list().join(" ")).join("\n")
 }

@@ -32,4 +32,11 @@ pub fn load(folder: Path) -> Sheet? {
 
 pub fn save(folder: Path, current: Sheet) { io.save("{folder}/sheet.json", to_json(current)) }
 
+// Returns the file that the briefing is in.
+pub fn save_briefing(folder: Path, text: Str) -> Path {
+  file: Path = "{folder}/briefing.txt"
+  io.save(file, text)
+  file
+}
+
 pub fn to_json(current: Sheet) -> Text { json.pretty(json.encode(current)) + "\n" }

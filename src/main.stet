@@ -1,4 +1,4 @@
-// searchsheet FOLDER
+// searchsheet FOLDER [--briefing]
 //
 // Shows the search sheet that's kept in FOLDER, and saves it there as it changes.
 import cli
@@ -6,16 +6,19 @@ import io
 import screen_io { ScreenIo }
 import system
 import terminal
-import zone
+import zone { Zone }
 import extra/term_ui as ui
-import ./app { App }
+import ./app { App, minute_of }
+import ./briefing { briefing }
 import ./folder { Failure }
+import ./outlook { Outlook }
 import ./sheet { Sheet }
 import ./view
 
 // Keeps track of where a missing walker is likely to be, and of where to search next.
 data Options {
   folder: cli.File,  // where the exercise is kept, which is made if it's new
+  briefing: Bool,    // print the briefing and exit
 }
 
 Options is cli.Cli { folder as "FOLDER" }
@@ -38,11 +41,28 @@ fn autosave(path: Path, edit app: App) {
   }
 }
 
+fn print_to_file(path: Path, edit app: App) {
+  file = folder.save_briefing(path, briefing(app.outlook.value, app.zone)) catch e {
+    app.notice = "The briefing wasn't printed: {e}"
+    return
+  }
+
+  app.notice = "Printed the briefing of {app.time_text(app.outlook.minute)} to {file.display()}"
+}
+
+// This needs no lock, so it works while the sheet is open on another terminal.
+fn print_to_output(path: Path, local: Zone, now: Moment) {
+  saved = folder.load(path) else fail Failure { message: "there's no sheet in that folder" }
+  io.write_stdout(briefing(Outlook.of(saved, minute_of(now)), local)) catch e {
+    fail Failure { message: "can't print the briefing: {e}" }
+  }
+}
+
 // Takes over the terminal, runs the view until it ends, and then puts the terminal back.
 fn run_on_screen(path: Path, edit app: App) -> ui.Ending {
   (ending, received) = terminal.full_screen(time_to_stop, screen => with ScreenIo = screen.io() {
     ui.run(edit app, (edit draft, edit provider) => with ui.View = edit provider {
-      view.show(edit draft, Clock.now())
+      if view.show(edit draft, Clock.now()) { print_to_file(path, edit draft) }
       autosave(path, edit draft)
     })
   }) catch e {
@@ -57,6 +77,11 @@ fn run_on_screen(path: Path, edit app: App) -> ui.Ending {
 fn run(options: Options) -> u8 {
   path = options.folder.path()
   local = zone.local(system.time_zone()) catch e { fail Failure { message: "{e}" } }
+  if options.briefing {
+    print_to_output(path, local, Clock.now())
+    return 0
+  }
+
   _lock = folder.claim_folder(path)
   var app = App.new(folder.load(path) else Sheet.new(), local, Clock.now())
   ending = run_on_screen(path, edit app)

@@ -52,3 +52,28 @@ test "a save that failed is made once the disk has room" {
     expect running.wait_for_exit(1s) == 0
   })
 }
+
+test "p prints the briefing to a file, and --briefing prints it while the sheet is open" {
+  scenarios.run(main.main, autostart: false, () => {
+    missing = run_command("drill --briefing")
+    expect missing.exit_code == 1 and missing.stderr.contains("there's no sheet")
+
+    running = start_command("drill", has_terminal: true)
+    running.type_text(add_ridge + "3aAlpha\r17:00\x13p")
+    expect shows(running, "to drill/briefing.txt")
+    wait(1s)
+    printed = run_command("drill --briefing")
+    expect printed.exit_code == 0 and printed.stdout.contains("Alpha: search Ridge")
+    expect read_file("drill/briefing.txt") == printed.stdout
+
+    set_disk_fault(:full)
+    running.type_text("p")
+    expect shows(running, "The briefing wasn't printed")
+    set_disk_fault(:ok)
+    running.type_text("q")
+    expect running.wait_for_exit(1s) == 0
+
+    wait(6h)
+    expect run_command("drill --briefing").stdout.contains("Alpha: no assignment")
+  })
+}

@@ -8,7 +8,8 @@ import ./pages
 const alarm = Style { color: :red, bold: true }
 
 // This runs again after every key or timer, so change the state only inside a handler.
-pub fn show(edit app: App, now: Moment) {
+// Returns true if the coordinator asked for the briefing to be printed.
+pub fn show(edit app: App, now: Moment) -> Bool {
   // The timer's only job is to make the view run again.
   _ = ui.every("clock", 1s)
   app.set_time(now)
@@ -28,9 +29,11 @@ pub fn show(edit app: App, now: Moment) {
     ui.key_help()
   })
 
+  wants_print = ui.is_pressed(:char('p'), help: "print briefing")
   if ui.is_pressed(:char('q'), help: "quit") { ui.quit() }
   if app.entry is not none { entry_dialog(edit app) }
   if app.removal is some(item) { removal_dialog(edit app, item) }
+  wants_print
 }
 
 fn tab(edit app: App, page: Page) {
