@@ -21,6 +21,8 @@ pub type App {
   // The app is copied before each event, which a Frozen makes cheap.
   pub readonly outlook: Frozen<Outlook>,
   pub readonly zone: Zone,
+  // True if the time isn't the real one.
+  pub has_exercise_clock: Bool = false,
   pub page: Page = :areas,
   pub selected_place: Size = 0,
   pub selected_leader: Size = 0,

@@ -1,4 +1,4 @@
-// searchsheet FOLDER [--briefing]
+// searchsheet FOLDER [--briefing] [--at TIME]
 //
 // Shows the search sheet that's kept in FOLDER, and saves it there as it changes.
 import cli
@@ -11,6 +11,7 @@ import extra/term_ui as ui
 import ./app { App, minute_of }
 import ./briefing { briefing }
 import ./folder { Failure }
+import ./notation
 import ./outlook { Outlook }
 import ./sheet { Sheet }
 import ./view
@@ -19,9 +20,10 @@ import ./view
 data Options {
   folder: cli.File,  // where the exercise is kept, which is made if it's new
   briefing: Bool,    // print the briefing and exit
+  at: Text?,         // for a tabletop exercise, start the clock at 09:00 or "2027-01-07 09:00"
 }
 
-Options is cli.Cli { folder as "FOLDER" }
+Options is cli.Cli { folder as "FOLDER", at as "--at TIME" }
 
 // How long the program has to finish after a signal such as SIGTERM.
 const time_to_stop = 5s
@@ -59,10 +61,10 @@ fn print_to_output(path: Path, local: Zone, now: Moment) {
 }
 
 // Takes over the terminal, runs the view until it ends, and then puts the terminal back.
-fn run_on_screen(path: Path, edit app: App) -> ui.Ending {
+fn run_on_screen(path: Path, clock_shift: Duration, edit app: App) -> ui.Ending {
   (ending, received) = terminal.full_screen(time_to_stop, screen => with ScreenIo = screen.io() {
     ui.run(edit app, (edit draft, edit provider) => with ui.View = edit provider {
-      if view.show(edit draft, Clock.now()) { print_to_file(path, edit draft) }
+      if view.show(edit draft, Clock.now() + clock_shift) { print_to_file(path, edit draft) }
       autosave(path, edit draft)
     })
   }) catch e {
@@ -77,14 +79,23 @@ fn run_on_screen(path: Path, edit app: App) -> ui.Ending {
 fn run(options: Options) -> u8 {
   path = options.folder.path()
   local = zone.local(system.time_zone()) catch e { fail Failure { message: "{e}" } }
+  now = Clock.now()
+  var start = now
+  if options.at is some(typed) {
+    start = notation.parse_time(typed, local, now, :later) else return cli.report(
+      cli.invalid("searchsheet", "--at takes a time such as 09:00 or 2027-01-07 09:00")
+    )
+  }
+
   if options.briefing {
-    print_to_output(path, local, Clock.now())
+    print_to_output(path, local, start)
     return 0
   }
 
   _lock = folder.claim_folder(path)
-  var app = App.new(folder.load(path) else Sheet.new(), local, Clock.now())
-  ending = run_on_screen(path, edit app)
+  var app = App.new(folder.load(path) else Sheet.new(), local, start)
+  app.has_exercise_clock = options.at is not none
+  ending = run_on_screen(path, start - now, edit app)
   save_changes(path, edit app) catch e {
     Console.print(folder.to_json(app.outlook.sheet))
     fail Failure { message: "can't save the sheet, so it's printed above: {e}" }

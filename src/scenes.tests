@@ -77,3 +77,18 @@ test "p prints the briefing to a file, and --briefing prints it while the sheet 
     expect run_command("drill --briefing").stdout.contains("Alpha: no assignment")
   })
 }
+
+test "--at starts an exercise's clock, which runs on from there" {
+  scenarios.run(main.main, autostart: false, () => {
+    expect run_command("drill --at noon").exit_code == 2
+
+    running = start_command("drill --at 13:30", has_terminal: true)
+    running.type_text(add_ridge + "3aAlpha\r17:00\x13")
+    expect shows(running, "Exercise 13:30") and shows(running, "Ridge")
+    wait(30m)
+    expect shows(running, "Exercise 14:00") and shows(running, "no open area fits in time")
+    running.type_text("q")
+    expect running.wait_for_exit(1s) == 0
+    expect run_command("drill --briefing --at 13:59").stdout.contains("at base 16:59")
+  })
+}

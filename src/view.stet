@@ -18,7 +18,8 @@ pub fn show(edit app: App, now: Moment) -> Bool {
     ui.row(() => {
       for page in Page.all { tab(edit app, page) }
       ui.spacer()
-      ui.label(app.zone.format("%a %-d %b %H:%M", now), style: Style { bold: true })
+      pattern = if app.has_exercise_clock { "Exercise %H:%M" } else { "%a %-d %b %H:%M" }
+      ui.label(app.zone.format(pattern, now), style: Style { bold: true })
     })
 
     ui.separator()
