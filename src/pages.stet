@@ -5,7 +5,7 @@ import ./app { App }
 import ./briefing { briefing }
 import ./entry { Entry }
 import ./notation { minutes_text }
-import ./odds { leader_shares }
+import ./odds { Odds, leader_shares }
 import ./outlook { Outlook }
 import ./shares { Shares }
 import ./sheet { Area }
@@ -17,25 +17,29 @@ const hint_style = Style { color: :yellow }
 const bar_width = 12
 const leader_width = 10
 
-const area_columns = [
-  ui.TableColumn { title: "Area" },
-  figures("There", 5),
-  figures("Search", 6),
-  figures("Back", 5),
-  figures("Spot", 4),
-  figures("Swept", 5),
-  figures("Start", 7),
-  figures("Now", 7),
-  ui.TableColumn { title: "", width: :fixed(bar_width) },
-]
+fn area_columns(chances: Odds) -> List<ui.TableColumn> {
+  [
+    ui.TableColumn { title: "Area" },
+    figures("There", 5),
+    figures("Search", 6),
+    figures("Back", 5),
+    figures("Spot", 4),
+    figures("Swept", 5),
+    figures("Start", chances.start.total_text().size),
+    figures("Now", chances.now.total_text().size),
+    ui.TableColumn { title: "", width: :fixed(bar_width) },
+  ]
+}
 
-const party_columns = [
-  ui.TableColumn { title: "Party" },
-  figures("Takes", 5),
-  figures("Free from", 12),
-  figures("Back before", 12),
-  ui.TableColumn { title: "Next", width: :fixed(26) },
-]
+fn party_columns(time_width: Size) -> List<ui.TableColumn> {
+  [
+    ui.TableColumn { title: "Party" },
+    figures("Takes", 5),
+    figures("Free from", time_width),
+    figures("Back before", time_width),
+    ui.TableColumn { title: "Next", width: :fixed(26) },
+  ]
+}
 
 const search_columns = [
   ui.TableColumn { title: "Recorded", width: :fixed(16) },
@@ -44,19 +48,29 @@ const search_columns = [
   figures("Spot", 4),
 ]
 
-const assignment_columns = [
-  figures("", 6),
-  ui.TableColumn { title: "Party" },
-  ui.TableColumn { title: "Area" },
-  figures("Per hour", 8),
-  figures("Success", 7),
-  figures("Takes", 6),
-  figures("Back at", 12),
-  figures("Spare", 6),
-]
+fn assignment_columns(time_width: Size) -> List<ui.TableColumn> {
+  [
+    figures("", 6),
+    ui.TableColumn { title: "Party", width: :weighted(2) },
+    ui.TableColumn { title: "Area", width: :weighted(3) },
+    figures("Per hour", 8),
+    figures("Success", 7),
+    figures("Takes", 6),
+    figures("Back at", time_width),
+    figures("Spare", 6),
+  ]
+}
 
 fn figures(title: Str, width: Size) -> ui.TableColumn {
-  ui.TableColumn { title, width: :fixed(width), align: :right }
+  ui.TableColumn { title, width: :fixed(max(width, title.size)), align: :right }
+}
+
+// Times only need room for a date if some party's are on another day.
+fn widest_time(app: App) -> Size {
+  times =
+    app.outlook.sheet.parties.flat_map(party => [party.cutoff, party.free_from else party.cutoff])
+  widest = times.map(time => app.time_text(time).size).max() else 0
+  if widest > "17:00".size { max(widest, "17 Jan 17:00".size) } else { widest }
 }
 
 // Returns the row that's selected now.
@@ -94,9 +108,13 @@ pub fn show(edit app: App) {
 
 fn areas_page(edit app: App) {
   row_count = app.outlook.sheet.place_count() + 1
-  app.selected_place = show_table("areas", area_columns, row_count, app.selected_place, place => {
-    area_row(app.outlook.value, place)
-  })
+  app.selected_place = show_table(
+    "areas",
+    area_columns(app.outlook.odds),
+    row_count,
+    app.selected_place,
+    place => { area_row(app.outlook.value, place) },
+  )
 
   if app.outlook.sheet.areas.is_empty() {
     ui.label("Divide the valley into areas. Press a to add the first.", style: hint_style)
@@ -209,8 +227,13 @@ fn leaders_table(outlook: Outlook, chosen: Size, selected_place: Size, width: Si
 
 fn parties_page(edit app: App) {
   count = app.outlook.sheet.parties.size
-  app.selected_party =
-    show_table("parties", party_columns, count, app.selected_party, at => party_row(app, at))
+  app.selected_party = show_table(
+    "parties",
+    party_columns(widest_time(app)),
+    count,
+    app.selected_party,
+    at => party_row(app, at),
+  )
 
   if count == 0 {
     ui.label("Press a to add a search party and its cutoff.", style: hint_style)
@@ -274,7 +297,7 @@ fn next_page(edit app: App) {
   count = app.outlook.ranked.size
   app.selected_assignment = show_table(
     "next",
-    assignment_columns,
+    assignment_columns(widest_time(app)),
     count,
     app.selected_assignment,
     at => { assignment_row(app, at) },

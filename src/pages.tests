@@ -81,3 +81,21 @@ test "the briefing is on a page that scrolls" {
   expect desk.press("6").contains("ASSIGNMENTS ┃\nBravo: search Forest ┃")
   expect desk.press("\x1b[F").contains("None so far.")
 }
+
+test "columns widen for more decimal places, and for a date" {
+  var valley = samples.valley()
+  for n in 0..12 {
+    valley.add_area(samples.area("Gully {n}"), [1, 1])
+    for _ in 0..3 { valley.add_search(samples.search(3 + n, 99)) }
+  }
+
+  valley.add_party(Party {
+    ..samples.party("Alpha", samples.at(400 * 24, 0)),
+    free_from: samples.at(23, 0),
+  })
+
+  var desk = Desk.new(valley)
+  expect desk.press("").contains("Total 100.0% 100.000%")
+  expect desk.press("3").contains("23:00 2028-02-11 00:00")
+  expect desk.press("5").contains("2h00 8 Jan 01:00")
+}
