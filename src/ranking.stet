@@ -16,13 +16,45 @@ pub spec fn is_sound(assignment: Assignment, sheet: Sheet, minute: Time) -> Bool
     and assignment.trip.back < sheet.parties[assignment.party].cutoff
 }
 
+spec fn is_covered(
+  ranked: [Assignment],
+  party: Int,
+  area: Int,
+  sheet: Sheet,
+  chances: Odds,
+  minute: Time,
+) -> Bool {
+  chances.weights[area].value() == 0
+    or not fits(sheet.parties[party], sheet.areas[area], minute)
+    or any assignment in ranked { assignment.party == party and assignment.area == area }
+}
+
 // The best comes first. Equals stay in the order of the parties, and then of the areas.
 pub fn rank(sheet: Sheet, chances: Odds, minute: Time) -> List<Assignment> {
+  require chances.weights.size == sheet.place_count()
+
   claim every assignment in result { is_sound(assignment, sheet, minute) }
+
+  // Nothing that fits is hidden, unless its area is ruled out.
+  claim every party in 0..sheet.parties.size {
+    every area in 0..sheet.areas.size { is_covered(result, party, area, sheet, chances, minute) }
+  }
 
   var ranked = List<Assignment>()
   for party in 0..sheet.parties.size {
+    invariant every done in 0..party {
+      every area in 0..sheet.areas.size { is_covered(ranked, done, area, sheet, chances, minute) }
+    }
+
     for area in 0..sheet.areas.size {
+      invariant every done in 0..party {
+        every other in 0..sheet.areas.size {
+          is_covered(ranked, done, other, sheet, chances, minute)
+        }
+      }
+
+      invariant every done in 0..area { is_covered(ranked, party, done, sheet, chances, minute) }
+
       if chances.weights[area].is_zero() { continue }
       trip = Trip.plan(sheet.parties[party], sheet.areas[area], minute) else continue
       ranked.push(Assignment { party, area, trip })
