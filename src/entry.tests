@@ -17,7 +17,7 @@ test "an area is changed in place, and may keep its name" {
 
 test "a mistake keeps the form open, at that field" {
   var desk = Desk.new(samples.bare_valley())
-  expect desk.press("aLake\r10\r0\r10\r50\r").contains("from 1m up to a week")
+  expect desk.press("aLake\r10\r0\r10\r50\r").contains("1m to a week")
   expect desk.app.outlook.sheet.areas.size == 3
   expect desk.press("\x1525\x13").contains("Lake 10m 25m 10m 50%")
 }
@@ -37,7 +37,7 @@ test "Escape drops a form, and q is just a letter in one" {
 
 test "a leader's estimates are entered, and can be changed" {
   var desk = Desk.new(samples.bare_valley())
-  expect desk.press("2aPemba\r5\r2\r2\r0\r").contains("from 1 to 100")
+  expect desk.press("2aPemba\r5\r2\r2\r0\r").contains("number, 1 to 100")
   expect desk.press("\x151\r").contains("Ridge 50.0% 50.0%")
   expect desk.press("aSita\r1\r1\r1\r1\r").contains("Ridge 50.0% 25.0% 37.5%")
   expect desk.press("e\r\x157\x13").contains("Ridge 50.0% 70.0% 60.0%")
@@ -46,7 +46,7 @@ test "a leader's estimates are entered, and can be changed" {
 
 test "an empty search is recorded for the selected area, and can be corrected" {
   var desk = Desk.new(samples.valley())
-  expect desk.press("\x1b[Br\x13").contains("from 0 to 100")
+  expect desk.press("\x1b[Br\x13").contains("number, 0 to 100")
   expect desk.press("50\rAlpha\r").contains("Nobody found in Forest. It was 30.0%, and is 17.6%.")
   expect desk.press("4").contains("09:00 Forest Alpha 50%")
 
@@ -64,8 +64,8 @@ test "off the map can't be searched" {
 
 test "a party is entered with its cutoff, and can be changed" {
   var desk = Desk.new(samples.valley())
-  expect desk.press("3aAlpha\r5pm\x13").contains("Type a time such as 17:30")
-  expect desk.press("\x1517:00\r2:00\x13").contains("That time has passed")
+  expect desk.press("3aAlpha\r5pm\x13").contains("Type 17:30 or")
+  expect desk.press("\x1517:00\r2:00\x13").contains("That's past")
   expect desk.press("\x1514:00\r\r").contains("Alpha 100% 14:00 17:00 Forest")
   expect desk.press("e\r\r\r\x15150\r").contains("Alpha 150% 14:00 17:00 no open area fits in time")
 
@@ -74,4 +74,12 @@ test "a party is entered with its cutoff, and can be changed" {
   screen = desk.press("e\x13")
   expect screen.contains("Alpha 150% now 7 Jan 17:00 its cutoff has passed")
   expect screen.contains("its cutoff has already passed")
+}
+
+test "a mistake is in view in a form that's taller than the screen" {
+  var valley = samples.valley()
+  for n in 0..60 { valley.add_area(samples.area("Gully {n}"), [1, 1]) }
+  var desk = Desk.new(valley)
+  _ = desk.press("2e" + "\r".repeat(10) + "x" + "\r".repeat(40))
+  expect desk.press("\x13").contains("Gully 6 1x Type a whole number, 1 to 100.")
 }

@@ -6,9 +6,10 @@ import ./sheet { Minutes, Name, Time }
 
 pub data Field { label: Text, hint: Text = "", text: Text = "" }
 
+// The message takes the place of the hint, so keep both within 33 columns.
 pub data Mistake { field: Size, message: Text }
 
-const time_help = "Type a time such as 17:30, tomorrow 02:00 or 2027-01-08 02:00."
+const time_help = "Type 17:30 or tomorrow 02:00."
 
 // Takes a form's fields in order.
 pub type Reader { fields: [Field], next: Size = 0 }
@@ -33,21 +34,21 @@ pub fn Reader.name(edit self, taken: [Text]) -> Name {
 pub fn Reader.optional_name(edit self) -> Name? {
   text = @text()
   if text.is_empty() { return none }
-  Name.of(text) else fail @mistake("Type a name on one line, or leave it blank.")
+  Name.of(text) else fail @mistake("Type a name, or leave it blank.")
 }
 
 pub fn Reader.number(edit self, low: Int, high: Int) -> Int {
   claim if succeeds { low <= result <= high }
 
   if notation.parse_number(@text()) is some(number) and low <= number <= high { return number }
-  fail @mistake("Type a whole number from {low} to {high}.")
+  fail @mistake("Type a whole number, {low} to {high}.")
 }
 
 pub fn Reader.minutes(edit self, least: Int) -> Minutes {
   claim if succeeds { result >= least }
 
   if notation.parse_minutes(@text()) is some(minutes) and minutes >= least { return minutes }
-  fail @mistake("Type a time such as 45 or 1h30, from {least}m up to a week.")
+  fail @mistake("Type 45 or 1h30, {least}m to a week.")
 }
 
 pub fn Reader.deadline(edit self, local: Zone, minute: Time) -> Time {
@@ -60,9 +61,7 @@ pub fn Reader.optional_start(edit self, local: Zone, minute: Time) -> Time? {
   text = @text()
   if text.is_empty() { return none }
   start = notation.parse_time(text, local, minute, :later) else fail @mistake(time_help)
-  if start < minute {
-    fail @mistake("That time has passed. Leave it blank if they're free now.")
-  }
+  if start < minute { fail @mistake("That's past. Blank means now.") }
 
   start
 }

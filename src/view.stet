@@ -75,19 +75,19 @@ fn entry_dialog(edit app: App) {
   if app.entry?.mistake is some(mistake) { ui.focus(field_name(mistake.field)) }
 }
 
-// Returns true at Enter. A mistake is shown above its field, where it can't be scrolled away.
+// Returns true at Enter. A mistake is shown beside its field, where it can't be scrolled away.
 fn field_row(edit open: Entry, at: Size) -> Bool {
-  if open.mistake is some(mistake) and mistake.field == at {
-    ui.label(mistake.message, style: alarm)
-  }
-
   edit field = open.fields[at]
   var is_entered = false
   ui.row(gap: 1, () => {
     style = Style { bold: true, color: if ui.has_focus(field_name(at)) { :cyan } else { :usual } }
     ui.label(field.label, style: style, align: :right, width: :fixed(18))
     is_entered = ui.text_input(field_name(at), edit field.text, width: :fixed(21))
-    ui.label(field.hint, style: Style { dim: true }, width: :fill)
+    if open.mistake is some(mistake) and mistake.field == at {
+      ui.label(mistake.message, style: alarm, width: :fill)
+    } else {
+      ui.label(field.hint, style: Style { dim: true }, width: :fill)
+    }
   })
 
   is_entered
