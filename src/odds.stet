@@ -11,6 +11,7 @@ pub fn Odds.of(sheet: Sheet) -> Odds {
   claim result.weights.size == sheet.place_count()
   claim result.start.parts.size == sheet.place_count()
   claim result.now.parts.size == sheet.place_count()
+  claim result.weights == revised(consensus(sheet), sheet.searches)
 
   // A place is shown as 0% only if a perfect search has ruled it out, however often it's searched.
   claim every place in 0..sheet.place_count() {

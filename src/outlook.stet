@@ -37,6 +37,7 @@ const resolution: u32 = 1 << 30
 
 pub fn Outlook.of(take sheet: Sheet, minute: Time) -> Outlook {
   claim identical(result.sheet, sheet) and result.minute == minute
+  claim result.odds == Odds.of(sheet) and result.ranked == rank(sheet, result.odds, minute)
 
   chances = Odds.of(sheet)
   ranked = rank(sheet, chances, minute)
