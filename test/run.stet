@@ -29,6 +29,8 @@ fn main() {
   terminal = Exec.stream(child, :input) else panic("it has no terminal")
   var screen = tui.Pane.new(80, 24, 0)
   wait_for(terminal, edit screen, "Off the map")
+  terminal.add("aRidge\r60\r60\r60\r50\rr50\r\r".bytes)
+  wait_for(terminal, edit screen, "It was 50.0%, and is 33.3%.")
   terminal.add("q".bytes)
 
   // Read to the end, since it can't end while the terminal's buffer is full.
