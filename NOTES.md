@@ -18,3 +18,23 @@
 5. The assignment with the best chance of success per hour comes first, and none that fits is hidden.
 6. A briefing never sends one party to two areas, or two parties to one.
 7. What I entered is still there when I open the sheet again.
+
+## Other rules
+- A leader's estimates are from 1 to 100 and needn't total 100, as they're scaled. They're always
+  for the start, before any search. Changing one, or adding an area, applies every search again.
+- Until a leader has estimated, every place counts equally.
+- The walker is taken to stay put, and searches to be independent. Off the map can't be searched.
+- Rounding is by largest remainder, so two equal chances may differ in their last digit. A chance too
+  small to show is raised to one in the last digit, and more decimals appear when several are.
+- Every trip starts and ends at the base. A party's "time taken" (10% to 1000%) scales all three
+  legs, and each is rounded up to a minute. A leg is listed as at most a week.
+- The sheet doesn't track who is out. Give such a party a "free from" time, which can't be past.
+- The chance of success uses the area's expected chance of spotting someone, whichever party goes.
+- The plan has the most chance per hour over all parties, so it may pass over the top-ranked
+  assignment to leave that area for a party that can reach no other.
+- A time with no date is today's, even if it has passed. A cutoff never repeats on the next day.
+  Where clocks go back, a cutoff is the earlier of two like times, and "free from" the later.
+- Names are unique among areas, among leaders and among parties, whatever their case.
+- Deleting asks first. An area that has searches can't be deleted until they are.
+- Only one copy of the program can have a sheet open. A damaged sheet is refused and left alone. One
+  that can't be saved says so on the screen, and is printed on exit.

@@ -1,2 +1,76 @@
 # Mountain search probability sheet
-A search coordinator's table, in the terminal, of where a missing walker is likely to be.
+A search coordinator's table, in the terminal. Divide a valley into areas, and have each leader
+estimate where the missing walker is. After every empty search, enter the chance that the party would
+have spotted someone, and Bayes' rule moves the probability to the other areas and off the map. The
+sheet ranks the next assignments by chance of success per hour, and prints a briefing.
+
+```
+  1 Areas  2 Leaders  3 Parties  4 Searches  5 Next  6 Briefing  Exercise 09:00
+ ──────────────────────────────────────────────────────────────────────────────
+ Area                 There Search  Back Spot Swept  Start    Now
+ Kyanjin Ri trail      1h30   2h00   50m  70%    1×  27.9%  14.3% ███████▉
+ Lirung moraine        1h10   3h00  1h00  45%        17.1%  22.0% ████████████
+ Birch forest           25m   2h30   25m  35%        16.9%  21.7% ███████████▉
+ Tserko Ri             3h30   2h00  2h00  75%        15.5%  19.8% ██████████▉
+ River bank             20m   1h30   30m  60%    1×  10.7%   6.9% ███▉
+ Yak pastures           45m   1h00   40m  85%         4.5%   5.8% ███▎
+ Off the map                                          7.4%   9.5% █████▎
+ Total                                              100.0% 100.0%
+```
+
+## Running it
+`stet build` writes the program to tmp/main. It wants a terminal of 80 columns or more.
+
+    tmp/main tmp/drill               # opens the exercise in that folder, or starts one
+    tmp/main tmp/drill --briefing    # prints its briefing, to pipe to a printer
+
+The sheet is saved in the folder as it changes. Times follow the computer's clock and time zone. For
+a tabletop exercise, `--at` starts the clock at another time, as for this made-up one in Langtang:
+
+    cp -r example tmp/langtang
+    TZ=NPT-5:45 tmp/main tmp/langtang --at "2027-01-07 09:00"
+
+| Key | What it does |
+|-|-|
+| `1` | Areas: times to walk and search, the expected chance of spotting someone, and the chances now |
+| `2` | Leaders: their estimates side by side. Left and Right choose a leader |
+| `3` | Parties: each one's cutoff, pace and next area |
+| `4` | Searches: the empty searches so far, to correct or delete |
+| `5` | Next: the ranked assignments. A `*` marks the plan, which has one area for each party |
+| `6` | Briefing |
+| `a` `e` `d` | Add, edit or delete |
+| `r` | Record an empty search of the selected area, on page 1 or 5 |
+| `p` | Print the briefing to briefing.txt in the folder |
+| `q` | Quit |
+
+In a form, Enter or Tab goes to the next field, Ctrl-U clears one, and Enter on the last or Ctrl-S
+saves. Type lengths of time as `45` or `1h30`, and times as `17:30`, `tomorrow 02:00` or
+`2027-01-08 02:00`. Devanagari digits work too.
+
+## What's proved
+- Each column of chances totals exactly 100%, including off the map.
+- A place's chance is rounded to 0% if a search of it was entered as 100%, and never otherwise.
+- Searches change the starting chances exactly as Bayes' rule says, with nothing rounded.
+- For every assignment that's ranked or planned, the party can walk there, search and return before
+  its cutoff, leaving at any moment in the current minute, or when it's free. Every assignment that
+  fits is ranked, unless its area is ruled out.
+- Deleting an area leaves each search with the area that was searched.
+
+That the plan never uses a party or an area twice is checked each time that one is made.
+
+## What's only tested
+- Averaging the leaders' estimates, and that a rounded chance is within 0.2 points of the exact one.
+- The order of the ranking and its figures, and that no other plan has more chance per hour.
+- Reading what's typed, time zones, the screen and its clock, and the briefing's words and times.
+- Saving, including a full disk, a power cut and a second copy of the program.
+- Size: 200 areas, 40 parties and 2,000 searches take about a tenth of a second. The sheet is worked
+  out again at each change and each minute, so 1,000 areas and 10,000 searches pause for seconds.
+
+## The code
+| In src/ | What it has |
+|-|-|
+| sheet, folder | What was entered, and its files |
+| odds, shares | The consensus, Bayes' rule and rounding |
+| trip, ranking, outlook | Cutoffs, the ranking and the plan |
+| notation, form, entry | Reading what's typed, and the forms |
+| app, view, pages, briefing, main | The interface |
