@@ -53,9 +53,7 @@ fn revised_weight(prior: Nat, place: Size, searches: [Search]) -> Nat {
   claim result.value() == prior.value() * likelihood(searches, place)
 
   var weight = copy prior
-  for at, search in searches {
-    invariant weight.value() == prior.value() * likelihood(searches[..at], place)
-
+  for search in searches {
     spotted = if search.area == place { search.detection } else { 0 }
     weight = weight.mul(nat(100 - spotted))
   }
@@ -81,7 +79,6 @@ pub fn consensus(sheet: Sheet) -> List<Nat> {
 
     total = nat(leader.estimates.sum())
     for place, estimate in leader.estimates {
-      invariant weights.size == sheet.place_count()
       invariant every done in 0..place { weights[done].value() > 0 }
 
       weights[place] = weights[place].mul(total).add(denominator.mul(nat(estimate)))

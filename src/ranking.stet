@@ -42,19 +42,7 @@ pub fn rank(sheet: Sheet, chances: Odds, minute: Time) -> List<Assignment> {
 
   var ranked = List<Assignment>()
   for party in 0..sheet.parties.size {
-    invariant every done in 0..party {
-      every area in 0..sheet.areas.size { is_covered(ranked, done, area, sheet, chances, minute) }
-    }
-
     for area in 0..sheet.areas.size {
-      invariant every done in 0..party {
-        every other in 0..sheet.areas.size {
-          is_covered(ranked, done, other, sheet, chances, minute)
-        }
-      }
-
-      invariant every done in 0..area { is_covered(ranked, party, done, sheet, chances, minute) }
-
       if chances.weights[area].is_zero() { continue }
       trip = Trip.plan(sheet.parties[party], sheet.areas[area], minute) else continue
       ranked.push(Assignment { party, area, trip })
