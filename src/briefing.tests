@@ -1,7 +1,6 @@
+import ./model
 import ./samples { Exercise, at }
 import ./sheet { Sheet }
-
-type Figure = Decimal(8)
 
 test "a briefing has each party's orders, the chances, the alternatives and the searches" {
   var valley = samples.valley_with_parties()
@@ -54,16 +53,13 @@ test "an empty sheet's briefing says what's missing" {
   expect text.contains(each("There are no parties.", "No leader has estimated", "None so far."))
 }
 
-test "the printed percentages total exactly 100" (exercise: Exercise) {
-  text = chances(Outlook.of(exercise.sheet(), at(9, 0)))
+test "the printed percentages total exactly 100, and are the exact ones rounded" (
+  exercise: Exercise,
+) {
+  valley = exercise.sheet()
+  text = chances(Outlook.of(valley, at(9, 0)))
   rows = text.lines().filter(line => line.ends_with("%") and not line.starts_with("Total"))
   expect rows.size == exercise.areas.size + 1
-
-  from_end = each(1, 2)
-  total = rows.sum(row => {
-    words = row.words().list()
-    Figure.read(words[words.size - from_end].trim_suffix("%")) else panic("it's a number")
-  })
-
-  expect total == 100
+  expect model.is_column_of(model.column(text, valley, from_end: 2), model.consensus(valley))
+  expect model.is_column_of(model.column(text, valley, from_end: 1), model.posterior(valley))
 }

@@ -1,5 +1,6 @@
 import ./desk { Desk }
-import ./samples
+import ./model
+import ./samples { Exercise }
 import ./sheet { Leader, Party }
 
 test "the areas are listed with their chances, then off the map and the totals" {
@@ -98,4 +99,21 @@ test "columns widen for more decimal places, and for a date" {
   expect desk.press("").contains("Total 100.0% 100.000%")
   expect desk.press("3").contains("23:00 2028-02-11 00:00")
   expect desk.press("5").contains("2h00 8 Jan 01:00")
+}
+
+test "each column on the screen totals exactly 100, and is the exact chances rounded" (
+  exercise: Exercise,
+) {
+  valley = exercise.sheet()
+  var desk = Desk.new(valley)
+  areas = desk.press("1")
+  expect model.is_column_of(model.column(areas, valley, from_end: 2), model.consensus(valley))
+  expect model.is_column_of(model.column(areas, valley, from_end: 1), model.posterior(valley))
+
+  leaders = desk.press("2")
+  expect model.is_column_of(model.column(leaders, valley, from_end: 1), model.consensus(valley))
+  for at, leader in valley.leaders {
+    figures = model.column(leaders, valley, from_end: valley.leaders.size + 1 - at)
+    expect model.is_column_of(figures, leader.estimates.map(points => model.exact(points)))
+  }
 }

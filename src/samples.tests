@@ -42,7 +42,9 @@ pub fn party(name: Str, cutoff: Time) -> Party {
 
 // A sheet to generate. Its times are near each other, so that some trips fit and some don't.
 pub data Exercise {
-  areas: List<(Leg, Leg, Leg, Estimate, Estimate)> where it.size <= 5,
+  areas: List<(Leg, Leg, Leg, Estimate)> where it.size <= 5,
+  // Each has enough estimates for the largest valley.
+  leaders: List<[Estimate; 6]> where it.size <= 4,
   parties: List<(MinuteOfDay, MinuteOfDay?, NearPace)> where it.size <= 4,
   searches: List<(u8, Percent)> where it.size <= 8,
 }
@@ -53,8 +55,7 @@ pub type NearPace = Int where 50 <= it <= 200
 
 pub fn Exercise.sheet(self) -> Sheet {
   var drawn = Sheet.new()
-  drawn.add_leader(Leader { name: "Pemba", estimates: [10] })
-  for i, (walk_there, searching, walk_back, expected_detection, estimate) in @areas {
+  for i, (walk_there, searching, walk_back, expected_detection) in @areas {
     drawn.add_area(
       Area {
         name: "Area {i}",
@@ -63,8 +64,12 @@ pub fn Exercise.sheet(self) -> Sheet {
         walk_back,
         expected_detection,
       },
-      [estimate],
+      [],
     )
+  }
+
+  for i, points in @leaders {
+    drawn.add_leader(Leader { name: "Leader {i}", estimates: copy points[..drawn.place_count()] })
   }
 
   for i, (cutoff, free, pace) in @parties {
@@ -73,7 +78,11 @@ pub fn Exercise.sheet(self) -> Sheet {
   }
 
   if @areas.is_empty() { return drawn }
-  for (place, detection) in @searches { drawn.add_search(search(place % @areas.size, detection)) }
+  for i, (place, detection) in @searches {
+    searched_by = drawn.parties.get(i).map(who => who.name)
+    drawn.add_search(Search { ..search(place % @areas.size, detection), searched_by })
+  }
+
   drawn
 }
 

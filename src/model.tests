@@ -1,0 +1,70 @@
+// The tests' own plain, exact version of the rules. It's written from the spec, and calls none of
+// the code that it checks.
+import big { Integer }
+import ./sheet { Sheet }
+
+pub type Figure = Decimal(8)
+
+pub fn exact(n: Int) -> Integer { Integer.from_int(n) }
+
+// Weights that are to each other as the averages of the leaders' shares are.
+pub fn consensus(valley: Sheet) -> List<Integer> {
+  List.filled_by(valley.areas.size + 1, place => {
+    var sum = exact(if valley.leaders.is_empty() { 1 } else { 0 })
+    for i, leader in valley.leaders {
+      var share = exact(leader.estimates[place])
+      for j, other in valley.leaders {
+        if j != i { share = share.mul_int(other.estimates.sum()) }
+      }
+
+      sum = sum.add(share)
+    }
+
+    sum
+  })
+}
+
+// The same, after the searches.
+pub fn posterior(valley: Sheet) -> List<Integer> {
+  var weights = consensus(valley)
+  for search in valley.searches {
+    for place in 0..weights.size {
+      missed = if place == search.area { 100 - search.detection } else { 100 }
+      weights[place] = weights[place].mul_int(missed)
+    }
+  }
+
+  weights
+}
+
+pub fn total(weights: [Integer]) -> Integer {
+  var sum = exact(0)
+  for weight in weights { sum = sum.add(weight) }
+  sum
+}
+
+pub fn read_figure(text: Str) -> Figure {
+  Figure.read(text.trim_suffix("%")) else panic("{text} isn't a number")
+}
+
+// Reads one column of percentages from a table: one for each place, and then their total.
+pub fn column(shown: Str, valley: Sheet, from_end: Size) -> List<Figure> {
+  (valley.areas.map(area => area.name) + ["Off the map", "Total"]).map(name => {
+    row = shown.lines().first_where(line => line.starts_with("{name} ")) else panic("no {name}")
+    figures = row.words().filter(word => word.ends_with("%"))
+    read_figure(figures[figures.size - from_end])
+  })
+}
+
+// True if the figures total 100 and say so, each is less than a tenth of a point from its weight's
+// share, and only a weight of zero reads as 0%.
+pub fn is_column_of(figures: [Figure], weights: [Integer]) -> Bool {
+  sum = total(weights)
+  for place, weight in weights {
+    error = sum.mul_int(figures[place].units).sub(weight.mul_int(Figure(100).units))
+    if error.abs().compare(sum.mul_int(Figure(0.1).units)) >= 0 { return false }
+    if (figures[place] == 0) != weight.is_zero() { return false }
+  }
+
+  figures[..weights.size].sum() == 100 and figures[weights.size] == 100
+}
