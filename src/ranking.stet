@@ -3,7 +3,7 @@ import big { Nat }
 import ./odds { Odds, nat }
 import ./shares
 import ./sheet { Sheet, Time }
-import ./trip { Trip, fits, is_safe }
+import ./trip { Trip, fits, is_safe, is_timetable }
 
 pub data Assignment { party: Size, area: Size, trip: Trip }
 
@@ -12,6 +12,12 @@ pub spec fn is_sound(assignment: Assignment, sheet: Sheet, minute: Time) -> Bool
   assignment.party < sheet.parties.size
     and assignment.area < sheet.areas.size
     and is_safe(sheet.parties[assignment.party], sheet.areas[assignment.area], minute)
+    and is_timetable(
+      assignment.trip,
+      sheet.parties[assignment.party],
+      sheet.areas[assignment.area],
+      minute,
+    )
     and minute <= assignment.trip.leave < assignment.trip.back
     and assignment.trip.back < sheet.parties[assignment.party].cutoff
 }

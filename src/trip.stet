@@ -29,6 +29,28 @@ pub spec fn fits(party: Party, area: Area, minute: Time) -> Bool {
   max(minute.micros(), free.micros()) + minutes * micros_per_minute < party.cutoff.micros()
 }
 
+// True if a leg is as long as the party needs for it, with less than a minute over.
+spec fn is_long_enough(from: Moment, to: Moment, listed: Minutes, party: Party) -> Bool {
+  needed = listed * micros_per_minute * party.pace
+  allowed = (to.micros() - from.micros()) * 100
+  needed <= allowed < needed + micros_per_minute * 100
+}
+
+// True if the party can keep to the timetable, which starts as soon as the party is free, and ends
+// before its cutoff. The times are whole minutes, so nothing is lost when they're printed.
+pub spec fn is_timetable(trip: Trip, party: Party, area: Area, minute: Time) -> Bool {
+  trip.leave.micros() == max(minute.micros(), (party.free_from else minute).micros())
+    and is_long_enough(trip.leave, trip.arrive, area.walk_there, party)
+    and is_long_enough(trip.arrive, trip.start_back, area.search_time, party)
+    and is_long_enough(trip.start_back, trip.back, area.walk_back, party)
+    and trip.back < party.cutoff
+    and is_whole_minute(trip.arrive)
+    and is_whole_minute(trip.start_back)
+    and is_whole_minute(trip.back)
+}
+
+spec fn is_whole_minute(moment: Moment) -> Bool { moment.micros() % micros_per_minute == 0 }
+
 // Returns the trip if the party leaves as soon as it can, or none if it would be back too late.
 pub fn Trip.plan(party: Party, area: Area, minute: Time) -> Trip? {
   claim (result is not none) == fits(party, area, minute)
@@ -36,6 +58,8 @@ pub fn Trip.plan(party: Party, area: Area, minute: Time) -> Trip? {
   claim if result is some(trip) {
     minute <= trip.leave <= trip.arrive < trip.start_back <= trip.back < party.cutoff
   }
+
+  claim if result is some(trip) { is_timetable(trip, party, area, minute) }
 
   leave: Moment = max(minute, party.free_from else minute)
   arrive = leave + at_pace(area.walk_there, party)
