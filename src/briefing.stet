@@ -4,6 +4,7 @@ import zone { Zone }
 import ./notation { minutes_text, time_text }
 import ./outlook { Outlook }
 import ./ranking { Assignment }
+import ./trip { Deadlines }
 
 // How many assignments outside the plan are listed, for comparison.
 const alternative_count = 5
@@ -38,7 +39,7 @@ fn orders(outlook: Outlook, local: Zone) -> Text {
 fn order(outlook: Outlook, assignment: Assignment, local: Zone) -> Text {
   (current, trip, now) = (outlook.sheet, assignment.trip, outlook.minute)
   (party, area) = (current.parties[assignment.party], current.areas[assignment.area])
-  spare = party.cutoff - trip.back
+  deadlines = Deadlines.of(party, area)
   times = [trip.leave, trip.arrive, trip.start_back, trip.back, party.cutoff].map(
     moment => time_text(moment, local, now)
   )
@@ -46,8 +47,8 @@ fn order(outlook: Outlook, assignment: Assignment, local: Zone) -> Text {
   """
     {party.name}: search {area.name}
       Leave {times[0]}, arrive {times[1]}, start back {times[2]}, at base {times[3]}.
-      CUTOFF {times[4]}. Only set out before {time_text(trip.leave + spare, local, now)}.
-      Start back before {time_text(trip.start_back + spare, local, now)}, finished or not.
+      CUTOFF {times[4]}. Only set out before {time_text(deadlines.set_out, local, now)}.
+      Start back before {time_text(deadlines.start_back, local, now)}, finished or not.
       Chance of success {success}, or {assignment.rate_text(current, outlook.odds)} per hour.
       Afterward, report the chance that you'd have spotted someone: ____%
 

@@ -1,13 +1,14 @@
 import ./model
-import ./samples { Exercise, at }
+import ./samples { Drawn, MinuteOfDay, at }
 import ./sheet { Sheet }
+
+fn nepal() -> Zone { zone.parse_posix("NPT-5:45") else panic("that's a zone") }
 
 test "a briefing has each party's orders, the chances, the alternatives and the searches" {
   var valley = samples.valley_with_parties()
   valley.add_party(samples.party("Charlie", at(10, 0)))
   valley.add_search(samples.search(0, 50))
-  nepal = zone.parse_posix("NPT-5:45") else panic("that's a zone")
-  expect briefing(Outlook.of(valley, at(9, 15)), nepal) == """
+  expect briefing(Outlook.of(valley, at(9, 15)), nepal()) == """
     SEARCH BRIEFING, Thursday 7 January 2027, 15:00 (UTC+05:45)
 
     ASSIGNMENTS
@@ -53,13 +54,53 @@ test "an empty sheet's briefing says what's missing" {
   expect text.contains(each("There are no parties.", "No leader has estimated", "None so far."))
 }
 
-test "the printed percentages total exactly 100, and are the exact ones rounded" (
-  exercise: Exercise,
-) {
-  valley = exercise.sheet()
+test "the printed percentages total exactly 100, and are the exact ones rounded" (drawn: Drawn) {
+  valley = drawn.sheet()
   text = chances(Outlook.of(valley, at(9, 0)))
   rows = text.lines().filter(line => line.ends_with("%") and not line.starts_with("Total"))
-  expect rows.size == exercise.areas.size + 1
+  expect rows.size == valley.areas.size + 1
   expect model.is_column_of(model.column(text, valley, from_end: 2), model.consensus(valley))
   expect model.is_column_of(model.column(text, valley, from_end: 1), model.posterior(valley))
+}
+
+// Reads the time that follows `label`, as someone in Nepal would at `now`, in January 2027.
+fn time_after(label: Str, block: Str, now: Moment) -> Moment {
+  (_, some(rest)) = block.cut_text(label) else panic("no {label} in {block}")
+  words = rest.words().list()
+  midnight = at(-5, -45)
+  (days, clock) = if words[1] == "Jan" {
+    (number(words[0]) - 7, words[2])
+  } else {
+    ((now - midnight) / 24h, words[0])
+  }
+
+  midnight + 24h * days + 1h * number(clock[..2]) + 1m * number(clock[3..5])
+}
+
+fn number(digits: Str) -> Int { digits.to_int() else panic("{digits} isn't a number") }
+
+test "a party that obeys the printed times is back before its cutoff" (
+  drawn: Drawn,
+  minute: MinuteOfDay,
+) {
+  (valley, now) = (drawn.sheet(), at(0, minute))
+  outlook = Outlook.of(valley, now)
+  blocks = briefing(outlook, nepal()).replace("ASSIGNMENTS\n", "").split_text("\n\n").list()
+  expect blocks.count(block => block.contains(": search ")) == outlook.plan.size
+
+  for assignment in outlook.plan {
+    (party, area) = (valley.parties[assignment.party], valley.areas[assignment.area])
+    heading = "{party.name}: search {area.name}\n"
+    block = blocks.first_where(it => it.starts_with(heading)) else panic("no {heading}")
+    [there, search, back] = model.legs(party, area)
+    leave: Moment = max(now, party.free_from else now)
+    expect time_after("Leave ", block, now) == leave
+    expect time_after("arrive ", block, now) == leave + there
+    expect time_after("start back ", block, now) == leave + there + search
+    expect time_after("at base ", block, now) == leave + there + search + back
+    expect time_after("CUTOFF ", block, now) == party.cutoff
+    expect time_after("Only set out before ", block, now) + there + search + back == party.cutoff
+    expect time_after("Start back before ", block, now) + back == party.cutoff
+    expect leave + there + search + back < party.cutoff
+  }
 }

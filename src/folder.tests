@@ -1,10 +1,10 @@
 import system { FakeDisk }
-import ./samples { Exercise }
+import ./samples { Drawn }
 
 with Fs, Disk, FileInfo, FileControl = FakeDisk.new()
 
-test "a sheet reads back as it was saved" (exercise: Exercise) {
-  expect json.decode_saved<Sheet>(to_json(exercise.sheet())) == exercise.sheet()
+test "a sheet reads back as it was saved" (drawn: Drawn) {
+  expect json.decode_saved<Sheet>(to_json(drawn.sheet())) == drawn.sheet()
 }
 
 test "a sheet that breaks a rule is refused" {

@@ -1,7 +1,7 @@
 // The tests' own plain, exact version of the rules. It's written from the spec, and calls none of
 // the code that it checks.
 import big { Integer }
-import ./sheet { Sheet }
+import ./sheet { Area, Party, Sheet }
 
 pub type Figure = Decimal(8)
 
@@ -42,6 +42,13 @@ pub fn total(weights: [Integer]) -> Integer {
   for weight in weights { sum = sum.add(weight) }
   sum
 }
+
+// How long the party takes to walk there, to search and to walk back.
+pub fn legs(party: Party, area: Area) -> [Duration; 3] {
+  [leg(area.walk_there, party), leg(area.search_time, party), leg(area.walk_back, party)]
+}
+
+fn leg(listed: Int, party: Party) -> Duration { 1m * ((listed * party.pace + 99) / 100) }
 
 pub fn read_figure(text: Str) -> Figure {
   Figure.read(text.trim_suffix("%")) else panic("{text} isn't a number")

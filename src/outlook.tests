@@ -1,4 +1,4 @@
-import ./samples { Exercise, at }
+import ./samples { Drawn, at }
 import ./sheet { Party }
 
 fn plan_for(parties: [Party]) -> List<Text> {
@@ -43,8 +43,8 @@ fn rate_of(outlook: Outlook, assignment: Assignment) -> F64 {
   samples.rate(outlook.sheet, outlook.odds.weights, assignment.party, assignment.area)
 }
 
-test "no other plan has more chance per hour, or work for an idle party" (exercise: Exercise) {
-  outlook = Outlook.of(exercise.sheet(), at(9, 0))
+test "no other plan has more chance per hour, or work for an idle party" (drawn: Drawn) {
+  outlook = Outlook.of(drawn.sheet(), at(9, 0))
   total = outlook.plan.sum(assignment => rate_of(outlook, assignment))
   expect total * 1.000_001 >= best_total(outlook, 0, [])
   for option in outlook.ranked {

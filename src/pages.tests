@@ -1,6 +1,6 @@
 import ./desk { Desk }
 import ./model
-import ./samples { Exercise }
+import ./samples { Drawn }
 import ./sheet { Leader, Party }
 
 test "the areas are listed with their chances, then off the map and the totals" {
@@ -102,9 +102,9 @@ test "columns widen for more decimal places, and for a date" {
 }
 
 test "each column on the screen totals exactly 100, and is the exact chances rounded" (
-  exercise: Exercise,
+  drawn: Drawn,
 ) {
-  valley = exercise.sheet()
+  valley = drawn.sheet()
   var desk = Desk.new(valley)
   areas = desk.press("1")
   expect model.is_column_of(model.column(areas, valley, from_end: 2), model.consensus(valley))

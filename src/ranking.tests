@@ -1,4 +1,4 @@
-import ./samples { Exercise, at }
+import ./samples { Drawn, at }
 
 fn ranking_at(valley: Sheet, minute: Time) -> List<Text> {
   chances = Odds.of(valley)
@@ -34,8 +34,8 @@ test "an area that's ruled out isn't offered, but a very unlikely one is" {
   expect ranking_at(valley, at(9, 0)) == ["Alpha Gorge 33.33% 11.11%", "Alpha Forest <0.01% <0.01%"]
 }
 
-test "every assignment that fits is listed once, and the best is first" (exercise: Exercise) {
-  valley = exercise.sheet()
+test "every assignment that fits is listed once, and the best is first" (drawn: Drawn) {
+  valley = drawn.sheet()
   weights = Odds.of(valley).weights
   ranked = rank(valley, Odds.of(valley), at(9, 0))
 

@@ -1,5 +1,6 @@
 // Sheets that several modules' tests share.
 import big { Nat }
+import random
 import ./shares
 import ./sheet { Area, Estimate, Leader, Party, Percent, Search, Sheet, Time }
 
@@ -53,7 +54,36 @@ pub type Leg = Int where 0 <= it <= 200
 pub type MinuteOfDay = Int where 0 <= it < 1440
 pub type NearPace = Int where 50 <= it <= 200
 
-pub fn Exercise.sheet(self) -> Sheet {
+// Generated values lean toward the small and the empty. This one is as full as an Exercise can be.
+fn Exercise.full(seed: u64) -> Exercise {
+  var rng = random.new(seed), full = Exercise { areas: [], leaders: [], parties: [], searches: [] }
+  for _ in 0..5 {
+    full.areas.push((rng.below(201), rng.below(201), rng.below(201), rng.between(1, 100)))
+  }
+
+  for _ in 0..4 {
+    var points: [Estimate; 6] = [1; 6]
+    for edit estimate in points { estimate = rng.between(1, 100) }
+    full.leaders.push(points)
+    free: MinuteOfDay? = if rng.chance(0.5) { rng.below(1440) } else { none }
+    full.parties.push((rng.below(1440), free, rng.between(50, 200)))
+  }
+
+  for _ in 0..8 { full.searches.push((u8(rng.below(5)), rng.below(101))) }
+  full
+}
+
+// A test takes one of these to get both kinds.
+pub type Drawn = sparse(Exercise) | full(seed: u64)
+
+pub fn Drawn.sheet(self) -> Sheet {
+  match self {
+    :sparse(exercise) => exercise.sheet()
+    :full(seed) => Exercise.full(seed).sheet()
+  }
+}
+
+fn Exercise.sheet(self) -> Sheet {
   var drawn = Sheet.new()
   for i, (walk_there, searching, walk_back, expected_detection) in @areas {
     drawn.add_area(

@@ -68,4 +68,42 @@ pub fn Trip.plan(party: Party, area: Area, minute: Time) -> Trip? {
   if back < party.cutoff { Trip { leave, arrive, start_back, back } } else { none }
 }
 
+// A party that's running late may only set out, or start back, before these times.
+pub data Deadlines { set_out: Moment, start_back: Moment }
+
+pub fn Deadlines.of(party: Party, area: Area) -> Deadlines {
+  // A party that obeys either one is back before its cutoff.
+  claim every leave: Moment {
+    if leave < result.set_out { is_in_time(party, area, leave.micros()) }
+  }
+
+  claim every turn: Moment {
+    if turn < result.start_back {
+      area.walk_back * micros_per_minute * party.pace
+        < (party.cutoff.micros() - turn.micros()) * 100
+    }
+  }
+
+  // They're no stricter than the rule, and nothing is lost when they're printed.
+  claim is_long_enough(result.start_back, party.cutoff, area.walk_back, party)
+  claim every minute: Time {
+    fits(party, area, minute)
+      == (minute < result.set_out and (party.free_from else minute) < result.set_out)
+  }
+
+  claim is_whole_minute(result.set_out) and is_whole_minute(result.start_back)
+
+  start_back = party.cutoff - at_pace(area.walk_back, party)
+  set_out = start_back - at_pace(area.search_time, party) - at_pace(area.walk_there, party)
+  Deadlines { set_out, start_back }
+}
+
+// A party that keeps to its timetable meets both deadlines.
+pub proof fn timetable_meets_deadlines(trip: Trip, party: Party, area: Area, minute: Time) {
+  require is_timetable(trip, party, area, minute)
+
+  claim trip.leave < Deadlines.of(party, area).set_out
+  claim trip.start_back < Deadlines.of(party, area).start_back
+}
+
 fn at_pace(listed: Minutes, party: Party) -> Duration { 1m * (listed * party.pace).ceil_div(100) }
