@@ -34,6 +34,7 @@
   assignment to leave that area for a party that can reach no other.
 - A time with no date is today's, even if it has passed. A cutoff never repeats on the next day.
   Where clocks go back, a cutoff is the earlier of two like times, and "free from" the later.
+  A party's orders say which of the two they mean, as in "01:10 BST".
 - Names are unique among areas, among leaders and among parties, whatever their case.
 - Deleting asks first. An area that has searches can't be deleted until they are.
 - Only one copy of the program can have a sheet open. A damaged sheet is refused and left alone. One

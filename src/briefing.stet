@@ -1,7 +1,7 @@
 // The briefing, as plain text for the screen or for paper.
 import unicode
 import zone { Zone }
-import ./notation { minutes_text, time_text }
+import ./notation { minutes_text, order_time_text, time_text }
 import ./outlook { Outlook }
 import ./ranking { Assignment }
 import ./trip { Deadlines }
@@ -41,14 +41,14 @@ fn order(outlook: Outlook, assignment: Assignment, local: Zone) -> Text {
   (party, area) = (current.parties[assignment.party], current.areas[assignment.area])
   deadlines = Deadlines.of(party, area)
   times = [trip.leave, trip.arrive, trip.start_back, trip.back, party.cutoff].map(
-    moment => time_text(moment, local, now)
+    moment => order_time_text(moment, local, now)
   )
   success = assignment.success_text(current, outlook.odds)
   """
     {party.name}: search {area.name}
       Leave {times[0]}, arrive {times[1]}, start back {times[2]}, at base {times[3]}.
-      CUTOFF {times[4]}. Only set out before {time_text(deadlines.set_out, local, now)}.
-      Start back before {time_text(deadlines.start_back, local, now)}, finished or not.
+      CUTOFF {times[4]}. Only set out before {order_time_text(deadlines.set_out, local, now)}.
+      Start back before {order_time_text(deadlines.start_back, local, now)}, finished or not.
       Chance of success {success}, or {assignment.rate_text(current, outlook.odds)} per hour.
       Afterward, report the chance that you'd have spotted someone: ____%
 

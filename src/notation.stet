@@ -72,3 +72,10 @@ pub fn time_text(moment: Moment, local: Zone, now: Moment) -> Text {
   if date.year != today.year { return full_time_text(moment, local) }
   local.format(if date == today { "%H:%M" } else { "%-d %b %H:%M" }, moment)
 }
+
+// The same, for a time that someone has to act on. If the clocks show it twice, this says which.
+pub fn order_time_text(moment: Moment, local: Zone, now: Moment) -> Text {
+  text = time_text(moment, local, now)
+  is_repeated = local.to_moment(local.to_local(moment)) is :ambiguous(_, _)
+  if is_repeated { "{text} {local.format("%Z", moment)}" } else { text }
+}
