@@ -1,5 +1,7 @@
 // Where the walker is likely to be. A *weight* is proportional to a place's probability. Weights
 // are exact whole numbers of any size, so no chance is ever rounded away.
+part proofs/odds
+
 import big { Nat }
 import ./shares { Shares, sum_of }
 import ./sheet { Leader, Search, Sheet }
@@ -61,11 +63,56 @@ fn revised_weight(prior: Nat, place: Size, searches: [Search]) -> Nat {
   weight
 }
 
+// A total to which every leader's estimates can be scaled without rounding.
+pub spec fn common_total(leaders: [Leader]) -> Int {
+  last = leaders.last() else return 1
+  common_total(leaders[..leaders.size - 1]) * last.estimates.sum()
+}
+
+// A leader's estimate for a place, once all of theirs are scaled to add up to `total`.
+pub spec fn scaled(leader: Leader, place: Int, total: Int) -> Int {
+  own_total = leader.estimates.sum()
+  if own_total <= 0 { 0 } else { (leader.estimates.get(place) else 0) * (total / own_total) }
+}
+
+// A place's weight before any search: the sum of the leaders' scaled estimates for it.
+pub spec fn starting_weight(leaders: [Leader], place: Int) -> Int {
+  if leaders.size == 0 { 1 } else { pooled(leaders, place, common_total(leaders)) }
+}
+
+spec fn pooled(leaders: [Leader], place: Int, total: Int) -> Int {
+  leaders.sum(leader => scaled(leader, place, total))
+}
+
+// Every leader has the same say: their scaled estimates keep their own proportions exactly, and
+// come to the same total as anyone else's, whatever numbers they used.
+pub proof fn every_leader_has_the_same_say(sheet: Sheet, at: Size) {
+  require at < sheet.leaders.size
+
+  spec leader = sheet.leaders[at]
+  spec total = common_total(sheet.leaders)
+  claim range_list(0, sheet.areas.size + 1).sum(place => scaled(leader, place, total)) == total
+  claim every place, estimate in leader.estimates {
+    scaled(leader, place, total) * leader.estimates.sum() == estimate * total
+  }
+
+  total_is_common(sheet.leaders)
+  sum_scaled(
+    range_list(0, sheet.areas.size + 1),
+    total / leader.estimates.sum(),
+    place => leader.estimates.get(place) else 0,
+    place => scaled(leader, place, total),
+  )
+}
+
 // The average of the leaders' estimates, after each leader's are scaled to the same total. With no
 // leaders, every place counts equally.
 pub fn consensus(sheet: Sheet) -> List<Nat> {
   claim result.size == sheet.place_count()
   claim every weight in result { weight.value() > 0 }
+  claim every place in 0..result.size {
+    result[place].value() == starting_weight(sheet.leaders, place)
+  }
 
   if sheet.leaders.is_empty() { return List.filled(sheet.place_count(), nat(1)) }
 
@@ -73,6 +120,11 @@ pub fn consensus(sheet: Sheet) -> List<Nat> {
   var weights = List.filled(sheet.place_count(), nat(0)), denominator = nat(1)
   for at, leader in sheet.leaders {
     invariant weights.size == sheet.place_count() and denominator.value() > 0
+    invariant denominator.value() == common_total(sheet.leaders[..at])
+    invariant every place in 0..weights.size {
+      weights[place].value() == pooled(sheet.leaders[..at], place, denominator.value())
+    }
+
     invariant if at > 0 {
       every weight in weights { weight.value() > 0 }
     }
@@ -80,7 +132,16 @@ pub fn consensus(sheet: Sheet) -> List<Nat> {
     total = nat(leader.estimates.sum())
     for place, estimate in leader.estimates {
       invariant every done in 0..place { weights[done].value() > 0 }
+      invariant every done in 0..place {
+        weights[done].value()
+          == pooled(sheet.leaders[..at + 1], done, denominator.value() * total.value())
+      }
 
+      invariant every left in place..weights.size {
+        weights[left].value() == pooled(sheet.leaders[..at], left, denominator.value())
+      }
+
+      proof pool_one_more(sheet.leaders, at, place)
       weights[place] = weights[place].mul(total).add(denominator.mul(nat(estimate)))
     }
 
