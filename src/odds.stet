@@ -3,7 +3,7 @@
 part proofs/odds
 
 import big { Nat }
-import ./shares { Shares, sum_of }
+import ./shares { Shares, is_rounding_of, sum_of }
 import ./sheet { Leader, Search, Sheet }
 
 // What follows from a sheet's estimates and searches, for each place.
@@ -14,6 +14,11 @@ pub fn Odds.of(sheet: Sheet) -> Odds {
   claim result.start.parts.size == sheet.place_count()
   claim result.now.parts.size == sheet.place_count()
   claim result.weights == revised(consensus(sheet), sheet.searches)
+  claim result.total.value() == result.weights.sum(weight => weight.value())
+
+  // What's shown is the exact chances, rounded.
+  claim is_rounding_of(result.start, consensus(sheet))
+    and is_rounding_of(result.now, result.weights)
 
   // A place is shown as 0% only if a perfect search has ruled it out, however often it's searched.
   claim every place in 0..sheet.place_count() {
@@ -151,6 +156,16 @@ pub fn consensus(sheet: Sheet) -> List<Nat> {
   weights
 }
 
-pub fn leader_shares(leader: Leader) -> Shares { Shares.of(leader.estimates.map(n => nat(n))) }
+pub fn leader_shares(leader: Leader) -> Shares {
+  require not leader.estimates.is_empty()
 
-pub fn nat(n: Size) -> Nat { Nat.from_u64(u64(n)) }
+  claim is_rounding_of(result, leader.estimates.map(n => nat(n)))
+
+  Shares.of(leader.estimates.map(n => nat(n)))
+}
+
+pub fn nat(n: Size) -> Nat {
+  claim result.value() == n
+
+  Nat.from_u64(u64(n))
+}

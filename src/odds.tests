@@ -66,6 +66,6 @@ test "the chances match the textbook's formula" (
 
   now = Odds.of(valley).now
   for i, chance in chances {
-    expect (F64(now.parts[i]) / F64(now.whole) - chance).abs() < 0.002
+    expect (F64(now.parts[i]) / F64(now.whole) - chance).abs() < 0.001_000_001
   }
 }

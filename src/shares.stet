@@ -1,4 +1,6 @@
 // Rounds exact weights to percentages that can be displayed.
+part proofs/shares
+
 import big { Integer, Nat }
 
 // One column of percentages. Each is a whole number of parts, of which `whole` make 100%.
@@ -17,16 +19,41 @@ pub fn sum_of(weights: [Nat]) -> Nat {
   sum
 }
 
-pub spec fn has_same_zeros(parts: [Size], weights: [Nat]) -> Bool {
+pub spec fn is_rounding_of(shares: Shares, weights: [Nat]) -> Bool {
+  has_same_zeros(shares.parts, weights)
+    and is_close(shares.parts, shares.whole, weights)
+    and keeps_order(shares.parts, weights)
+}
+
+// Only a place that's ruled out reads as 0%.
+spec fn has_same_zeros(parts: [Size], weights: [Nat]) -> Bool {
   parts.size == weights.size
     and every i in 0..weights.size { (parts[i] == 0) == (weights[i].value() == 0) }
 }
 
+// True if each share is less than a tenth of a percentage point from its weight's exact share.
+spec fn is_close(parts: [Size], whole: Int, weights: [Nat]) -> Bool {
+  total = weights.sum(weight => weight.value())
+  parts.size == weights.size and every i in 0..weights.size {
+    (parts[i] * total - weights[i].value() * whole).abs() * 1000 < whole * total
+  }
+}
+
+// True if no share is smaller than that of a lighter weight.
+spec fn keeps_order(parts: [Size], weights: [Nat]) -> Bool {
+  parts.size == weights.size and every i in 0..weights.size {
+    every j in 0..weights.size {
+      weights[i].value() <= weights[j].value() or parts[i] >= parts[j]
+    }
+  }
+}
+
 // This is the largest remainder method, except that a weight above zero always gets at least one
-// part. At least one weight has to be above zero.
+// part.
 pub fn Shares.of(weights: [Nat]) -> Shares {
-  // Only a place that's ruled out reads as 0%.
-  claim has_same_zeros(result.parts, weights)
+  proved require weights.sum(weight => weight.value()) > 0
+
+  claim is_rounding_of(result, weights)
 
   total = sum_of(weights)
   whole = whole_for(weights, total)
@@ -36,6 +63,10 @@ pub fn Shares.of(weights: [Nat]) -> Shares {
   var parts = List<Size>(), shortfalls = List<Integer>()
   for at, weight in weights {
     invariant has_same_zeros(parts, weights[..at])
+    invariant are_shortfalls(shortfalls, parts, weights[..at], total.value(), whole)
+    invariant every i in 0..at {
+      parts[i] == first_guess(weights[i].value(), total.value(), whole)
+    }
 
     exact = weight.mul(Nat.from_u64(u64(whole)))
     division = exact.div_rem(total) else panic("some weight is above zero")
@@ -45,28 +76,50 @@ pub fn Shares.of(weights: [Nat]) -> Shares {
     shortfalls.push(exact.to_integer().sub(step.mul_int(part)))
   }
 
+  proof first_guesses_are_near(parts, weights, total.value(), whole)
+
   while parts.sum() < whole {
-    invariant has_same_zeros(parts, weights)
+    invariant has_same_zeros(parts, weights) and keeps_order(parts, weights)
+    invariant are_shortfalls(shortfalls, parts, weights, total.value(), whole)
+    invariant are_within(shortfalls, total.value(), 1) and parts.sum() < whole + slack(whole)
 
     at = find_extreme(shortfalls, 1, parts, above: 0) else panic("some weight is above zero")
+    proof some_share_is_short(shortfalls, parts, weights, total.value(), whole)
+    prove shortfalls[at].value() > 0
+    prove every i in 0..parts.size {
+      weights[i].value() <= weights[at].value() or parts[i] > parts[at]
+    }
+
     parts[at] += 1
     shortfalls[at] = shortfalls[at].sub(step)
   }
 
   while parts.sum() > whole {
-    invariant has_same_zeros(parts, weights) and parts.sum() >= whole
+    invariant has_same_zeros(parts, weights) and keeps_order(parts, weights)
+    invariant are_shortfalls(shortfalls, parts, weights, total.value(), whole)
+    invariant whole <= parts.sum() < whole + slack(whole)
+    invariant are_within(shortfalls, total.value(), whole + slack(whole) - parts.sum())
 
     at = find_extreme(shortfalls, -1, parts, above: 1) else panic("there are parts for all")
+    prove every i in 0..parts.size {
+      weights[i].value() >= weights[at].value() or parts[i] < parts[at]
+    }
+
     parts[at] -= 1
     shortfalls[at] = shortfalls[at].add(step)
   }
 
+  proof within_slack_is_close(shortfalls, parts, weights, total.value(), whole)
   Shares { parts, whole }
 }
 
 // Raising a tiny share to one part takes that part from the others. So this adds decimal places
 // until all that's taken comes to no more than a tenth of a percent.
 fn whole_for(weights: [Nat], total: Nat) -> Size {
+  claim result >= usual_whole
+  claim weights.count(weight => is_tiny(weight.value(), total.value(), result)) * usual_whole
+    <= result
+
   var whole: Size = usual_whole
   while whole < weights.size or tiny_count(weights, total, whole) * usual_whole > whole {
     whole *= 10
@@ -76,6 +129,8 @@ fn whole_for(weights: [Nat], total: Nat) -> Size {
 }
 
 fn tiny_count(weights: [Nat], total: Nat, whole: Size) -> Size {
+  claim result == weights.count(weight => is_tiny(weight.value(), total.value(), whole))
+
   scale = Nat.from_u64(u64(whole))
   weights.count(weight => not weight.is_zero() and weight.mul(scale).compare(total) < 0)
 }
@@ -83,10 +138,20 @@ fn tiny_count(weights: [Nat], total: Nat, whole: Size) -> Size {
 // Of the shares with more than `above` parts, finds the first with the largest shortfall, or with
 // the smallest if `sign` is -1.
 fn find_extreme(shortfalls: [Integer], sign: Int, parts: [Size], above: Size) -> Size? {
+  proved require shortfalls.size == parts.size and (sign == 1 or sign == -1)
+
   claim if result is some(found) { found < parts.size and parts[found] > above }
+  claim if result is some(found) { is_extreme(found, shortfalls, sign, parts, above) }
 
   var best: Size? = none
   for at, part in parts {
+    invariant match best {
+      some(found) => found < at
+        and parts[found] > above
+        and is_extreme(found, shortfalls, sign, parts[..at], above)
+      none => every earlier in parts[..at] { earlier <= above }
+    }
+
     if part <= above { continue }
     if best is some(so_far) and shortfalls[at].compare(shortfalls[so_far]) != sign { continue }
     best = at

@@ -38,9 +38,9 @@ test "the figures total 100, stay close and keep their order" (drawn: List<(u32,
     sum += figure
     expect (figure == 0) == (weight == 0)
 
-    // It's less than a fifth of a percentage point from the truth.
+    // It's less than a tenth of a percentage point from the truth.
     error = i128(shares.parts[i]) * total - i128(weight) * whole
-    expect max(error, -error) * 500 < total * whole
+    expect max(error, -error) * 1000 < total * whole
     for j, other in weights { expect weight <= other or shares.parts[i] >= shares.parts[j] }
   }
 

@@ -61,7 +61,7 @@ assert len(rows) == AREAS + 1
 assert sum(Fraction(start) for start, _ in rows) == 100
 assert sum(Fraction(now) for _, now in rows) == 100
 for (_, now), chance in zip(rows, chances):
-    assert Fraction(now) > 0 and abs(Fraction(now) - 100 * chance / total) < Fraction(1, 5)
+    assert Fraction(now) > 0 and abs(Fraction(now) - 100 * chance / total) < Fraction(1, 10)
 
 orders = [(int(p), int(a)) for p, a in re.findall(r"^P(\d+): search A(\d+)$", briefing, re.M)]
 assert len(orders) + briefing.count("no assignment") == PARTIES and len(orders) > PARTIES / 2
