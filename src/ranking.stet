@@ -90,5 +90,5 @@ pub fn Assignment.rate_text(self, sheet: Sheet, chances: Odds) -> Text {
 fn rounded_percent(numerator: Nat, denominator: Nat) -> Text {
   division = numerator.mul(nat(200)).div_rem(denominator) else panic("the weights aren't all zero")
   halves = division.quotient.to_u64() else panic("no rate is above 100% a minute")
-  if halves == 0 { "<0.01%" } else { shares.percent_text(Size((halves + 1) / 2), 10_000) }
+  if halves == 0 { "<0.01%" } else { shares.percent_text(Size((halves + 1) / 2), 2) }
 }

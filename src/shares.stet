@@ -4,9 +4,16 @@ part proofs/shares
 import big { Integer, Nat }
 
 // One column of percentages. Each is a whole number of parts, of which `whole` make 100%.
-pub type Shares { pub readonly parts: List<Size>, pub readonly whole: Size }
+pub type Shares {
+  pub readonly parts: List<Size>,
+  pub readonly whole: Size,
+  pub readonly decimal_places: Size,
+}
   // The percentages total exactly one hundred.
   claim @parts.sum() == @whole
+
+  // A part is one in the last digit that's shown.
+  claim @decimal_places >= 1 and @whole == 100 * 10.power(@decimal_places)
 
 // The usual precision is a tenth of a percent.
 const usual_whole = 1000
@@ -56,7 +63,7 @@ pub fn Shares.of(weights: [Nat]) -> Shares {
   claim is_rounding_of(result, weights)
 
   total = sum_of(weights)
-  whole = whole_for(weights, total)
+  (whole, decimal_places) = precision_for(weights, total)
 
   // A shortfall is how far a share is below its exact value, where one part counts as `step`.
   step = total.to_integer()
@@ -110,22 +117,28 @@ pub fn Shares.of(weights: [Nat]) -> Shares {
   }
 
   proof within_slack_is_close(shortfalls, parts, weights, total.value(), whole)
-  Shares { parts, whole }
+  Shares { parts, whole, decimal_places }
 }
 
 // Raising a tiny share to one part takes that part from the others. So this adds decimal places
-// until all that's taken comes to no more than a tenth of a percent.
-fn whole_for(weights: [Nat], total: Nat) -> Size {
-  claim result >= usual_whole
-  claim weights.count(weight => is_tiny(weight.value(), total.value(), result)) * usual_whole
-    <= result
+// until all that's taken comes to no more than a tenth of a percent. Returns the whole, and the
+// number of places.
+fn precision_for(weights: [Nat], total: Nat) -> (Size, Size) {
+  claim result.0 >= usual_whole and result.1 >= 1 and result.0 == 100 * 10.power(result.1)
+  claim weights.count(weight => is_tiny(weight.value(), total.value(), result.0)) * usual_whole
+    <= result.0
 
-  var whole: Size = usual_whole
+  var whole: Size = usual_whole, decimal_places: Size = 1
   while whole < weights.size or tiny_count(weights, total, whole) * usual_whole > whole {
+    invariant whole >= usual_whole
+      and decimal_places >= 1
+      and whole == 100 * 10.power(decimal_places)
+
     whole *= 10
+    decimal_places += 1
   }
 
-  whole
+  (whole, decimal_places)
 }
 
 fn tiny_count(weights: [Nat], total: Nat, whole: Size) -> Size {
@@ -160,13 +173,52 @@ fn find_extreme(shortfalls: [Integer], sign: Int, parts: [Size], above: Size) ->
   best
 }
 
-pub fn Shares.text(self, place: Size) -> Text { percent_text(@parts[place], @whole) }
+// What a reader takes a figure such as "12.05%" to say, in units of its last digit. This is none
+// unless it has that form, with that many decimal places.
+pub spec fn read_percent(text: [u8], decimal_places: Int) -> Int? {
+  point = text.size - decimal_places - 2
+  if decimal_places < 1 or point < 1 or text[point] != '.' or text[text.size - 1] != '%' {
+    return none
+  }
 
-pub fn Shares.total_text(self) -> Text { percent_text(@parts.sum(), @whole) }
+  ones = try text[..point].parse_digits(10)
+  fraction = try text[point + 1..text.size - 1].parse_digits(10)
+  ones * 10.power(decimal_places) + fraction
+}
 
-// `whole` is a power of ten, from 1000 up.
-pub fn percent_text(parts: Size, whole: Size) -> Text {
-  per_percent = whole / 100
-  decimal_places = "{per_percent}".size - 1
+pub fn Shares.text(self, place: Size) -> Text {
+  claim place < @parts.size and read_percent(result, @decimal_places) == @parts[place]
+
+  percent_text(@parts[place], @decimal_places)
+}
+
+pub fn Shares.total_text(self) -> Text {
+  claim read_percent(result, @decimal_places) == 100 * 10.power(@decimal_places)
+
+  percent_text(@parts.sum(), @decimal_places)
+}
+
+// Someone who adds up a column's figures, as they're written, gets exactly 100.
+pub proof fn figures_total_one_hundred(shares: Shares, figures: [Text]) {
+  require figures.size == shares.parts.size
+
+  spec places = shares.decimal_places
+  claim if every place, figure in figures {
+    shares.text(place) returns written and figure == written
+  } {
+    figures.sum(figure => read_percent(figure, places) else 0) == 100 * 10.power(places)
+  } by {
+    prove figures.map(figure => read_percent(figure, places) else 0) == shares.parts
+  }
+}
+
+// A part is one in the last decimal place.
+pub fn percent_text(parts: Size, decimal_places: Size) -> Text {
+  require decimal_places >= 1
+
+  claim read_percent(result, decimal_places) == parts
+
+  per_percent = 10.pow(decimal_places)
+  proof figure_reads_back(parts / per_percent, parts % per_percent, decimal_places)
   "{parts / per_percent}.{(parts % per_percent).zero_pad(decimal_places)}%"
 }

@@ -1,4 +1,5 @@
-// Why rounding stays close to the exact shares. `total` is always the sum of the weights.
+// Why rounding stays close to the exact shares, and why a figure reads as it should. `total` is
+// always the sum of the weights.
 part of shares
 
 // A share before any parts are added or taken to make the total right.
@@ -125,4 +126,29 @@ proof fn within_slack_is_close(
   prove every i in 0..parts.size {
     parts[i] * total - weights[i].value() * whole == -shortfalls[i].value()
   }
+}
+
+proof fn figure_reads_back(ones: Size, fraction: Size, decimal_places: Int) {
+  require decimal_places >= 1, fraction < 10.power(decimal_places)
+
+  claim read_percent(
+    decimal(ones) + "." + zero_padded(fraction, decimal_places) + "%",
+    decimal_places,
+  ) == ones * 10.power(decimal_places) + fraction
+
+  number_reads_back(ones, 0)
+  number_reads_back(fraction, decimal_places)
+  digits_fit(fraction, decimal_places)
+  text = decimal(ones) + "." + zero_padded(fraction, decimal_places) + "%"
+  point = decimal(ones).size
+  prove text[..point] == decimal(ones)
+    and text[point + 1..text.size - 1] == zero_padded(fraction, decimal_places)
+}
+
+proof fn digits_fit(n: Int, count: Int) {
+  require count >= 1, 0 <= n < 10.power(count)
+
+  claim decimal(n).size <= count
+
+  if n >= 10 { digits_fit(n / 10, count - 1) }
 }
