@@ -50,6 +50,31 @@ pub fn legs(party: Party, area: Area) -> [Duration; 3] {
 
 fn leg(listed: Int, party: Party) -> Duration { 1m * ((listed * party.pace + 99) / 100) }
 
+// The chance of success is `success` percent over the total weight, and takes `minutes`.
+pub data Choice { party: Size, area: Size, success: Integer, minutes: Int }
+
+// Every assignment that fits and has some chance, with the best per hour first.
+pub fn ranking(valley: Sheet, now: Moment) -> List<Choice> {
+  weights = posterior(valley)
+  var ranked = List<Choice>()
+  for p, party in valley.parties {
+    for a, area in valley.areas {
+      [there, search, back] = legs(party, area)
+      leave: Moment = max(now, party.free_from else now)
+      if weights[a].is_zero() or leave + there + search + back >= party.cutoff { continue }
+      success = weights[a].mul_int(area.expected_detection)
+      minutes = (there + search + back) / 1m
+      first_worse = ranked.find_where(other => {
+        other.success.mul_int(minutes).compare(success.mul_int(other.minutes)) < 0
+      })
+
+      ranked.insert(first_worse else ranked.size, Choice { party: p, area: a, success, minutes })
+    }
+  }
+
+  ranked
+}
+
 pub fn read_figure(text: Str) -> Figure {
   Figure.read(text.trim_suffix("%")) else panic("{text} isn't a number")
 }

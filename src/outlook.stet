@@ -1,7 +1,7 @@
 // A sheet, with all that follows from it in one minute. The screen and the briefing show only this.
 import graph
 import ./odds { Odds, is_ruled_out, nat }
-import ./ranking { Assignment, is_sound, rank, rate_ratio }
+import ./ranking { Assignment, is_best_first, is_sound, rank, rate_ratio }
 import ./sheet { Sheet, Time }
 
 pub type Outlook {
@@ -15,6 +15,9 @@ pub type Outlook {
   // Nothing is suggested unless the party can walk there, search and return before its cutoff.
   claim every assignment in @ranked { is_sound(assignment, @sheet, @minute) }
   claim every assignment in @plan { is_sound(assignment, @sheet, @minute) }
+
+  // The best chance of success per hour comes first.
+  claim is_best_first(@ranked, @sheet, @odds) and is_best_first(@plan, @sheet, @odds)
 
   // No party is sent to two areas, and no two parties to one.
   claim has_no_clash(@plan)
@@ -85,6 +88,9 @@ fn propose_areas(sheet: Sheet, chances: Odds, ranked: [Assignment]) -> List<u32?
 fn accept(ranked: [Assignment], proposed: [u32?]) -> List<Assignment> {
   claim has_no_clash(result)
   claim every assignment in result { ranked.has(assignment) }
+  claim result == ranked.filter(
+    assignment => proposed.get(assignment.party) is some(some(area)) and area == assignment.area
+  )
 
   var plan = List<Assignment>()
   for assignment in ranked {

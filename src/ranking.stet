@@ -1,9 +1,11 @@
 // Ranks the assignments that could be made next, by their chance of success per hour.
+part proofs/ranking
+
 import big { Nat }
 import ./odds { Odds, nat }
 import ./shares
-import ./sheet { Sheet, Time }
-import ./trip { Trip, fits, is_safe, is_timetable }
+import ./sheet { Sheet, Time, micros_per_minute }
+import ./trip { Trip, fits, is_safe, is_timetable, minutes_needed }
 
 pub data Assignment { party: Size, area: Size, trip: Trip }
 
@@ -35,11 +37,54 @@ spec fn is_covered(
     or any assignment in ranked { assignment.party == party and assignment.area == area }
 }
 
+// The chance that the walker is there and is spotted, in percent, times the total weight.
+spec fn success(assignment: Assignment, sheet: Sheet, chances: Odds) -> Int {
+  weight = chances.weights.get(assignment.area) else return 0
+  area = sheet.areas.get(assignment.area) else return 0
+  weight.value() * area.expected_detection
+}
+
+// How long this party needs for this area. It's from the sheet, and not from the timetable.
+spec fn minutes_for(assignment: Assignment, sheet: Sheet) -> Int {
+  claim result > 0
+
+  party = sheet.parties.get(assignment.party) else return 1
+  area = sheet.areas.get(assignment.area) else return 1
+  minutes_needed(party, area)
+}
+
+// True if `a` has more chance of success per hour than `b`, with nothing rounded.
+spec fn is_better(a: Assignment, b: Assignment, sheet: Sheet, chances: Odds) -> Bool {
+  opaque
+
+  success(a, sheet, chances) * minutes_for(b, sheet)
+    > success(b, sheet, chances) * minutes_for(a, sheet)
+}
+
+pub spec fn is_best_first(assignments: [Assignment], sheet: Sheet, chances: Odds) -> Bool {
+  every i in 0..assignments.size {
+    every j in 0..i {
+      not is_better(assignments[i], assignments[j], sheet, chances)
+    }
+  }
+}
+
+// True if the assignment has some chance, and its timetable is as long as the party needs.
+pub spec fn is_rated(assignment: Assignment, sheet: Sheet, chances: Odds) -> Bool {
+  assignment.area < sheet.areas.size
+    and assignment.area < chances.weights.size
+    and success(assignment, sheet, chances) > 0
+    and assignment.trip.back.micros() - assignment.trip.leave.micros()
+      == minutes_for(assignment, sheet) * micros_per_minute
+}
+
 // The best comes first. Equals stay in the order of the parties, and then of the areas.
 pub fn rank(sheet: Sheet, chances: Odds, minute: Time) -> List<Assignment> {
   require chances.weights.size == sheet.place_count()
 
   claim every assignment in result { is_sound(assignment, sheet, minute) }
+  claim every assignment in result { is_rated(assignment, sheet, chances) }
+  claim is_best_first(result, sheet, chances)
 
   // Nothing that fits is hidden, unless its area is ruled out.
   claim every party in 0..sheet.parties.size {
@@ -55,12 +100,60 @@ pub fn rank(sheet: Sheet, chances: Odds, minute: Time) -> List<Assignment> {
     }
   }
 
-  ranked.sort_with((a, b) => {
-    (ours, theirs) = rate_ratio(a, b, sheet, chances)
-    ours.compare(theirs) > 0
-  })
+  best_first(ranked, sheet, chances)
+}
 
-  ranked
+// A stable merge sort. With `sort_with` the order can't be proved, since that needs a comparison
+// that's known to return, and multiplying numbers of any size may run out of room.
+fn best_first(assignments: [Assignment], sheet: Sheet, chances: Odds) -> List<Assignment> {
+  proved require every assignment in assignments { is_rated(assignment, sheet, chances) }
+
+  claim is_permutation(result, assignments) and is_best_first(result, sheet, chances)
+
+  if assignments.size <= 1 { return copy assignments }
+  half = assignments.size / 2
+  left = best_first(assignments[..half], sheet, chances)
+  right = best_first(assignments[half..], sheet, chances)
+  merge(left, right, sheet, chances)
+}
+
+fn merge(left: [Assignment], right: [Assignment], sheet: Sheet, chances: Odds) -> List<Assignment> {
+  proved require every assignment in left { is_rated(assignment, sheet, chances) }
+  proved require every assignment in right { is_rated(assignment, sheet, chances) }
+  proved require is_best_first(left, sheet, chances) and is_best_first(right, sheet, chances)
+
+  claim is_permutation(result, left + right) and is_best_first(result, sheet, chances)
+
+  var merged = List<Assignment>(), i = 0, j = 0
+  while i < left.size or j < right.size {
+    invariant 0 <= i <= left.size and 0 <= j <= right.size
+    invariant is_permutation(merged, left[..i] + right[..j])
+      and is_descending(merged, sheet, chances)
+    invariant if merged.last() is some(last) {
+      (i == left.size or not is_better(left[i], last, sheet, chances))
+        and (j == right.size or not is_better(right[j], last, sheet, chances))
+    }
+
+    if i == left.size or (j < right.size and outranks(right[j], left[i], sheet, chances)) {
+      merged.push(right[j])
+      j += 1
+    } else {
+      merged.push(left[i])
+      i += 1
+    }
+  }
+
+  proof descending_is_best_first(merged, sheet, chances)
+  merged
+}
+
+fn outranks(a: Assignment, b: Assignment, sheet: Sheet, chances: Odds) -> Bool {
+  proved require is_rated(a, sheet, chances) and is_rated(b, sheet, chances)
+
+  claim result == is_better(a, b, sheet, chances)
+
+  (ours, theirs) = rate_ratio(a, b, sheet, chances)
+  ours.compare(theirs) > 0
 }
 
 // Returns two whole numbers that are to each other as the assignments' chances per hour are.

@@ -1,4 +1,5 @@
-import ./samples { Drawn, at }
+import ./model
+import ./samples { Drawn, MinuteOfDay, at }
 
 fn ranking_at(valley: Sheet, minute: Time) -> List<Text> {
   chances = Odds.of(valley)
@@ -54,4 +55,20 @@ test "every assignment that fits is listed once, and the best is first" (drawn: 
   })
 
   for i in 1..rates.size { expect rates[i - 1] * 1.000_000_001 >= rates[i] }
+}
+
+test "the order is exactly the model's, ties and all" (drawn: Drawn, minute: MinuteOfDay) {
+  (valley, now) = (drawn.sheet(), at(0, minute))
+  expect rank(valley, Odds.of(valley), now).map(assignment => (assignment.party, assignment.area))
+    == model.ranking(valley, now).map(choice => (choice.party, choice.area))
+}
+
+test "chances that are too small for a float are still in order" {
+  var valley = valley_with_alpha()
+  for _ in 0..200 {
+    for area in 0..3 { valley.add_search(samples.search(area, 99)) }
+  }
+
+  valley.add_search(samples.search(1, 15))
+  expect rank(valley, Odds.of(valley), at(9, 0)).map(assignment => assignment.area) == [0, 1, 2]
 }

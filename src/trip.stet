@@ -20,13 +20,19 @@ pub spec fn is_safe(party: Party, area: Area, minute: Time) -> Bool {
     and if party.free_from is some(free) { is_in_time(party, area, free.micros()) } else { true }
 }
 
-// The rule: each leg is rounded up to a whole minute, and together they end before the cutoff.
-pub spec fn fits(party: Party, area: Area, minute: Time) -> Bool {
-  free = party.free_from else minute
-  minutes = (area.walk_there * party.pace + 99) / 100
+// How long the whole trip takes, when each leg is rounded up to a whole minute.
+pub spec fn minutes_needed(party: Party, area: Area) -> Int {
+  claim result > 0
+
+  (area.walk_there * party.pace + 99) / 100
     + (area.search_time * party.pace + 99) / 100
     + (area.walk_back * party.pace + 99) / 100
-  max(minute.micros(), free.micros()) + minutes * micros_per_minute < party.cutoff.micros()
+}
+
+// The rule: the trip ends before the cutoff.
+pub spec fn fits(party: Party, area: Area, minute: Time) -> Bool {
+  leave = max(minute.micros(), (party.free_from else minute).micros())
+  leave + minutes_needed(party, area) * micros_per_minute < party.cutoff.micros()
 }
 
 // True if a leg is as long as the party needs for it, with less than a minute over.
@@ -60,6 +66,7 @@ pub fn Trip.plan(party: Party, area: Area, minute: Time) -> Trip? {
   }
 
   claim if result is some(trip) { is_timetable(trip, party, area, minute) }
+  claim if result is some(trip) { trip.minutes() == minutes_needed(party, area) }
 
   leave: Moment = max(minute, party.free_from else minute)
   arrive = leave + at_pace(area.walk_there, party)
