@@ -117,3 +117,20 @@ test "where clocks go back, an order says which of two like times it means" {
       Start back before 01:40 GMT, finished or not.
     """)
 }
+
+test "the next best are the model's first five that aren't in the plan" (drawn: Drawn) {
+  valley = drawn.sheet()
+  outlook = Outlook.of(valley, at(9, 0))
+  rows = alternatives(outlook, nepal())
+    .lines()
+    .filter(line => line.contains("%"))
+    .map(line => line.words().list().join(" "))
+  unplanned = model.ranking(valley, at(9, 0))
+    .filter(choice => outlook.planned_for(choice.party)?.area != choice.area)
+  expect rows.size == min(unplanned.size, 5)
+  for row_at, choice in unplanned.first_items(5) {
+    expect rows[row_at].starts_with(
+      "Party {choice.party} Area {choice.area} {choice.figures(valley)} "
+    )
+  }
+}

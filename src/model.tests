@@ -75,6 +75,18 @@ pub fn ranking(valley: Sheet, now: Moment) -> List<Choice> {
   ranked
 }
 
+// The chance of success per hour, and then in all, as they should be shown.
+pub fn Choice.figures(self, valley: Sheet) -> Text {
+  sum = total(posterior(valley))
+  "{percent(@success.mul_int(60), sum.mul_int(@minutes))} {percent(@success, sum)}"
+}
+
+fn percent(numerator: Integer, denominator: Integer) -> Text {
+  rounded = numerator.mul_int(100).div_rounded(denominator, :half_up) else panic("it's not 0")
+  hundredths = rounded.to_int() else panic("it's at most 6000%")
+  if hundredths == 0 { "<0.01%" } else { "{hundredths / 100}.{(hundredths % 100).zero_pad(2)}%" }
+}
+
 pub fn read_figure(text: Str) -> Figure {
   Figure.read(text.trim_suffix("%")) else panic("{text} isn't a number")
 }

@@ -1,7 +1,7 @@
 // A sheet, with all that follows from it in one minute. The screen and the briefing show only this.
 import graph
 import ./odds { Odds, is_ruled_out, nat }
-import ./ranking { Assignment, is_best_first, is_sound, rank, rate_ratio }
+import ./ranking { Assignment, is_best_first, is_rated, is_sound, rank, rate_ratio }
 import ./sheet { Sheet, Time }
 
 pub type Outlook {
@@ -18,6 +18,8 @@ pub type Outlook {
 
   // The best chance of success per hour comes first.
   claim is_best_first(@ranked, @sheet, @odds) and is_best_first(@plan, @sheet, @odds)
+  claim every assignment in @ranked { is_rated(assignment, @sheet, @odds) }
+  claim every assignment in @plan { is_rated(assignment, @sheet, @odds) }
 
   // No party is sent to two areas, and no two parties to one.
   claim has_no_clash(@plan)

@@ -117,3 +117,20 @@ test "each column on the screen totals exactly 100, and is the exact chances rou
     expect model.is_column_of(figures, leader.estimates.map(points => model.exact(points)))
   }
 }
+
+test "the ranking on the screen has the model's order and figures" (drawn: Drawn) {
+  valley = drawn.sheet()
+  var desk = Desk.new(valley)
+  desk.session.resize((80, 40))
+  rows = desk.press("5")
+    .lines()
+    .filter(line => line.contains("%"))
+    .map(line => copy line.trim_prefix("* "))
+  expected = model.ranking(valley, desk.now)
+  expect rows.size == expected.size
+  for at, choice in expected {
+    expect rows[at].starts_with(
+      "{at + 1} Party {choice.party} Area {choice.area} {choice.figures(valley)} "
+    )
+  }
+}

@@ -3,7 +3,7 @@ part proofs/ranking
 
 import big { Nat }
 import ./odds { Odds, nat }
-import ./shares
+import ./shares { read_percent }
 import ./sheet { Sheet, Time, micros_per_minute }
 import ./trip { Trip, fits, is_safe, is_timetable, minutes_needed }
 
@@ -171,16 +171,36 @@ fn success_times(assignment: Assignment, factor: Size, sheet: Sheet, chances: Od
   chances.weights[assignment.area].mul(nat(detection * factor))
 }
 
+// True if the text gives this fraction of percents to the nearest hundredth, or else says that it's
+// less than a hundredth where that would be zero.
+spec fn shows(text: [u8], numerator: Int, denominator: Int) -> Bool {
+  if numerator * 200 < denominator { return text == "<0.01%" }
+  read_percent(text, 2) is some(hundredths)
+    and -denominator < 2 * (hundredths * denominator - 100 * numerator) <= denominator
+}
+
 pub fn Assignment.success_text(self, sheet: Sheet, chances: Odds) -> Text {
+  claim shows(result, success(self, sheet, chances), chances.total.value())
+
   rounded_percent(success_times(self, 1, sheet, chances), chances.total)
 }
 
 pub fn Assignment.rate_text(self, sheet: Sheet, chances: Odds) -> Text {
+  claim if is_rated(self, sheet, chances) {
+    shows(
+      result,
+      success(self, sheet, chances) * 60,
+      chances.total.value() * minutes_for(self, sheet),
+    )
+  }
+
   rounded_percent(success_times(self, 60, sheet, chances), chances.total.mul(nat(@trip.minutes())))
 }
 
 // Shows a positive fraction of percents to the nearest hundredth, but never as zero.
 fn rounded_percent(numerator: Nat, denominator: Nat) -> Text {
+  claim shows(result, numerator.value(), denominator.value())
+
   division = numerator.mul(nat(200)).div_rem(denominator) else panic("the weights aren't all zero")
   halves = division.quotient.to_u64() else panic("no rate is above 100% a minute")
   if halves == 0 { "<0.01%" } else { shares.percent_text(Size((halves + 1) / 2), 2) }
