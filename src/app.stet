@@ -38,6 +38,12 @@ pub type App {
   pub readonly is_saved: Bool = true,
   pub save_problem: Text? = none,
 }
+  // Whatever changes the sheet also marks it to be saved.
+  claim every method except [mark_saved] {
+    if @is_saved {
+      old @is_saved and identical(@outlook.sheet, (old @outlook).sheet)
+    }
+  }
 
 pub fn App.new(take sheet: Sheet, take local: Zone, now: Moment) -> App {
   App { outlook: Frozen.of(Outlook.of(sheet, minute_of(now))), zone: local }

@@ -30,7 +30,11 @@ pub fn load(folder: Path) -> Sheet? {
   json.decode_saved<Sheet>(bytes) catch e { fail Failure { message: "sheet.json is damaged: {e}" } }
 }
 
-pub fn save(folder: Path, current: Sheet) { io.save("{folder}/sheet.json", to_json(current)) }
+pub fn save(folder: Path, current: Sheet) {
+  claim if succeeds { io.save returned _ }
+
+  io.save("{folder}/sheet.json", to_json(current))
+}
 
 // Returns the file that the briefing is in.
 pub fn save_briefing(folder: Path, text: Str) -> Path {

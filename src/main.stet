@@ -30,7 +30,15 @@ const time_to_stop = 5s
 
 const save_interval = 100ms
 
+// The sheet only counts as saved once that very sheet has been written.
+claim before App.mark_saved(marked) inside save_changes {
+  folder.save(_, marked.outlook.sheet) returned _
+}
+
 fn save_changes(path: Path, edit app: App) {
+  claim if succeeds { app.is_saved }
+  claim identical(app.outlook.sheet, (old app).outlook.sheet)
+
   if app.is_saved { return }
   folder.save(path, app.outlook.sheet)
   app.mark_saved()

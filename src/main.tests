@@ -2,6 +2,8 @@
 import sockets { FakeSignals }
 import system { FakeDisk, FakeEnv, FakeLog, FakeStdin, FakeStdout }
 import unix { FakeTerminal }
+import ./desk { Desk }
+import ./samples
 
 with Env = FakeEnv { arguments: ["drill"] },
   Fs, Disk, FileInfo, FileControl = FakeDisk.new(),
@@ -61,4 +63,57 @@ test "a damaged sheet is left alone" {
 test "it says so if there's no terminal" {
   Terminal.attached = false
   expect main() == 1 and has_logged("can't use the terminal")
+}
+
+test "a sheet that can't be read isn't taken for a new one" {
+  run_as_written()
+  _ = folder.claim_folder("drill")
+  folder.save("drill", samples.valley())
+  Fs.denied = ["drill/sheet.json"]
+  Stdin.after(1s, add_ridge + "q")
+  expect main() == 1 and has_logged("can't read the sheet")
+  Fs.denied = []
+  expect folder.load("drill") == samples.valley()
+}
+
+test "the sheet is saved even if the terminal can't be put back" {
+  run_as_written()
+  Terminal.set_input_mode.answer_next(:done(:normal))
+  Terminal.set_input_mode.answer_next(:failed(:other))
+  Stdin.after(1s, add_ridge + "q")
+  _ = main()
+  expect saved_areas() == ["Ridge"]
+}
+
+// Each of these changes the sheet, if there's something for it to act on.
+const changes: List<Text> = [
+  "1r60\rAlpha\r",
+  "1r100\r\r",
+  "5r35\r\r",
+  "4e\x1520\x13",
+  "4dy",
+  "1dy",
+  "2dy",
+  "3dy",
+  "1e\r\x1545\x13",
+  "2e\r\x159\x13",
+  "3e\r\rtomorrow 06:00\x13",
+  "3aCharlie\r23:00\x13",
+]
+
+test "whatever is entered is on the disk when the program ends" (choices: List<u8>) {
+  run_as_written()
+  _ = folder.claim_folder("drill")
+  folder.save("drill", samples.valley_with_parties())
+  var desk = Desk.new(samples.valley_with_parties())
+  desk.now = Clock.now()
+  var typed = ""
+  for choice in choices.first_items(8) {
+    keys = changes[choice % changes.size]
+    _ = desk.press(keys)
+    typed.add(keys)
+  }
+
+  Stdin.after(1s, typed + "\x03")
+  expect main() == 130 and folder.load("drill") == desk.app.outlook.sheet
 }
