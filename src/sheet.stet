@@ -91,6 +91,13 @@ pub fn Sheet.search_count(self, area: Size) -> Size {
 pub fn Sheet.add_area(edit self, take area: Area, estimates: [Estimate]) {
   require estimates.size == @leaders.size
 
+  // Each estimate still belongs to the place that it was for, and off the map is still last.
+  claim @areas == old @areas + [old area] and @leaders.size == estimates.size
+  claim every i, before in old @leaders {
+    @leaders[i].estimates
+      == before.estimates[..old @areas.size] + [estimates[i]] + before.estimates[old @areas.size..]
+  }
+
   for at, estimate in estimates { @leaders[at].estimates.insert(@areas.size, estimate) }
   @areas.push(area)
 }
@@ -104,6 +111,10 @@ pub fn Sheet.remove_area(edit self, at: Size) {
   claim @searches.size == old @searches.size and every i in 0..@searches.size {
     @areas[@searches[i].area] == (old @areas)[(old @searches)[i].area]
   }
+
+  // So does each estimate.
+  claim @areas == (old @areas).without(at) and @leaders.size == old @leaders.size
+  claim every i, before in old @leaders { @leaders[i].estimates == before.estimates.without(at) }
 
   _ = @areas.remove(at)
   for edit leader in @leaders { _ = leader.estimates.remove(at) }
