@@ -33,6 +33,7 @@
 - The plan has the most chance per hour over all parties, so it may pass over the top-ranked
   assignment to leave that area for a party that can reach no other.
 - A time with no date is today's, even if it has passed. A cutoff never repeats on the next day.
+  If a form is open over midnight, its cutoff counts from the day on which it was opened.
   Where clocks go back, a cutoff is the earlier of two like times, and "free from" the later.
   A party's orders say which of the two they mean, as in "01:10 BST".
 - Names are unique among areas, among leaders and among parties, whatever their case.

@@ -84,7 +84,7 @@ pub fn App.submit(edit self) {
   match subject {
     :area(at) => @selected_place = at else before.sheet.areas.size
     :leader(at) => @selected_leader = at else before.sheet.leaders.size
-    :party(at) => @selected_party = at else before.sheet.parties.size
+    :party(at, _) => @selected_party = at else before.sheet.parties.size
     :search(at, area) => {
       @selected_search = at else before.sheet.searches.size
       @notice += " It was {before.odds.now.text(area)}, and is {@outlook.odds.now.text(area)}."

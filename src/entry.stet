@@ -5,7 +5,11 @@ import ./notation { full_time_text, minutes_text }
 import ./sheet { Area, Estimate, Leader, Party, Search, Sheet, Time, off_map_name }
 
 // Each has the position of what's being changed, or none if it's new.
-pub type Subject = area(Size?) | leader(Size?) | party(Size?) | search(at: Size?, area: Size)
+pub type Subject =
+  | area(Size?)
+  | leader(Size?)
+  | party(at: Size?, opened: Time)
+  | search(at: Size?, area: Size)
 
 pub data Entry { subject: Subject, title: Text, fields: List<Field>, mistake: Mistake? = none }
 
@@ -58,7 +62,7 @@ pub fn Entry.for_party(current: Sheet, at: Size?, local: Zone, minute: Time) -> 
   party = at.map(index => current.parties[index])
   free_from = party.map(it => it.busy_until(minute)) else none
   Entry {
-    subject: :party(at),
+    subject: :party(at, minute),
     title: if at is none { "New party" } else { "Change a party" },
     fields: [
       field("Name", "", party.map(it => it.name)),
@@ -106,7 +110,7 @@ pub fn Entry.applied_to(self, current: Sheet, local: Zone, minute: Time) -> (She
   notice = match @subject {
     :area(at) => enter_area(edit changed, at, edit reader)
     :leader(at) => enter_leader(edit changed, at, edit reader)
-    :party(at) => enter_party(edit changed, at, local, minute, edit reader)
+    :party(at, opened) => enter_party(edit changed, at, local, opened, minute, edit reader)
     :search(at, area) => enter_search(edit changed, at, area, minute, edit reader)
   }
 
@@ -143,11 +147,14 @@ fn enter_party(
   edit changed: Sheet,
   at: Size?,
   local: Zone,
+  opened: Time,
   minute: Time,
   edit reader: Reader,
 ) -> Text {
   name = reader.name(others(changed.parties.map(party => party.name), at))
-  cutoff = reader.deadline(local, minute)
+
+  // If midnight passed while the form was open, the earlier day is the safer one.
+  cutoff = reader.deadline(local, min(opened, minute))
   party = Party {
     name,
     cutoff,

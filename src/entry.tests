@@ -83,3 +83,12 @@ test "a mistake is in view in a form that's taller than the screen" {
   _ = desk.press("2e" + "\r".repeat(10) + "x" + "\r".repeat(40))
   expect desk.press("\x13").contains("Gully 6 1x Type a whole number, 1 to 100.")
 }
+
+test "a cutoff that's typed before midnight and saved after it doesn't slip a day" {
+  var desk = Desk.new(samples.valley())
+  desk.now = samples.at(23, 59)
+  _ = desk.press("3aAlpha\rtomorrow 04:00\r")
+  desk.now += 2m
+  _ = desk.press("\x13")
+  expect desk.app.outlook.sheet.parties[0].cutoff == samples.at(24 + 4, 0)
+}
