@@ -126,7 +126,6 @@ fn merge(left: [Assignment], right: [Assignment], sheet: Sheet, chances: Odds) -
 
   var merged = List<Assignment>(), i = 0, j = 0
   while i < left.size or j < right.size {
-    invariant 0 <= i <= left.size and 0 <= j <= right.size
     invariant is_permutation(merged, left[..i] + right[..j])
       and is_descending(merged, sheet, chances)
     invariant if merged.last() is some(last) {

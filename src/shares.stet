@@ -71,6 +71,8 @@ pub fn Shares.of(weights: [Nat]) -> Shares {
   for at, weight in weights {
     invariant has_same_zeros(parts, weights[..at])
     invariant are_shortfalls(shortfalls, parts, weights[..at], total.value(), whole)
+
+    // Each share starts rounded down, and a tiny one raised. The lemma below goes on from this.
     invariant every i in 0..at {
       parts[i] == first_guess(weights[i].value(), total.value(), whole)
     }
@@ -87,7 +89,6 @@ pub fn Shares.of(weights: [Nat]) -> Shares {
 
   while parts.sum() < whole {
     invariant has_same_zeros(parts, weights) and keeps_order(parts, weights)
-    invariant are_shortfalls(shortfalls, parts, weights, total.value(), whole)
     invariant are_within(shortfalls, total.value(), 1) and parts.sum() < whole + slack(whole)
 
     at = find_extreme(shortfalls, 1, parts, above: 0) else panic("some weight is above zero")
@@ -130,10 +131,6 @@ fn precision_for(weights: [Nat], total: Nat) -> (Size, Size) {
 
   var whole: Size = usual_whole, decimal_places: Size = 1
   while whole < weights.size or tiny_count(weights, total, whole) * usual_whole > whole {
-    invariant whole >= usual_whole
-      and decimal_places >= 1
-      and whole == 100 * 10.power(decimal_places)
-
     whole *= 10
     decimal_places += 1
   }

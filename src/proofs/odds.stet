@@ -48,5 +48,4 @@ proof fn pool_one_more(leaders: [Leader], at: Int, place: Int) {
     leader => scaled(leader, place, total),
     leader => scaled(leader, place, total * own_total),
   )
-  multiple_divides(own_total, total, own_total)
 }

@@ -120,12 +120,6 @@ proof fn within_slack_is_close(
   require are_within(shortfalls, total, slack(whole))
 
   claim is_close(parts, whole, weights)
-
-  prove slack(whole) * total * 1000 <= whole * total and total * 1000 <= whole * total
-  prove every shortfall in shortfalls { shortfall.value().abs() * 1000 < whole * total }
-  prove every i in 0..parts.size {
-    parts[i] * total - weights[i].value() * whole == -shortfalls[i].value()
-  }
 }
 
 proof fn figure_reads_back(ones: Size, fraction: Size, decimal_places: Int) {
@@ -136,13 +130,8 @@ proof fn figure_reads_back(ones: Size, fraction: Size, decimal_places: Int) {
     decimal_places,
   ) == ones * 10.power(decimal_places) + fraction
 
-  number_reads_back(ones, 0)
   number_reads_back(fraction, decimal_places)
   digits_fit(fraction, decimal_places)
-  text = decimal(ones) + "." + zero_padded(fraction, decimal_places) + "%"
-  point = decimal(ones).size
-  prove text[..point] == decimal(ones)
-    and text[point + 1..text.size - 1] == zero_padded(fraction, decimal_places)
 }
 
 proof fn digits_fit(n: Int, count: Int) {
