@@ -48,21 +48,46 @@ saves. Type lengths of time as `45` or `1h30`, and times as `17:30`, `tomorrow 0
 `2027-01-08 02:00`. Devanagari digits work too.
 
 ## What's proved
-- Each column of chances totals exactly 100%, including off the map.
-- A place's chance is rounded to 0% if a search of it was entered as 100%, and never otherwise.
+The proofs start from the sheet as it's held in memory, and stop at the percentages as they're written
+and at the times before they're written. They say that an answer is right, and not that one is given.
+
+**The chances**
+- Every leader has the same say: the starting chances are the exact average of their estimates, once
+  each leader's are scaled to the same total.
 - Searches change the starting chances exactly as Bayes' rule says, with nothing rounded.
+- The figures in each column of chances, read as they're written, total exactly 100%, including off
+  the map. So does the figure for the total.
+- Each of those figures is less than 0.1 points from the exact chance, and a likelier place never has
+  a smaller one.
+- A place's chance now is written as 0% if a search of it was entered as 100%, and never otherwise.
+
+**The assignments**
 - For every assignment that's ranked or planned, the party can walk there, search and return before
   its cutoff, leaving at any moment in the current minute, or when it's free. Every assignment that
   fits is ranked, unless its area is ruled out.
-- Deleting an area leaves each search with the area that was searched.
+- Its timetable starts now, or when the party is free if that's later. Each leg is as long as that
+  party needs, with less than a minute over.
+- A party that sets out, or starts back, before the deadline that's worked out for it is back before
+  its cutoff, if it keeps its pace. Keeping to the timetable meets both deadlines.
+- The ranking and the plan are in order of chance per hour, compared exactly. An assignment's chance
+  of success, and that per hour, are written to the nearest 0.01 points, or as "<0.01%".
+
+**The sheet**
+- Adding or deleting an area leaves each estimate with its own place, and deleting one leaves each
+  search with the area that was searched.
+- After any change, the sheet counts as unsaved until a save of that very sheet has succeeded.
 
 That the plan never uses a party or an area twice is checked each time that one is made.
 
 ## What's only tested
-- Averaging the leaders' estimates, and that a rounded chance is within 0.2 points of the exact one.
-- The order of the ranking and its figures, and that no other plan has more chance per hour.
-- Reading what's typed, time zones, the screen and its clock, and the briefing's words and times.
-- Saving, including a full disk, a power cut and a second copy of the program.
+- That each figure and time is put in the right place on the screen and in the briefing, including
+  "Only set out before" and "Start back before". Tests read them back from generated sheets, and
+  compare them with an exact model, in src/model.tests.
+- That no other plan has more chance per hour, to one part in a million.
+- That an assignment is listed only once, and the order of those that tie.
+- Reading what's typed, time zones and clock changes, and the screen's clock.
+- That a save is made after each change and on exit, and reads back the same, including with a full
+  disk, a power cut and a second copy of the program.
 - Size: 200 areas, 40 parties and 2,000 searches take about a tenth of a second. The sheet is worked
   out again at each change and each minute, so 1,000 areas and 10,000 searches pause for seconds.
 
@@ -74,3 +99,4 @@ That the plan never uses a party or an area twice is checked each time that one 
 | trip, ranking, outlook | Cutoffs, the ranking and the plan |
 | notation, form, entry | Reading what's typed, and the forms |
 | app, view, pages, briefing, main | The interface |
+| proofs/ | Lemmas for odds, shares and ranking |
