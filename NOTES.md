@@ -12,7 +12,8 @@
 ## Rules that must always hold
 1. The percentages that I see total exactly 100, counting everywhere off the map.
 2. An imperfect search never rules an area out, and never makes it read as 0%.
-3. No party is told to go where it can't walk, search and return before its cutoff.
+3. No party is told to go where it can't walk, search and return before its cutoff. One that
+   obeys the times in its briefing, and keeps its pace, is back before then.
 4. An empty search moves the chances exactly as Bayes' rule says, starting from a consensus in which
    every leader has the same say.
 5. The assignment with the best chance of success per hour comes first, and none that fits is hidden.

@@ -48,8 +48,9 @@ saves. Type lengths of time as `45` or `1h30`, and times as `17:30`, `tomorrow 0
 `2027-01-08 02:00`. Devanagari digits work too.
 
 ## What's proved
-The proofs start from the sheet as it's held in memory, and stop at the percentages as they're written
-and at the times before they're written. They say that an answer is right, and not that one is given.
+The proofs start from the sheet once it's been entered. They follow a percentage as far as its text,
+and a time as far as its value, and stop before either is put on the screen or in the briefing. They
+don't rule out a crash or a hang.
 
 **The chances**
 - Every leader has the same say: the starting chances are the exact average of their estimates, once
