@@ -92,3 +92,12 @@ test "a cutoff that's typed before midnight and saved after it doesn't slip a da
   _ = desk.press("\x13")
   expect desk.app.outlook.sheet.parties[0].cutoff == samples.at(24 + 4, 0)
 }
+
+test "areas whose names start alike can be told apart in a leader's form" {
+  var valley = Sheet.new()
+  valley.add_area(samples.area("Kyanjin Ri trail, north"), [])
+  valley.add_area(samples.area("Kyanjin Ri trail, south"), [])
+  var desk = Desk.new(valley)
+  (_, form) = desk.press("2a").cut_text("New leader")
+  expect form is some(shown) and shown.contains(each("north", "south"))
+}

@@ -134,3 +134,19 @@ test "the ranking on the screen has the model's order and figures" (drawn: Drawn
     )
   }
 }
+
+test "leaders' names in Devanagari leave room for the areas and the figures" {
+  var valley = samples.bare_valley()
+  names: List<Text> = ["पेम्बा शेर्पा", "सीता गुरुङ", "दावा तामाङ"]
+  for name in names { valley.add_leader(Leader { name, estimates: [5, 2, 2, 1] }) }
+  var desk = Desk.new(valley)
+  expect desk.press("2").contains("Consensus\nRidge 50.0% 50.0% 50.0% 50.0%")
+}
+
+test "parties whose names start alike can be told apart in the ranking" {
+  var valley = samples.valley()
+  valley.add_party(samples.party("Langtang team North", samples.at(17, 0)))
+  valley.add_party(samples.party("Langtang team South", samples.at(11, 30)))
+  var desk = Desk.new(valley)
+  expect desk.press("5").contains(each("North", "South"))
+}

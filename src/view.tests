@@ -8,6 +8,12 @@ test "the clock follows the time" {
   expect desk.press("").contains("Thu 7 Jan 09:01") and desk.app.outlook.minute == samples.at(9, 1)
 }
 
+test "the clock fits on a day with two digits" {
+  var desk = Desk.new(samples.valley())
+  desk.now += 24h * 10
+  expect desk.press("").contains("Sun 17 Jan 09:00")
+}
+
 test "nothing is deleted without a y" {
   var desk = Desk.new(samples.valley_with_parties())
   expect desk.press(each("1", "2", "3") + "d").contains("Delete ")
