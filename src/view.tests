@@ -1,5 +1,6 @@
 import ./desk { Desk }
 import ./samples
+import ./sheet { Area, Leader, Minutes, Pace, Party, Search, Sheet }
 
 test "the clock follows the time" {
   var desk = Desk.new(samples.valley())
@@ -59,5 +60,53 @@ test "no keys break the screen, at any size" (presses: List<(u8, u8)>, width: u8
     desk.now += 1m * (minutes % 16)
     _ = desk.press(steps[choice % steps.size])
     expect desk.app.outlook.ranked.all(assignment => assignment.trip.leave >= desk.now)
+  }
+}
+
+// With a number after it, the longest is 40 columns wide.
+const name_stems: List<Text> = [
+  "Ri",
+  "Langtang team",
+  "क्यान्जिन री उत्तरी पाखा",
+  "Kyanjin_Gompa_to_Langshisha",
+  "North side of the Kyanjin Ri cairn, no",
+]
+
+type Stem = Int where 0 <= it < 5
+
+// Names, lengths of time and dates of any size, where a Drawn has small ones.
+data Bulky {
+  areas: [(Stem, Minutes, Minutes, Minutes); 3],
+  leaders: [Stem; 5],
+  parties: [(Stem, u16, Pace); 2],
+}
+
+fn Bulky.sheet(self, today: Int) -> Sheet {
+  var valley = Sheet.new()
+  for i, (stem, walk_there, searching, walk_back) in @areas {
+    usual = samples.area("{name_stems[stem]} {i}")
+    valley.add_area(Area { ..usual, walk_there, search_time: max(searching, 1), walk_back }, [])
+  }
+
+  for i, stem in @leaders {
+    valley.add_leader(Leader { name: "{name_stems[stem]} {i}", estimates: [4, 3, 2, 1] })
+  }
+
+  for i, (stem, days_left, pace) in @parties {
+    usual = samples.party("{name_stems[stem]} {i}", samples.at(24 * (today + days_left) + 17, 0))
+    valley.add_party(Party { ..usual, pace })
+    valley.add_search(Search { ..samples.search(i, 99), searched_by: usual.name })
+  }
+
+  valley
+}
+
+test "nothing is cut off on any page or form, at 80 columns" (bulky: Bulky, today: u8) {
+  var desk = Desk.new(bulky.sheet(today))
+  desk.now += 24h * today
+  for page in ["1", "2", "3", "4", "5", "6"] {
+    for keys in [page, "\x1b[D", "a", "\x1b", "e", "\x13", "d", "\x1b", "r", "50\x13"] {
+      expect not desk.press(keys).contains("…")
+    }
   }
 }
