@@ -38,6 +38,8 @@
   Where clocks go back, a cutoff is the earlier of two like times, and "free from" the later.
   A party's orders say which of the two they mean, as in "01:10 BST".
 - Names are unique among areas, among leaders and among parties, whatever their case.
+- At 80 columns no figure is cut off, and a long name wraps. Only a heading may cut a name, if it's
+  more than 40 columns wide.
 - Deleting asks first. An area that has searches can't be deleted until they are.
 - Only one copy of the program can have a sheet open. A damaged sheet is refused and left alone. One
   that can't be saved says so on the screen, and is printed on exit.

@@ -5,15 +5,15 @@ have spotted someone, and Bayes' rule moves the probability to the other areas a
 sheet ranks the next assignments by chance of success per hour, and prints a briefing.
 
 ```
-  1 Areas  2 Leaders  3 Parties  4 Searches  5 Next  6 Briefing  Exercise 09:00
+ 1 Areas  2 Leaders  3 Parties  4 Searches  5 Next  6 Briefing   Exercise 09:00
  ──────────────────────────────────────────────────────────────────────────────
- Area                 There Search  Back Spot Swept  Start    Now
- Kyanjin Ri trail      1h30   2h00   50m  70%    1×  27.9%  14.3% ███████▉
- Lirung moraine        1h10   3h00  1h00  45%        17.1%  22.0% ████████████
- Birch forest           25m   2h30   25m  35%        16.9%  21.7% ███████████▉
- Tserko Ri             3h30   2h00  2h00  75%        15.5%  19.8% ██████████▉
- River bank             20m   1h30   30m  60%    1×  10.7%   6.9% ███▉
- Yak pastures           45m   1h00   40m  85%         4.5%   5.8% ███▎
+ Area                  There Search Back Spot Swept  Start    Now
+ Kyanjin Ri trail       1h30   2h00  50m  70%    1×  27.9%  14.3% ███████▉
+ Lirung moraine         1h10   3h00 1h00  45%        17.1%  22.0% ████████████
+ Birch forest            25m   2h30  25m  35%        16.9%  21.7% ███████████▉
+ Tserko Ri              3h30   2h00 2h00  75%        15.5%  19.8% ██████████▉
+ River bank              20m   1h30  30m  60%    1×  10.7%   6.9% ███▉
+ Yak pastures            45m   1h00  40m  85%         4.5%   5.8% ███▎
  Off the map                                          7.4%   9.5% █████▎
  Total                                              100.0% 100.0%
 ```

@@ -1,76 +1,72 @@
 // The screen's pages. Most are a table, with keys that act on its selected row.
+import unicode
 import extra/term_ui as ui
 import extra/tui { Style }
 import ./app { App }
 import ./briefing { briefing }
 import ./entry { Entry }
 import ./notation { minutes_text }
-import ./odds { Odds, leader_shares }
+import ./odds { leader_shares }
 import ./outlook { Outlook }
 import ./shares { Shares }
-import ./sheet { Area }
+import ./sheet { Area, Leader }
 
 data Row { cells: List<Text>, style: Style = Style {} }
 
 const total_style = Style { bold: true }
 const hint_style = Style { color: :yellow }
 const bar_width = 12
-const leader_width = 10
 
-fn area_columns(chances: Odds) -> List<ui.TableColumn> {
-  [
-    ui.TableColumn { title: "Area" },
-    figures("There", 5),
-    figures("Search", 6),
-    figures("Back", 5),
-    figures("Spot", 4),
-    figures("Swept", 5),
-    figures("Start", chances.start.total_text().size),
-    figures("Now", chances.now.total_text().size),
-    ui.TableColumn { title: "", width: :fixed(bar_width) },
-  ]
-}
+// On the leaders' page, this is kept for the areas' names and the consensus.
+const reserved_width = 24
 
-fn party_columns(time_width: Size) -> List<ui.TableColumn> {
-  [
-    ui.TableColumn { title: "Party" },
-    figures("Takes", 5),
-    figures("Free from", time_width),
-    figures("Back before", time_width),
-    ui.TableColumn { title: "Next", width: :fixed(26) },
-  ]
-}
+// A leader's column is at least wide enough for any figure.
+const min_leader_width = 10
+const max_leader_width = 40
+
+const area_columns = [
+  names("Area"),
+  figures("There"),
+  figures("Search"),
+  figures("Back"),
+  figures("Spot"),
+  figures("Swept"),
+  figures("Start"),
+  figures("Now"),
+  ui.TableColumn { title: "", width: :fixed(bar_width) },
+]
+
+const party_columns = [
+  names("Party"),
+  figures("Takes"),
+  figures("Free from"),
+  figures("Back before"),
+  ui.TableColumn { title: "Next", width: :fixed(26) },
+]
 
 const search_columns = [
   ui.TableColumn { title: "Recorded", width: :fixed(16) },
-  ui.TableColumn { title: "Area" },
-  ui.TableColumn { title: "Searched by" },
-  figures("Spot", 4),
+  names("Area"),
+  names("Searched by"),
+  figures("Spot"),
 ]
 
-fn assignment_columns(time_width: Size) -> List<ui.TableColumn> {
-  [
-    figures("", 6),
-    ui.TableColumn { title: "Party", width: :weighted(2) },
-    ui.TableColumn { title: "Area", width: :weighted(3) },
-    figures("Per hour", 8),
-    figures("Success", 7),
-    figures("Takes", 6),
-    figures("Back at", time_width),
-    figures("Spare", 6),
-  ]
-}
+const assignment_columns = [
+  figures(""),
+  names("Party", share: 2),
+  names("Area", share: 3),
+  figures("Per hour"),
+  figures("Success"),
+  figures("Takes"),
+  figures("Back at"),
+  figures("Spare"),
+]
 
-fn figures(title: Str, width: Size) -> ui.TableColumn {
-  ui.TableColumn { title, width: :fixed(max(width, title.size)), align: :right }
-}
+// Figures get the room that they need. Names share the rest, and wrap.
+fn figures(title: Str) -> ui.TableColumn { ui.TableColumn { title, width: :fit, align: :right } }
 
-// Times only need room for a date if some party's are on another day.
-fn widest_time(app: App) -> Size {
-  times =
-    app.outlook.sheet.parties.flat_map(party => [party.cutoff, party.free_from else party.cutoff])
-  widest = times.map(time => app.time_text(time).size).max() else 0
-  if widest > "17:00".size { max(widest, "17 Jan 17:00".size) } else { widest }
+fn names(title: Str, share: u16 = 1) -> ui.TableColumn {
+  ui.TableColumn { title, width: :weighted(share) }
 }
 
 // Returns the row that's selected now.
@@ -83,7 +79,11 @@ fn show_table(
 ) -> Size {
   ui.table_list(name, columns, count, selected, (index, column) => {
     row = row_at(index)
-    ui.label(row.cells[column], style: row.style, align: columns[column].align)
+    if columns[column].align is :right {
+      ui.label(row.cells[column], style: row.style, align: :right)
+    } else {
+      ui.text(row.cells[column], style: row.style)
+    }
   })
 }
 
@@ -108,13 +108,9 @@ pub fn show(edit app: App) {
 
 fn areas_page(edit app: App) {
   row_count = app.outlook.sheet.place_count() + 1
-  app.selected_place = show_table(
-    "areas",
-    area_columns(app.outlook.odds),
-    row_count,
-    app.selected_place,
-    place => { area_row(app.outlook.value, place) },
-  )
+  app.selected_place = show_table("areas", area_columns, row_count, app.selected_place, place => {
+    area_row(app.outlook.value, place)
+  })
 
   if app.outlook.sheet.areas.is_empty() {
     ui.label("Divide the valley into areas. Press a to add the first.", style: hint_style)
@@ -187,7 +183,7 @@ fn leaders_page(edit app: App) {
   if count == 0 { return }
 
   at = app.selected_leader
-  ui.label("Leader {at + 1} of {count}: {app.outlook.sheet.leaders[at].name}", style: Style {
+  ui.text("Leader {at + 1} of {count}: {app.outlook.sheet.leaders[at].name}", style: Style {
     dim: true,
   })
 
@@ -199,15 +195,16 @@ fn leaders_page(edit app: App) {
 
 // Shows as many leaders as fit, including the chosen one, and then the consensus.
 fn leaders_table(outlook: Outlook, chosen: Size, selected_place: Size, width: Size) -> Size {
-  room = max(width / (leader_width + 2) - 2, 1)
+  widest = outlook.sheet.leaders.map(leader_width).max() else min_leader_width
+  room = max((width - reserved_width) / (widest + 2), 1)
   first = chosen - chosen % room
-  var columns: List<ui.TableColumn> = [ui.TableColumn { title: "Area" }], shown = List<Shares>()
+  var columns: List<ui.TableColumn> = [names("Area")], shown = List<Shares>()
   for leader in outlook.sheet.leaders[first..].first_items(room) {
-    columns.push(figures(leader.name, leader_width))
+    columns.push(ui.TableColumn { ..figures(leader.name), width: :fixed(leader_width(leader)) })
     shown.push(leader_shares(leader))
   }
 
-  columns.push(figures("Consensus", leader_width))
+  columns.push(figures("Consensus"))
   shown.push(outlook.odds.start)
 
   total_row = outlook.sheet.place_count()
@@ -215,7 +212,7 @@ fn leaders_table(outlook: Outlook, chosen: Size, selected_place: Size, width: Si
     is_total = place == total_row
     if column == 0 {
       name: Text = if is_total { "Total" } else { outlook.sheet.place_name(place) }
-      return ui.label(name, style: Style { bold: is_total })
+      return ui.text(name, style: Style { bold: is_total })
     }
 
     is_chosen = column < shown.size and first + column - 1 == chosen
@@ -225,15 +222,14 @@ fn leaders_table(outlook: Outlook, chosen: Size, selected_place: Size, width: Si
   })
 }
 
+fn leader_width(leader: Leader) -> Size {
+  unicode.display_width(leader.name).clamp(min_leader_width, max_leader_width)
+}
+
 fn parties_page(edit app: App) {
   count = app.outlook.sheet.parties.size
-  app.selected_party = show_table(
-    "parties",
-    party_columns(widest_time(app)),
-    count,
-    app.selected_party,
-    at => party_row(app, at),
-  )
+  app.selected_party =
+    show_table("parties", party_columns, count, app.selected_party, at => party_row(app, at))
 
   if count == 0 {
     ui.label("Press a to add a search party and its cutoff.", style: hint_style)
@@ -297,7 +293,7 @@ fn next_page(edit app: App) {
   count = app.outlook.ranked.size
   app.selected_assignment = show_table(
     "next",
-    assignment_columns(widest_time(app)),
+    assignment_columns,
     count,
     app.selected_assignment,
     at => { assignment_row(app, at) },

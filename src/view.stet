@@ -14,19 +14,19 @@ pub fn show(edit app: App, now: Moment) -> Bool {
   _ = ui.every("clock", 1s)
   app.set_time(now)
 
-  ui.column(padding: (1, 0), () => {
-    ui.row(() => {
-      for page in Page.all { tab(edit app, page) }
-      ui.spacer()
-      pattern = if app.has_exercise_clock { "Exercise %H:%M" } else { "%a %-d %b %H:%M" }
-      ui.label(app.zone.format(pattern, now), style: Style { bold: true })
-    })
+  ui.row(() => {
+    for page in Page.all { tab(edit app, page) }
+    ui.spacer()
+    pattern = if app.has_exercise_clock { "Exercise %H:%M " } else { "%a %-d %b %H:%M " }
+    ui.label(app.zone.format(pattern, now), style: Style { bold: true })
+  })
 
+  ui.column(padding: (1, 0), () => {
     ui.separator()
     pages.show(edit app)
     ui.separator()
-    if app.save_problem is some(problem) { ui.label(problem, style: alarm) }
-    ui.label(app.notice, style: Style { color: :cyan })
+    if app.save_problem is some(problem) { ui.text(problem, style: alarm) }
+    ui.text(app.notice, style: Style { color: :cyan })
     ui.key_help()
   })
 
@@ -81,7 +81,7 @@ fn field_row(edit open: Entry, at: Size) -> Bool {
   var is_entered = false
   ui.row(gap: 1, () => {
     style = Style { bold: true, color: if ui.has_focus(field_name(at)) { :cyan } else { :usual } }
-    ui.label(field.label, style: style, align: :right, width: :fixed(18))
+    ui.text(field.label, style: style, align: :right, width: :fixed(18))
     is_entered = ui.text_input(field_name(at), edit field.text, width: :fixed(21))
     if open.mistake is some(mistake) and mistake.field == at {
       ui.label(mistake.message, style: alarm, width: :fill)
