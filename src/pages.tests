@@ -150,3 +150,17 @@ test "parties whose names start alike can be told apart in the ranking" {
   var desk = Desk.new(valley)
   expect desk.press("5").contains(each("North", "South"))
 }
+
+test "r records the assignment that was selected, after one above it has run out of time" {
+  var desk = Desk.new(samples.valley_with_parties())
+  expect desk.press("5\x1b[B\x1b[B").contains("* 3 Alpha Ridge")
+  desk.now += 30m
+  expect desk.press("r").contains("Nobody was found in Ridge")
+}
+
+test "it says so when the selected assignment itself runs out of time" {
+  var desk = Desk.new(samples.valley_with_parties())
+  expect desk.press("5\x1b[B").contains("* 2 Bravo Forest")
+  desk.now += 30m
+  expect desk.press("").contains("Time's up for Bravo in Forest. Record its search on page 1.")
+}
