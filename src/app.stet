@@ -4,6 +4,7 @@ import zone { Zone }
 import ./entry { Entry }
 import ./notation
 import ./outlook { Outlook }
+import ./ranking { Assignment }
 import ./sheet { Sheet, Time }
 
 pub table Page | key: Char | title: Str {
@@ -60,11 +61,20 @@ pub fn App.set_time(edit self, now: Moment) {
   claim @outlook.minute <= now < @outlook.minute + 1m
   claim identical(@outlook.sheet, (old self).outlook.sheet)
 
+  // An assignment stays selected for as long as it's ranked, wherever its row moves to.
+  claim if (old self).chosen_assignment() is some(chosen)
+      and @outlook.ranked.any(other => other.is_same_task(chosen)) {
+    @chosen_assignment() is some(kept) and kept.is_same_task(chosen)
+  }
+
   minute = minute_of(now)
   if minute != @outlook.minute {
     @outlook = Frozen.of(Outlook.of(copy @outlook.sheet, minute))
   }
 }
+
+// The assignment whose row is selected, on the page of the ranking.
+pub fn App.chosen_assignment(self) -> Assignment? { @outlook.ranked.get(@selected_assignment) }
 
 pub fn App.time_text(self, moment: Moment) -> Text {
   notation.time_text(moment, @zone, @outlook.minute)

@@ -312,7 +312,7 @@ fn next_page(edit app: App) {
     )
   }
 
-  chosen = app.outlook.ranked.get(app.selected_assignment) else return
+  chosen = app.chosen_assignment() else return
   ui.label(
     "* The plan: one area for each party, with the most chance per hour in all.",
     style: Style { dim: true },

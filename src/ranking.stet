@@ -9,6 +9,11 @@ import ./trip { Trip, fits, is_safe, is_timetable, minutes_needed }
 
 pub data Assignment { party: Size, area: Size, trip: Trip }
 
+// True if both send the same party to the same area, whatever their times.
+pub fn Assignment.is_same_task(self, other: Assignment) -> Bool {
+  @party == other.party and @area == other.area
+}
+
 // True if the party can make the trip in time, and the timetable that it's given says so.
 pub spec fn is_sound(assignment: Assignment, sheet: Sheet, minute: Time) -> Bool {
   assignment.party < sheet.parties.size
