@@ -33,6 +33,8 @@
 - The chance of success uses the area's expected chance of spotting someone, whichever party goes.
 - The plan has the most chance per hour over all parties, so it may pass over the top-ranked
   assignment to leave that area for a party that can reach no other.
+- As time passes, the selection on page 5 stays with its assignment. If that one runs out of time,
+  the screen says so, and the selection is left on another.
 - A time with no date is today's, even if it has passed. A cutoff never repeats on the next day.
   If a form is open over midnight, its cutoff counts from the day on which it was opened.
   Where clocks go back, a cutoff is the earlier of two like times, and "free from" the later.

@@ -68,8 +68,16 @@ pub fn App.set_time(edit self, now: Moment) {
   }
 
   minute = minute_of(now)
-  if minute != @outlook.minute {
-    @outlook = Frozen.of(Outlook.of(copy @outlook.sheet, minute))
+  if minute == @outlook.minute { return }
+
+  before = @chosen_assignment()
+  @outlook = Frozen.of(Outlook.of(copy @outlook.sheet, minute))
+  followed = before else return
+  if @outlook.ranked.find_where(other => other.is_same_task(followed)) is some(row) {
+    @selected_assignment = row
+  } else if @page is :next {
+    (party, area) = (@outlook.sheet.parties[followed.party], @outlook.sheet.areas[followed.area])
+    @notice = "Time's up for {party.name} in {area.name}. Record its search on page 1."
   }
 }
 
