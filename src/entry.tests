@@ -101,3 +101,11 @@ test "areas whose names start alike can be told apart in a leader's form" {
   (_, form) = desk.press("2a").cut_text("New leader")
   expect form is some(shown) and shown.contains(each("north", "south"))
 }
+
+test "a \"free from\" that's typed before midnight and saved after it doesn't slip a day" {
+  var desk = Desk.new(samples.valley())
+  desk.now = samples.at(23, 59)
+  _ = desk.press("3aAlpha\rtomorrow 09:00\rtomorrow 04:00")
+  desk.now += 2m
+  expect desk.press("\x13").contains("Alpha 100% 04:00 09:00 Forest")
+}
