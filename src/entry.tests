@@ -1,6 +1,6 @@
 // Forms are tested by typing into them. Ctrl-U (\x15) clears a field, and Ctrl-S (\x13) saves.
 import ./desk { Desk }
-import ./samples
+import ./samples { MinuteOfDay }
 
 test "a new area asks for each leader's estimate" {
   var desk = Desk.new(samples.valley())
@@ -108,4 +108,34 @@ test "a \"free from\" that's typed before midnight and saved after it doesn't sl
   _ = desk.press("3aAlpha\rtomorrow 09:00\rtomorrow 04:00")
   desk.now += 2m
   expect desk.press("\x13").contains("Alpha 100% 04:00 09:00 Forest")
+}
+
+// A time as it's typed: on this day, or with "tomorrow".
+data Typed { is_tomorrow: Bool, minute: MinuteOfDay }
+
+fn Typed.keys(self) -> Text {
+  "{if @is_tomorrow { "tomorrow " } else { "" }}{@minute / 60}:{(@minute % 60).zero_pad(2)}"
+}
+
+fn Typed.meant(self) -> Time {
+  samples.at(if @is_tomorrow { 24 } else { 0 }, @minute)
+}
+
+test "a form's times count from the day it was opened, however long it's open" (
+  before_midnight: MinuteOfDay,
+  wait: MinuteOfDay,
+  cutoff: Typed,
+  free: Typed,
+) {
+  var desk = Desk.new(samples.valley())
+  desk.now = samples.at(23, 59 - before_midnight)
+  _ = desk.press("3aAlpha\r{cutoff.keys()}\r{free.keys()}")
+  desk.now += 1m * wait
+  screen = desk.press("\x13")
+  if free.meant() < desk.now {
+    expect screen.contains("That's past") and desk.app.outlook.sheet.parties.is_empty()
+  } else {
+    expect desk.app.outlook.sheet.parties
+      == [Party { name: "Alpha", cutoff: cutoff.meant(), free_from: free.meant(), pace: 100 }]
+  }
 }
