@@ -36,7 +36,7 @@
 - As time passes, the selection on page 5 stays with its assignment. If that one runs out of time,
   the screen says so, and the selection is left on another.
 - A time with no date is today's, even if it has passed. A cutoff never repeats on the next day.
-  If a form is open over midnight, its cutoff counts from the day on which it was opened.
+  If a form is open over midnight, its times count from the day on which it was opened.
   Where clocks go back, a cutoff is the earlier of two like times, and "free from" the later.
   A party's orders say which of the two they mean, as in "01:10 BST".
 - Names are unique among areas, among leaders and among parties, whatever their case.

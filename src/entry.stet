@@ -153,12 +153,14 @@ fn enter_party(
 ) -> Text {
   name = reader.name(others(changed.parties.map(party => party.name), at))
 
-  // If midnight passed while the form was open, the earlier day is the safer one.
-  cutoff = reader.deadline(local, min(opened, minute))
+  // If midnight passed while the form was open, the earlier day is the safer one for the cutoff.
+  // Both times count from it, so that "tomorrow" means one day.
+  today: Moment = min(opened, minute)
+  cutoff = reader.deadline(local, today)
   party = Party {
     name,
     cutoff,
-    free_from: reader.optional_start(local, minute),
+    free_from: reader.optional_start(local, today, minute),
     pace: reader.number(10, 1000),
   }
 

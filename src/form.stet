@@ -51,16 +51,16 @@ pub fn Reader.minutes(edit self, least: Int) -> Minutes {
   fail @mistake("Type 45 or 1h30, {least}m to a week.")
 }
 
-pub fn Reader.deadline(edit self, local: Zone, minute: Time) -> Time {
-  notation.parse_time(@text(), local, minute, :earlier) else fail @mistake(time_help)
+pub fn Reader.deadline(edit self, local: Zone, today: Moment) -> Time {
+  notation.parse_time(@text(), local, today, :earlier) else fail @mistake(time_help)
 }
 
 // A time that has passed is refused. It's likely a slip for the afternoon or for tomorrow, and
 // would free a party too soon.
-pub fn Reader.optional_start(edit self, local: Zone, minute: Time) -> Time? {
+pub fn Reader.optional_start(edit self, local: Zone, today: Moment, minute: Time) -> Time? {
   text = @text()
   if text.is_empty() { return none }
-  start = notation.parse_time(text, local, minute, :later) else fail @mistake(time_help)
+  start = notation.parse_time(text, local, today, :later) else fail @mistake(time_help)
   if start < minute { fail @mistake("That's past. Blank means now.") }
 
   start
