@@ -34,3 +34,9 @@ test "a power cut during a save leaves the old sheet or the new one" {
   expect load("drill") is some(found)
     and (found == samples.bare_valley() or found == samples.valley())
 }
+
+test "a sheet with two parties of one name is refused" {
+  Fs.files["drill/sheet.json"] =
+    to_json(samples.valley_with_parties()).replace("Bravo", "Alpha").into_bytes()
+  expect load("drill") fails Failure { .. }
+}
