@@ -28,6 +28,12 @@ test "a name can't be blank or taken" {
   expect desk.press("{each("ridge ", "OFF THE MAP")}\x13").contains("That name is taken")
 }
 
+test "a leader or a party can't take another's name, whether it's new or changed" {
+  var desk = Desk.new(samples.valley_with_parties())
+  keys = each("2aSITA", "2e\x15sita", "3aBRAVO", "3e\x15bravo")
+  expect desk.press(keys + "\x13").contains("That name is taken")
+}
+
 test "Escape drops a form, and q is just a letter in one" {
   var desk = Desk.new(samples.valley())
   _ = desk.press("equarry\x1b")

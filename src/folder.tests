@@ -40,3 +40,26 @@ test "a sheet with two parties of one name is refused" {
     to_json(samples.valley_with_parties()).replace("Bravo", "Alpha").into_bytes()
   expect load("drill") fails Failure { .. }
 }
+
+test "a sheet is refused if any name is another's of its kind, in any case" (
+  drawn: Drawn,
+  first: u8,
+  second: u8,
+) {
+  valley = drawn.sheet()
+  names = each(
+    valley.areas.map(area => area.name) + ["Off the map"],
+    valley.leaders.map(leader => leader.name),
+    valley.parties.map(party => party.name),
+  )
+  if names.size < 2 { return }
+
+  // Off the map isn't in the file, so the last name is never the one that's changed.
+  changed = first % (names.size - 1)
+  taken = names[(changed + 1 + second % (names.size - 1)) % names.size]
+  Fs.files["drill/sheet.json"] = to_json(valley).into_bytes()
+  expect load("drill") == valley
+  Fs.files["drill/sheet.json"] =
+    to_json(valley).replace(names[changed], " {taken.upper_ascii()}").into_bytes()
+  expect load("drill") fails Failure { .. }
+}
