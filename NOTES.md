@@ -39,7 +39,8 @@
   If a form is open over midnight, its times count from the day on which it was opened.
   Where clocks go back, a cutoff is the earlier of two like times, and "free from" the later.
   A party's orders say which of the two they mean, as in "01:10 BST".
-- Names are unique among areas, among leaders and among parties, whatever their case.
+- Names are unique among areas, among leaders and among parties, whatever their case. A sheet.json
+  that breaks this counts as damaged.
 - At 80 columns no figure is cut off, and a long name wraps. Only a heading may cut a name, if it's
   more than 40 columns wide.
 - Deleting asks first. An area that has searches can't be deleted until they are.

@@ -27,7 +27,16 @@ pub fn load(folder: Path) -> Sheet? {
     fail Failure { message: "can't read the sheet: {e}" }
   }
 
-  json.decode_saved<Sheet>(bytes) catch e { fail Failure { message: "sheet.json is damaged: {e}" } }
+  saved = json.decode_saved<Sheet>(bytes) catch e {
+    fail Failure { message: "sheet.json is damaged: {e}" }
+  }
+
+  // The forms don't allow this, but the file may have been edited by hand.
+  if saved.repeated_name() is some(name) {
+    fail Failure { message: "sheet.json is damaged: the name {name} is used twice" }
+  }
+
+  saved
 }
 
 pub fn save(folder: Path, current: Sheet) {

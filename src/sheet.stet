@@ -87,6 +87,22 @@ pub fn Sheet.search_count(self, area: Size) -> Size {
   @searches.count(search => search.area == area)
 }
 
+// People go by names, so no two areas, leaders or parties may share one.
+pub fn Sheet.repeated_name(self) -> Text? {
+  first_repeat(@areas.map(area => area.name) + [off_map_name])
+    else first_repeat(@leaders.map(leader => leader.name))
+    else first_repeat(@parties.map(party => party.name))
+}
+
+fn first_repeat(names: [Text]) -> Text? {
+  var seen = Set<Text>()
+  for name in names {
+    if not seen.add(unicode.name_key(name)) { return name }
+  }
+
+  none
+}
+
 // `estimates` has each leader's estimate for the new area.
 pub fn Sheet.add_area(edit self, take area: Area, estimates: [Estimate]) {
   require estimates.size == @leaders.size
