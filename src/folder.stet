@@ -20,9 +20,11 @@ pub fn claim_folder(folder: Path) -> io.Lock {
   }
 }
 
+fn sheet_file(folder: Path) -> Path { "{folder}/sheet.json" }
+
 // Returns none if nothing has been saved yet.
 pub fn load(folder: Path) -> Sheet? {
-  bytes = io.read("{folder}/sheet.json") catch e {
+  bytes = io.read(sheet_file(folder)) catch e {
     if e.reason is :missing { return none }
     fail Failure { message: "can't read the sheet: {e}" }
   }
@@ -40,9 +42,14 @@ pub fn load(folder: Path) -> Sheet? {
 }
 
 pub fn save(folder: Path, current: Sheet) {
-  claim if succeeds { io.save returned _ }
+  // What's written is this very sheet, in the file that `load` reads.
+  claim if succeeds {
+    any io.save(file, written, _) returned _ {
+      file == sheet_file(folder) and written == to_json(current).bytes
+    }
+  }
 
-  io.save("{folder}/sheet.json", to_json(current))
+  io.save(sheet_file(folder), to_json(current))
 }
 
 // Returns the file that the briefing is in.
