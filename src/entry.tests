@@ -1,6 +1,7 @@
 // Forms are tested by typing into them. Ctrl-U (\x15) clears a field, and Ctrl-S (\x13) saves.
+import ./app { App }
 import ./desk { Desk }
-import ./samples { MinuteOfDay }
+import ./samples { Drawn, MinuteOfDay }
 
 test "a new area asks for each leader's estimate" {
   var desk = Desk.new(samples.valley())
@@ -144,4 +145,73 @@ test "a form's times count from the day it was opened, however long it's open" (
     expect desk.app.outlook.sheet.parties
       == [Party { name: "Alpha", cutoff: cutoff.meant(), free_from: free.meant(), pace: 100 }]
   }
+}
+
+// Goes to a row of one of the first four pages. Leaders are side by side.
+fn keys_to_select(page: Size, row: Size) -> Text {
+  "{page}" + (if page == 2 { "\x1b[C" } else { "\x1b[B" }).repeat(row)
+}
+
+fn row_count(valley: Sheet, page: Size) -> Size {
+  [valley.areas.size, valley.leaders.size, valley.parties.size, valley.searches.size][page - 1]
+}
+
+test "a form that's saved as it was opened changes nothing" (seed: u64, choice: u8) {
+  (valley, page) = (Drawn.full(seed).sheet(), each(1..=4))
+  var desk = Desk.new(valley)
+
+  // A "free from" that has passed is dropped, so this starts before any has.
+  desk.now = samples.at(-1, 0)
+  _ = desk.press(keys_to_select(page, choice % row_count(valley, page)) + "e\x13")
+  expect desk.app.entry is none and not desk.app.is_saved and desk.app.outlook.sheet == valley
+}
+
+test "a change is made to the selected row, and to nothing else" (seed: u64, choice: u8) {
+  (valley, page) = (Drawn.full(seed).sheet(), each(1..=4))
+  row = choice % row_count(valley, page)
+  var desk = Desk.new(valley)
+  desk.now = samples.at(-1, 0)
+  _ = desk.press(keys_to_select(page, row) + (if page == 4 { "e\r" } else { "e" }) + "\x15New\x13")
+
+  var areas = copy valley.areas, leaders = copy valley.leaders
+  var parties = copy valley.parties, searches = copy valley.searches
+  match page {
+    1 => areas[row].name = "New"
+    2 => leaders[row].name = "New"
+    3 => parties[row].name = "New"
+    else => searches[row].searched_by = "New"
+  }
+
+  after = desk.app.outlook.sheet
+  expect (after.areas, after.leaders) == (areas, leaders)
+  expect (after.parties, after.searches) == (parties, searches)
+}
+
+test "the selected leader, party or search is deleted, and nothing else" (seed: u64, choice: u8) {
+  (valley, page) = (Drawn.full(seed).sheet(), each(2..=4))
+  row = choice % row_count(valley, page)
+  var desk = Desk.new(valley)
+  _ = desk.press(keys_to_select(page, row) + "dy")
+
+  var leaders = copy valley.leaders, parties = copy valley.parties, searches = copy valley.searches
+  match page {
+    2 => _ = leaders.remove(row)
+    3 => _ = parties.remove(row)
+    else => _ = searches.remove(row)
+  }
+
+  after = desk.app.outlook.sheet
+  expect (after.areas, after.leaders) == (valley.areas, leaders)
+  expect (after.parties, after.searches) == (parties, searches)
+}
+
+test "where clocks go back, a party gets the least time that its form could mean" {
+  london = zone.parse_posix("GMT0BST,M3.5.0/1,M10.5.0") else panic("that's a zone")
+  change = 297 * 24 + 1  // On 31 October, 02:00 BST becomes 01:00 GMT.
+  var desk = Desk.new(Sheet.new())
+  desk.now = samples.at(change - 2, 0)
+  desk.app = App.new(Sheet.new(), london, desk.now)
+  _ = desk.press("3aAlpha\r01:50\r01:10\x13")
+  party = desk.app.outlook.sheet.parties[0]
+  expect party.cutoff == samples.at(change - 1, 50) and party.free_from == samples.at(change, 10)
 }
