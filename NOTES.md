@@ -1,6 +1,17 @@
 # Notes
 
 ## Open questions about the spec
+- **Should a cutoff that's far ahead be refused?** Dates are Gregorian, and any is accepted. So a
+  mistyped month, or a Bikram Sambat date such as 2083-09-23, lets every area fit, with no warning.
+  The alternative is to refuse a cutoff that's more than, say, two days ahead.
+- **Should the plan prefer a party that can leave now?** Waiting isn't counted. So at 09:00 the best
+  area may go to a party that's free from 15:00, while one as fast stays at the base. The
+  alternatives are to count the wait in "per hour", or to plan only for the parties that are free.
+- **Should a new area's estimate be a percentage?** It's on each leader's own scale, which the form
+  doesn't show. If a leader's others total 10, then 10 gives the new area half of their chances. The
+  alternative is to take it as a percentage, and scale their others down.
+- **How large can a sheet be?** There's no limit. One of 1,000 areas and 10,000 searches pauses for
+  seconds at each change and each minute. Avoiding that would mean keeping results between minutes.
 - **Which percentages total one hundred?** Taken to be each column that says where the walker is: a
   leader's estimates, their consensus, and the chances now. A chance of spotting someone, or of an
   assignment succeeding, isn't a share of a whole.
@@ -32,7 +43,8 @@
 - The sheet doesn't track who is out. Give such a party a "free from" time, which can't be past.
 - The chance of success uses the area's expected chance of spotting someone, whichever party goes.
 - The plan has the most chance per hour over all parties, so it may pass over the top-ranked
-  assignment to leave that area for a party that can reach no other.
+  assignment to leave that area for a party that can reach no other. It treats assignments as equal
+  if they differ by less than a billionth of the best one.
 - As time passes, the selection on page 5 stays with its assignment. If that one runs out of time,
   the screen says so, and the selection is left on another.
 - A time with no date is today's, even if it has passed. A cutoff never repeats on the next day.

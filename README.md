@@ -65,18 +65,20 @@ don't rule out a crash or a hang.
 **The assignments**
 - For every assignment that's ranked or planned, the party can walk there, search and return before
   its cutoff, leaving at any moment in the current minute, or when it's free. Every assignment that
-  fits is ranked, unless its area is ruled out.
+  fits, with each leg rounded up to a minute, is ranked unless its area is ruled out.
 - Its timetable starts now, or when the party is free if that's later. Each leg is as long as that
   party needs, with less than a minute over.
 - A party that sets out, or starts back, before the deadline that's worked out for it is back before
   its cutoff, if it keeps its pace. Keeping to the timetable meets both deadlines.
+- When the minute changes, the selected assignment stays selected if it's still ranked.
 - The ranking and the plan are in order of chance per hour, compared exactly. An assignment's chance
   of success, and that per hour, are written to the nearest 0.01 points, or as "<0.01%".
 
 **The sheet**
 - Adding or deleting an area leaves each estimate with its own place, and deleting one leaves each
   search with the area that was searched.
-- After any change, the sheet counts as unsaved until a save of that very sheet has succeeded.
+- After any change, the sheet counts as unsaved until that very sheet has been written to the file
+  that's read when it's opened.
 
 That the plan never uses a party or an area twice is checked each time that one is made.
 
@@ -86,6 +88,8 @@ That the plan never uses a party or an area twice is checked each time that one 
   compare them with an exact model, in src/model.tests.
 - That no other plan has more chance per hour, to one part in a million.
 - That an assignment is listed only once, and the order of those that tie.
+- That a change or a deletion is made to the selected row alone, and that names are unique.
+- That nothing is cut off at 80 columns, with names up to 40 columns wide.
 - Reading what's typed, time zones and clock changes, and the screen's clock.
 - That a save is made after each change and on exit, and reads back the same, including with a full
   disk, a power cut and a second copy of the program.
