@@ -7,21 +7,9 @@
 - **Should the plan prefer a party that can leave now?** Waiting isn't counted. So at 09:00 the best
   area may go to a party that's free from 15:00, while one as fast stays at the base. The
   alternatives are to count the wait in "per hour", or to plan only for the parties that are free.
-- **Should a new area's estimate be a percentage?** It's on each leader's own scale, which the form
-  doesn't show. If a leader's others total 10, then 10 gives the new area half of their chances. The
-  alternative is to take it as a percentage, and scale their others down.
-- **How large can a sheet be?** There's no limit. One of 1,000 areas and 10,000 searches pauses for
-  seconds at each change and each minute. Avoiding that would mean keeping results between minutes.
-- **Which percentages total one hundred?** Taken to be each column that says where the walker is: a
-  leader's estimates, their consensus, and the chances now. A chance of spotting someone, or of an
-  assignment succeeding, isn't a share of a whole.
-- **Which hours count in "per hour"?** The whole trip: the walk there, the search and the walk back.
-- **Is a return exactly at the cutoff in time?** No. "Before" is read strictly, as that's safer.
-- **May a leader give an area no chance at all?** No, since no later evidence could bring it back.
-  The least estimate is 1. Only a search that's entered as 100% rules an area out.
 
 ## Rules that must always hold
-1. The percentages that I see total exactly 100, counting everywhere off the map.
+1. Each column that says where the walker is totals exactly 100, counting everywhere off the map.
 2. An imperfect search never rules an area out, and never makes it read as 0%.
 3. No party is told to go where it can't walk, search and return before its cutoff. One that
    obeys the times in its briefing, and keeps its pace, is back before then.
@@ -30,16 +18,23 @@
 5. The assignment with the best chance of success per hour comes first, and none that fits is hidden.
 6. A briefing never sends one party to two areas, or two parties to one.
 7. What I entered is still there when I open the sheet again.
+8. The percentage that's shown for a new area's estimate is the one that I then see on page 2.
 
 ## Other rules
 - A leader's estimates are from 1 to 100 and needn't total 100, as they're scaled. They're always
   for the start, before any search. Changing one, or adding an area, applies every search again.
+- The least estimate is 1, so only a search that's entered as 100% rules an area out.
+- A new area's estimate is on each leader's own scale. Its form shows what their other estimates
+  total, including off the map, and the percentage as soon as the field holds a valid number.
+- The columns that total 100 are a leader's estimates, their consensus, and the chances now. A chance
+  of spotting someone, or of an assignment succeeding, isn't a share of a whole.
 - Until a leader has estimated, every place counts equally.
 - The walker is taken to stay put, and searches to be independent. Off the map can't be searched.
 - Rounding is by largest remainder, so two equal chances may differ in their last digit. A chance too
   small to show is raised to one in the last digit, and more decimals appear when several are.
 - Every trip starts and ends at the base. A party's "time taken" (10% to 1000%) scales all three
   legs, and each is rounded up to a minute. A leg is listed as at most a week.
+- All three legs count in "per hour". A return exactly at the cutoff is late.
 - The sheet doesn't track who is out. Give such a party a "free from" time, which can't be past.
 - The chance of success uses the area's expected chance of spotting someone, whichever party goes.
 - The plan has the most chance per hour over all parties, so it may pass over the top-ranked
@@ -55,6 +50,7 @@
   that breaks this counts as damaged.
 - At 80 columns no figure is cut off, and a long name wraps. Only a heading may cut a name, if it's
   more than 40 columns wide.
+- There's no limit on a sheet's size.
 - Deleting asks first. An area that has searches can't be deleted until they are.
 - Only one copy of the program can have a sheet open. A damaged sheet is refused and left alone. One
   that can't be saved says so on the screen, and is printed on exit.
