@@ -1,8 +1,6 @@
 import ./model
-import ./samples { Drawn, MinuteOfDay, at }
+import ./samples { Drawn, MinuteOfDay, at, nepal }
 import ./sheet { Sheet }
-
-fn nepal() -> Zone { zone.parse_posix("NPT-5:45") else panic("that's a zone") }
 
 test "a briefing has each party's orders, the chances, the alternatives and the searches" {
   var valley = samples.valley_with_parties()

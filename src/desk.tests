@@ -14,6 +14,12 @@ pub fn Desk.new(take sheet: Sheet) -> Desk {
   Desk { app: App.new(sheet, Zone.new_utc(), now), session: ui.Session.new((80, 24)), now }
 }
 
+// The same, at 09:00 in Nepal.
+pub fn Desk.in_nepal(take sheet: Sheet) -> Desk {
+  now: Moment = samples.npt(9, 0)
+  Desk { app: App.new(sheet, samples.nepal(), now), session: ui.Session.new((80, 24)), now }
+}
+
 // Returns the screen after these keys, with each line's runs of spaces reduced to one.
 pub fn Desk.press(edit self, keys: Str) -> Text {
   @session.send_keys(keys, uses_alt: false)

@@ -118,10 +118,8 @@ test "whatever is entered is on the disk when the program ends" (choices: List<u
   expect main() == 130 and folder.load("drill") == desk.app.outlook.sheet
 }
 
-const langtang: [u8] = embed "../example/sheet.json"
-
 test "the example exercise opens, and its briefing has the chances that README.md shows" {
-  Fs.files["drill/sheet.json"] = copy langtang
+  Fs.files["drill/sheet.json"] = copy samples.langtang_json
   Env.arguments = ["drill", "--briefing", "--at", "2027-01-07 03:15"]
   expect main() == 0
   expect Stdout.out.contains(each("Danphe: search Kyanjin Ri trail", "trail   27.9%   14.3%"))

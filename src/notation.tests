@@ -1,8 +1,6 @@
-import ./samples { at }
+import ./samples { at, nepal }
 
 fn zone_of(rule: Str) -> Zone { zone.parse_posix(rule) else panic("that's a zone") }
-
-fn nepal() -> Zone { zone_of("NPT-5:45") }
 
 test "a number may have a percent sign, or Devanagari digits" {
   expect parse_number(each("45", " 45% ", "४५")) == 45

@@ -51,3 +51,16 @@ test "no other plan has more chance per hour, or work for an idle party" (drawn:
     expect outlook.plan.any(chosen => chosen.party == option.party or chosen.area == option.area)
   }
 }
+
+test "a ready party isn't left at the base, however unlikely its only area is" {
+  ready = samples.party("Ready", at(11, 30))
+  late = Party { ..samples.party("Late", at(17, 30)), free_from: at(15, 0) }
+
+  // Only Alpha has time for the gorge, which is over a billion times as likely as the gully.
+  var valley = samples.gully(each([ready, late], [late, ready]))
+  valley.add_area(samples.area("Gorge"), [])
+  valley.add_party(samples.party("Alpha", at(17, 0)))
+  for _ in 0..6 { valley.add_search(samples.search(0, 99)) }
+  expect Outlook.of(valley, at(9, 0)).plan.map(chosen => valley.parties[chosen.party].name)
+    == ["Alpha", "Ready"]
+}

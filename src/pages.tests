@@ -1,6 +1,6 @@
 import ./desk { Desk }
 import ./model
-import ./samples { Drawn }
+import ./samples { Drawn, npt }
 import ./sheet { Leader, Party }
 
 test "the areas are listed with their chances, then off the map and the totals" {
@@ -163,4 +163,70 @@ test "it says so when the selected assignment itself runs out of time" {
   expect desk.press("5\x1b[B").contains("* 2 Bravo Forest")
   desk.now += 30m
   expect desk.press("").contains("Time's up for Bravo in Forest. Record its search on page 1.")
+}
+
+fn ready() -> Party { samples.party("Ready", npt(22, 0)) }
+
+fn late() -> Party {
+  Party { ..samples.party("Late", npt(22, 0)), free_from: npt(15, 0) }
+}
+
+test "a party that's free now goes ahead of one as fast that's free later" {
+  var desk = Desk.in_nepal(samples.gully(each([ready(), late()], [late(), ready()])))
+  screen = desk.press("5")
+  expect screen.contains("""
+    * 1 Ready Gully 12.50% 25.00% 2h00 11:00 11h00
+    2 Late Gully 3.13% 25.00% 2h00 17:00 5h00
+    """)
+  expect screen.contains("hours run from 09:00")
+  paper = desk.press("6")
+  expect paper.contains("Ready: search Gully") and paper.contains("or 12.50% per hour")
+  expect paper.contains("Late: no assignment") and paper.contains("hours run from 09:00")
+}
+
+test "a party for which nothing fits doesn't start the hours" {
+  var desk = Desk.in_nepal(samples.gully([Party { ..ready(), cutoff: npt(11, 0) }, late()]))
+  screen = desk.press("5")
+  expect screen.contains("* 1 Late Gully 12.50% 25.00% 2h00 17:00")
+  paper = desk.press("6")
+  expect paper.contains("Leave 15:00, arrive 15:30, start back 16:30, at base 17:00.")
+  expect not (screen + paper).contains(each("wait", "hours run"))
+}
+
+test "a faster party is worth a short wait" {
+  quick = Party { ..late(), free_from: npt(9, 30), pace: 50 }
+  var desk = Desk.in_nepal(samples.gully([ready(), quick]))
+  expect desk.press("5").contains("""
+    * 1 Late Gully 16.67% 25.00% 1h00 10:30 11h30
+    2 Ready Gully 12.50% 25.00% 2h00 11:00 11h00
+    """)
+}
+
+test "parties that all leave at dawn have no wait counted" {
+  at_dawn = [ready(), late()].map(it => Party { ..it, free_from: npt(30, 0), cutoff: npt(40, 0) })
+  var desk = Desk.in_nepal(samples.gully(at_dawn))
+  screen = desk.press("5")
+  expect screen.contains("1 Ready Gully 12.50%") and screen.contains("2 Late Gully 12.50%")
+  expect not (screen + desk.press("6")).contains(each("wait", "hours run"))
+}
+
+test "in the example exercise, Himal's hour of waiting counts" {
+  var desk = Desk.in_nepal(samples.langtang())
+  desk.session.resize((80, 30))
+  expect desk.press("5").contains("""
+    * 1 Danphe Kyanjin Ri trail 2.31% 10.01% 4h20 13:20 3h40
+    2 Danphe Birch forest 2.28% 7.59% 3h20 12:20 4h40
+    * 3 Gaida Birch forest 2.28% 7.59% 3h20 12:20 40m
+    4 Danphe Yak pastures 2.04% 4.93% 2h25 11:25 5h35
+    5 Gaida Yak pastures 2.04% 4.93% 2h25 11:25 1h35
+    6 Danphe Tserko Ri 1.99% 14.89% 7h30 16:30 30m
+    7 Danphe Lirung moraine 1.92% 9.90% 5h10 14:10 2h50
+    8 Danphe River bank 1.77% 4.12% 2h20 11:20 5h40
+    9 Gaida River bank 1.77% 4.12% 2h20 11:20 1h40
+    10 Himal Kyanjin Ri trail 1.56% 10.01% 5h26 15:26 1h04
+    11 Himal Birch forest 1.46% 7.59% 4h12 14:12 2h18
+    * 12 Himal Lirung moraine 1.33% 9.90% 6h28 16:28 2m
+    13 Himal Yak pastures 1.22% 4.93% 3h02 13:02 3h28
+    14 Himal River bank 1.05% 4.12% 2h56 12:56 3h34
+    """)
 }

@@ -1,6 +1,8 @@
 // Sheets that several modules' tests share.
 import big { Nat }
+import json
 import random
+import zone { Zone }
 import ./shares
 import ./sheet { Area, Estimate, Leader, Party, Percent, Search, Sheet, Time }
 
@@ -32,6 +34,11 @@ pub fn valley() -> Sheet {
 pub fn at(hour: Int, minute: Int) -> Time {
   Moment.from_seconds(1_799_280_000) + 1h * hour + 1m * minute
 }
+
+pub fn nepal() -> Zone { zone.parse_posix("NPT-5:45") else panic("that's a zone") }
+
+// The same, in Nepal.
+pub fn npt(hour: Int, minute: Int) -> Time { at(hour - 5, minute - 45) }
 
 pub fn search(place: Size, detection: Percent) -> Search {
   Search { area: place, detection, searched_by: none, recorded: at(8, 0) }
@@ -134,4 +141,19 @@ pub fn valley_with_parties() -> Sheet {
   staffed.add_party(party("Alpha", at(17, 0)))
   staffed.add_party(party("Bravo", at(11, 30)))
   staffed
+}
+
+// One area, which takes two hours and has a 25% chance of success.
+pub fn gully(parties: [Party]) -> Sheet {
+  var small = Sheet.new()
+  small.add_area(Area { ..area("Gully"), walk_there: 30, walk_back: 30 }, [])
+  for who in parties { small.add_party(who) }
+  small
+}
+
+pub const langtang_json: [u8] = embed "../example/sheet.json"
+
+// The example exercise.
+pub fn langtang() -> Sheet {
+  json.decode_saved<Sheet>(langtang_json) catch _ { panic("the example opens") }
 }
