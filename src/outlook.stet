@@ -21,6 +21,20 @@ pub type Outlook {
   claim every assignment in @ranked { is_rated(assignment, @sheet, @odds) }
   claim every assignment in @plan { is_rated(assignment, @sheet, @odds) }
 
+  // Of two equally fast parties, the one that can leave sooner ranks higher for an area, and isn't
+  // left without an assignment while the other is given that area.
+  claim every i in 0..@ranked.size {
+    every j in 0..i { not has_head_start(@ranked[i], @ranked[j], @sheet) }
+  }
+
+  claim every option in @ranked {
+    every chosen in @plan {
+      if has_head_start(option, chosen, @sheet) {
+        any other in @plan { other.party == option.party }
+      }
+    }
+  }
+
   // No party is sent to two areas, and no two parties to one.
   claim has_no_clash(@plan)
 
@@ -28,6 +42,13 @@ pub type Outlook {
   claim @odds.now.parts.size == @sheet.areas.size + 1 and every place in 0..=@sheet.areas.size {
     (@odds.now.parts[place] == 0) == is_ruled_out(@sheet.searches, place)
   }
+
+// True if both are for one area, their parties are equally fast, and `a` leaves sooner.
+spec fn has_head_start(a: Assignment, b: Assignment, sheet: Sheet) -> Bool {
+  a.area == b.area
+    and sheet.parties.get(a.party)?.pace == sheet.parties.get(b.party)?.pace
+    and a.trip.leave < b.trip.leave
+}
 
 spec fn has_no_clash(plan: [Assignment]) -> Bool {
   every i in 0..plan.size {

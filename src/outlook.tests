@@ -64,3 +64,32 @@ test "a ready party isn't left at the base, however unlikely its only area is" {
   expect Outlook.of(valley, at(9, 0)).plan.map(chosen => valley.parties[chosen.party].name)
     == ["Alpha", "Ready"]
 }
+
+// Five sweeps at 99% make an area ten billion times less likely.
+type Sweeps = Int where 0 <= it <= 8
+
+test "of equally fast parties, the one that can leave sooner goes first, however unlikely the area" (
+  seed: u64,
+  sweeps: [Sweeps; 5],
+) {
+  // There are two parties of each pace, and too few areas for them all.
+  var valley = Drawn.full(seed).sheet()
+  for i, party in copy valley.parties {
+    valley.add_party(Party { ..party, name: "Twin {i}", free_from: at(8 + 2 * i, 30) })
+  }
+
+  for area, count in sweeps {
+    for _ in 0..count { valley.add_search(samples.search(area, 99)) }
+  }
+
+  outlook = Outlook.of(valley, at(9, 0))
+  for i, sooner in outlook.ranked {
+    for j, later in outlook.ranked {
+      is_as_fast = valley.parties[sooner.party].pace == valley.parties[later.party].pace
+      if is_as_fast and sooner.area == later.area and sooner.trip.leave < later.trip.leave {
+        expect i < j
+        if outlook.plan.has(later) { expect outlook.planned_for(sooner.party) is not none }
+      }
+    }
+  }
+}
