@@ -4,9 +4,6 @@
 - **Should a cutoff that's far ahead be refused?** Dates are Gregorian, and any is accepted. So a
   mistyped month, or a Bikram Sambat date such as 2083-09-23, lets every area fit, with no warning.
   The alternative is to refuse a cutoff that's more than, say, two days ahead.
-- **Should the plan prefer a party that can leave now?** Waiting isn't counted. So at 09:00 the best
-  area may go to a party that's free from 15:00, while one as fast stays at the base. The
-  alternatives are to count the wait in "per hour", or to plan only for the parties that are free.
 
 ## Rules that must always hold
 1. Each column that says where the walker is totals exactly 100, counting everywhere off the map.
@@ -19,6 +16,8 @@
 6. A briefing never sends one party to two areas, or two parties to one.
 7. What I entered is still there when I open the sheet again.
 8. The percentage that's shown for a new area's estimate is the one that I then see on page 2.
+9. Of two equally fast parties that can both do an area in time, the one that can leave sooner ranks
+   higher for it, and is never left without an assignment while the other is given that area.
 
 ## Other rules
 - A leader's estimates are from 1 to 100 and needn't total 100, as they're scaled. They're always
@@ -34,7 +33,10 @@
   small to show is raised to one in the last digit, and more decimals appear when several are.
 - Every trip starts and ends at the base. A party's "time taken" (10% to 1000%) scales all three
   legs, and each is rounded up to a minute. A leg is listed as at most a week.
-- All three legs count in "per hour". A return exactly at the cutoff is late.
+- A return exactly at the cutoff is late.
+- "Per hour" counts all three legs, and waiting. The hours run from the earliest departure of any
+  ranked assignment until this one is back at the base. If any ranked assignment leaves later than
+  that, page 5 and the briefing say from what time they run. "Takes" is the trip alone.
 - The sheet doesn't track who is out. Give such a party a "free from" time, which can't be past.
 - The chance of success uses the area's expected chance of spotting someone, whichever party goes.
 - The plan has the most chance per hour over all parties, so it may pass over the top-ranked

@@ -32,7 +32,13 @@ fn orders(outlook: Outlook, local: Zone) -> Text {
     }
   }
 
+  if wait_note(outlook, local) is some(note) { blocks.push("{note}\n") }
   blocks.join("\n")
+}
+
+pub fn wait_note(outlook: Outlook, local: Zone) -> Text? {
+  from = time_text(try outlook.waits_from(), local, outlook.minute)
+  "Chances per hour count waiting, so the hours run from {from}."
 }
 
 // Paper doesn't notice time passing, so this also says when it's too late to set out or to stay.

@@ -50,26 +50,44 @@ pub fn legs(party: Party, area: Area) -> [Duration; 3] {
 
 fn leg(listed: Int, party: Party) -> Duration { 1m * ((listed * party.pace + 99) / 100) }
 
-// The chance of success is `success` percent over the total weight, and takes `minutes`.
-pub data Choice { party: Size, area: Size, success: Integer, minutes: Int }
+pub fn departure(party: Party, now: Moment) -> Moment { max(now, party.free_from else now) }
 
-// Every assignment that fits and has some chance, with the best per hour first.
-pub fn ranking(valley: Sheet, now: Moment) -> List<Choice> {
+// Each party and area that fit and have some chance, with when the party would be back.
+fn options(valley: Sheet, now: Moment) -> List<(Size, Size, Moment)> {
   weights = posterior(valley)
-  var ranked = List<Choice>()
+  var found = List<(Size, Size, Moment)>()
   for p, party in valley.parties {
     for a, area in valley.areas {
-      [there, search, back] = legs(party, area)
-      leave: Moment = max(now, party.free_from else now)
-      if weights[a].is_zero() or leave + there + search + back >= party.cutoff { continue }
-      success = weights[a].mul_int(area.expected_detection)
-      minutes = (there + search + back) / 1m
-      first_worse = ranked.find_where(other => {
-        other.success.mul_int(minutes).compare(success.mul_int(other.minutes)) < 0
-      })
-
-      ranked.insert(first_worse else ranked.size, Choice { party: p, area: a, success, minutes })
+      [there, search, walk_back] = legs(party, area)
+      back = departure(party, now) + there + search + walk_back
+      if not weights[a].is_zero() and back < party.cutoff { found.push((p, a, back)) }
     }
+  }
+
+  found
+}
+
+// When each ranked assignment leaves, with the earliest first.
+pub fn departures(valley: Sheet, now: Moment) -> List<Moment> {
+  options(valley, now).map(option => departure(valley.parties[option.0], now)).sorted()
+}
+
+// The chance of success is `success` percent over the total weight. There are `minutes` from the
+// earliest departure of any ranked assignment until this one is back.
+pub data Choice { party: Size, area: Size, success: Integer, minutes: Int }
+
+// The best per hour comes first.
+pub fn ranking(valley: Sheet, now: Moment) -> List<Choice> {
+  (weights, leaving) = (posterior(valley), departures(valley, now))
+  var ranked = List<Choice>()
+  for (party, area, back) in options(valley, now) {
+    success = weights[area].mul_int(valley.areas[area].expected_detection)
+    minutes = (back - leaving[0]) / 1m
+    first_worse = ranked.find_where(other => {
+      other.success.mul_int(minutes).compare(success.mul_int(other.minutes)) < 0
+    })
+
+    ranked.insert(first_worse else ranked.size, Choice { party, area, success, minutes })
   }
 
   ranked

@@ -75,6 +75,11 @@ pub fn Outlook.planned_for(self, party: Size) -> Assignment? {
   @plan.first_where(assignment => assignment.party == party)
 }
 
+// The time from which "per hour" is counted, or none if no ranked assignment has to wait.
+pub fn Outlook.waits_from(self) -> Moment? {
+  @ranked.first_where(assignment => assignment.hours_from < assignment.trip.leave)?.hours_from
+}
+
 // Counts the pairs of a party and an area that aren't ranked because they'd be back too late.
 pub fn Outlook.too_late_count(self) -> Size {
   open_areas = @odds.weights[..@sheet.areas.size].count(weight => not weight.is_zero())

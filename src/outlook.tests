@@ -40,7 +40,8 @@ fn best_total(outlook: Outlook, party: Size, taken: [Size]) -> F64 {
 }
 
 fn rate_of(outlook: Outlook, assignment: Assignment) -> F64 {
-  samples.rate(outlook.sheet, outlook.odds.weights, assignment.party, assignment.area)
+  start = outlook.ranked.map(other => other.trip.leave).min() else panic("this one is ranked")
+  samples.rate(outlook.sheet, outlook.odds.weights, assignment.party, assignment.area, start)
 }
 
 test "no other plan has more chance per hour, or work for an idle party" (drawn: Drawn) {

@@ -3,7 +3,7 @@ import unicode
 import extra/term_ui as ui
 import extra/tui { Style }
 import ./app { App }
-import ./briefing { briefing }
+import ./briefing { briefing, wait_note }
 import ./entry { Entry }
 import ./notation { minutes_text }
 import ./odds { leader_shares }
@@ -310,6 +310,10 @@ fn next_page(edit app: App) {
       "An assignment needs a party (page 3) and an area that isn't ruled out.",
       style: hint_style,
     )
+  }
+
+  if wait_note(app.outlook.value, app.zone) is some(note) {
+    ui.label(note, style: Style { dim: true })
   }
 
   chosen = app.chosen_assignment() else return

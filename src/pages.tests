@@ -230,3 +230,16 @@ test "in the example exercise, Himal's hour of waiting counts" {
     14 Himal River bank 1.05% 4.12% 2h56 12:56 3h34
     """)
 }
+
+test "page 5 and the briefing say when the hours run from, if any assignment waits" (drawn: Drawn) {
+  valley = drawn.sheet()
+  var desk = Desk.new(valley)
+  departures = model.departures(valley, desk.now)
+  for shown in [desk.press("5"), briefing(desk.app.outlook.value, desk.app.zone)] {
+    if departures.first() == departures.last() {
+      expect not shown.contains("hours run")
+    } else {
+      expect shown.contains("hours run from {desk.app.zone.format("%H:%M", departures[0])}.")
+    }
+  }
+}

@@ -7,7 +7,17 @@ import ./shares { read_percent }
 import ./sheet { Sheet, Time, micros_per_minute }
 import ./trip { Trip, fits, is_safe, is_timetable, minutes_needed }
 
-pub data Assignment { party: Size, area: Size, trip: Trip }
+pub data Assignment {
+  party: Size,
+  area: Size,
+  trip: Trip,
+  // The earliest departure of any ranked assignment. A party that leaves later has its wait
+  // counted.
+  hours_from: Moment,
+}
+
+// The time that the chance of success is divided by.
+fn Assignment.counted_minutes(self) -> Int { (@trip.back - @hours_from) / 1m }
 
 // True if both send the same party to the same area, whatever their times.
 pub fn Assignment.is_same_task(self, other: Assignment) -> Bool {
@@ -49,13 +59,22 @@ spec fn success(assignment: Assignment, sheet: Sheet, chances: Odds) -> Int {
   weight.value() * area.expected_detection
 }
 
-// How long this party needs for this area. It's from the sheet, and not from the timetable.
+// How long this party waits, and then needs for this area. The latter is from the sheet, and not
+// from the timetable.
 spec fn minutes_for(assignment: Assignment, sheet: Sheet) -> Int {
   claim result > 0
 
   party = sheet.parties.get(assignment.party) else return 1
   area = sheet.areas.get(assignment.area) else return 1
-  minutes_needed(party, area)
+  wait = (assignment.trip.leave.micros() - assignment.hours_from.micros()) / micros_per_minute
+  max(wait, 0) + minutes_needed(party, area)
+}
+
+// True if all of their hours run from the same time, which is when the first of them leaves.
+pub spec fn counts_from_first_departure(assignments: [Assignment]) -> Bool {
+  assignments.size == 0 or any first in assignments {
+    every other in assignments { other.hours_from == first.trip.leave <= other.trip.leave }
+  }
 }
 
 // True if `a` has more chance of success per hour than `b`, with nothing rounded.
@@ -74,12 +93,12 @@ pub spec fn is_best_first(assignments: [Assignment], sheet: Sheet, chances: Odds
   }
 }
 
-// True if the assignment has some chance, and its timetable is as long as the party needs.
+// True if the assignment has some chance, and is back when its wait and its trip are over.
 pub spec fn is_rated(assignment: Assignment, sheet: Sheet, chances: Odds) -> Bool {
   assignment.area < sheet.areas.size
     and assignment.area < chances.weights.size
     and success(assignment, sheet, chances) > 0
-    and assignment.trip.back.micros() - assignment.trip.leave.micros()
+    and assignment.trip.back.micros() - assignment.hours_from.micros()
       == minutes_for(assignment, sheet) * micros_per_minute
 }
 
@@ -89,7 +108,7 @@ pub fn rank(sheet: Sheet, chances: Odds, minute: Time) -> List<Assignment> {
 
   claim every assignment in result { is_sound(assignment, sheet, minute) }
   claim every assignment in result { is_rated(assignment, sheet, chances) }
-  claim is_best_first(result, sheet, chances)
+  claim counts_from_first_departure(result) and is_best_first(result, sheet, chances)
 
   // Nothing that fits is hidden, unless its area is ruled out.
   claim every party in 0..sheet.parties.size {
@@ -101,10 +120,14 @@ pub fn rank(sheet: Sheet, chances: Odds, minute: Time) -> List<Assignment> {
     for area in 0..sheet.areas.size {
       if chances.weights[area].is_zero() { continue }
       trip = Trip.plan(sheet.parties[party], sheet.areas[area], minute) else continue
-      ranked.push(Assignment { party, area, trip })
+      ranked.push(Assignment { party, area, trip, hours_from: trip.leave })
     }
   }
 
+  // Only now is it known which of them leaves first.
+  first = ranked.min_by(assignment => assignment.trip.leave) else return []
+  hours_from = first.trip.leave
+  for edit assignment in ranked { assignment.hours_from = hours_from }
   best_first(ranked, sheet, chances)
 }
 
@@ -163,8 +186,8 @@ fn outranks(a: Assignment, b: Assignment, sheet: Sheet, chances: Odds) -> Bool {
 // Returns two whole numbers that are to each other as the assignments' chances per hour are.
 pub fn rate_ratio(a: Assignment, b: Assignment, sheet: Sheet, chances: Odds) -> (Nat, Nat) {
   (
-    success_times(a, b.trip.minutes(), sheet, chances),
-    success_times(b, a.trip.minutes(), sheet, chances),
+    success_times(a, b.counted_minutes(), sheet, chances),
+    success_times(b, a.counted_minutes(), sheet, chances),
   )
 }
 
@@ -198,7 +221,10 @@ pub fn Assignment.rate_text(self, sheet: Sheet, chances: Odds) -> Text {
     )
   }
 
-  rounded_percent(success_times(self, 60, sheet, chances), chances.total.mul(nat(@trip.minutes())))
+  rounded_percent(
+    success_times(self, 60, sheet, chances),
+    chances.total.mul(nat(@counted_minutes())),
+  )
 }
 
 // Shows a positive fraction of percents to the nearest hundredth, but never as zero.

@@ -50,8 +50,9 @@ test "every assignment that fits is listed once, and the best is first" (drawn: 
     }
   }
 
+  departures = model.departures(valley, at(9, 0))
   rates = ranked.map(assignment => {
-    samples.rate(valley, weights, assignment.party, assignment.area)
+    samples.rate(valley, weights, assignment.party, assignment.area, departures[0])
   })
 
   for i in 1..rates.size { expect rates[i - 1] * 1.000_000_001 >= rates[i] }
