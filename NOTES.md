@@ -41,7 +41,8 @@
 - The chance of success uses the area's expected chance of spotting someone, whichever party goes.
 - The plan has the most chance per hour over all parties, so it may pass over the top-ranked
   assignment to leave that area for a party that can reach no other. It treats assignments as equal
-  if they differ by less than a billionth of the best one.
+  if they differ by less than a billionth of the best one. Even then, no area goes to a party while
+  an idle one would be back from it sooner.
 - As time passes, the selection on page 5 stays with its assignment. If that one runs out of time,
   the screen says so, and the selection is left on another.
 - A time with no date is today's, even if it has passed. A cutoff never repeats on the next day.

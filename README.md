@@ -47,6 +47,9 @@ In a form, Enter or Tab goes to the next field, Ctrl-U clears one, and Enter on 
 saves. Type lengths of time as `45` or `1h30`, and times as `17:30`, `tomorrow 02:00` or
 `2027-01-08 02:00`. Devanagari digits work too.
 
+"Per hour" counts waiting: the hours run from the earliest departure of any ranked assignment until
+this one is back at the base. "Takes" is the trip alone.
+
 ## What's proved
 The proofs start from the sheet once it's been entered. They follow a percentage as far as its text,
 and a time as far as its value, and stop before either is put on the screen or in the briefing. They
@@ -72,7 +75,10 @@ don't rule out a crash or a hang.
   its cutoff, if it keeps its pace. Keeping to the timetable meets both deadlines.
 - When the minute changes, the selected assignment stays selected if it's still ranked.
 - The ranking and the plan are in order of chance per hour, compared exactly. An assignment's chance
-  of success, and that per hour, are written to the nearest 0.01 points, or as "<0.01%".
+  of success, and that per hour, are written to the nearest 0.01 points, or as "<0.01%". Its hours
+  run from the earliest departure of any ranked assignment until it's back.
+- Of two parties with the same pace that are both ranked for an area, the one that can leave sooner
+  ranks higher. No area goes to a party while an idle one is ranked for it and would be back sooner.
 
 **The sheet**
 - Adding or deleting an area leaves each estimate with its own place, and deleting one leaves each
@@ -86,6 +92,7 @@ That the plan never uses a party or an area twice is checked each time that one 
 - That each figure and time is put in the right place on the screen and in the briefing, including
   "Only set out before" and "Start back before". Tests read them back from generated sheets, and
   compare them with an exact model, in src/model.tests.
+- That page 5 and the briefing say from what time the hours run, just when a wait is counted.
 - That no other plan has more chance per hour, to one part in a million.
 - That an assignment is listed only once, and the order of those that tie.
 - That a change or a deletion is made to the selected row alone, and that names are unique.

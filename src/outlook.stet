@@ -1,7 +1,7 @@
 // A sheet, with all that follows from it in one minute. The screen and the briefing show only this.
 import graph
 import ./odds { Odds, is_ruled_out, nat }
-import ./ranking { Assignment, is_best_first, is_rated, is_sound, rank, rate_ratio }
+import ./ranking { Assignment, has_head_start, is_best_first, is_rated, is_sound, rank, rate_ratio }
 import ./sheet { Sheet, Time }
 
 pub type Outlook {
@@ -35,6 +35,9 @@ pub type Outlook {
     }
   }
 
+  // Whatever their paces, no area goes to a party while an idle one would be back from it sooner.
+  claim every option in @ranked { not is_passed_over(option, @plan) }
+
   // No party is sent to two areas, and no two parties to one.
   claim has_no_clash(@plan)
 
@@ -42,13 +45,6 @@ pub type Outlook {
   claim @odds.now.parts.size == @sheet.areas.size + 1 and every place in 0..=@sheet.areas.size {
     (@odds.now.parts[place] == 0) == is_ruled_out(@sheet.searches, place)
   }
-
-// True if both are for one area, their parties are equally fast, and `a` leaves sooner.
-spec fn has_head_start(a: Assignment, b: Assignment, sheet: Sheet) -> Bool {
-  a.area == b.area
-    and sheet.parties.get(a.party)?.pace == sheet.parties.get(b.party)?.pace
-    and a.trip.leave < b.trip.leave
-}
 
 spec fn has_no_clash(plan: [Assignment]) -> Bool {
   every i in 0..plan.size {
@@ -67,7 +63,8 @@ pub fn Outlook.of(take sheet: Sheet, minute: Time) -> Outlook {
 
   chances = Odds.of(sheet)
   ranked = rank(sheet, chances, minute)
-  plan = accept(ranked, propose_areas(sheet, chances, ranked))
+  proof ranking.head_starts_count(ranked, sheet, chances, minute)
+  plan = accept(ranked, hand_over(ranked, propose(sheet, chances, ranked)))
   Outlook { sheet, minute, odds: chances, ranked, plan }
 }
 
@@ -99,7 +96,9 @@ pub fn Outlook.idle_reason(self, party: Size) -> Text {
 
 // Pairs parties with areas so that their chances per hour add up to the most. Just going down the
 // ranking could give away the one area that a party with an early cutoff can still reach.
-fn propose_areas(sheet: Sheet, chances: Odds, ranked: [Assignment]) -> List<u32?> {
+fn propose(sheet: Sheet, chances: Odds, ranked: [Assignment]) -> List<Assignment> {
+  claim every assignment in result { ranked.has(assignment) }
+
   // Any assignment costs less than a pair that isn't ranked, which stands for staying at the base.
   var costs = List.filled(sheet.parties.size * sheet.areas.size, resolution + 1)
   for assignment in ranked {
@@ -109,20 +108,53 @@ fn propose_areas(sheet: Sheet, chances: Odds, ranked: [Assignment]) -> List<u32?
     costs[assignment.party * sheet.areas.size + assignment.area] = resolution - u32(gain)
   }
 
-  graph.min_cost_assignment(sheet.parties.size, sheet.areas.size, costs)
+  areas = graph.min_cost_assignment(sheet.parties.size, sheet.areas.size, costs)
+  ranked.filter(assignment => areas[assignment.party] == u32(assignment.area))
 }
 
-// Keeps the ranked assignments that were proposed.
-fn accept(ranked: [Assignment], proposed: [u32?]) -> List<Assignment> {
+// True if the option's party is idle, though it would be back from its area sooner than the party
+// that's sent there.
+spec fn is_passed_over(option: Assignment, plan: [Assignment]) -> Bool {
+  (every chosen in plan { chosen.party != option.party }) and any chosen in plan {
+    chosen.area == option.area and option.trip.back < chosen.trip.back
+  }
+}
+
+// At the proposal's resolution, all parties look alike for a very unlikely area. So this hands each
+// area to any idle party that would be back sooner. It ends, as each swap brings a return forward.
+fn hand_over(ranked: [Assignment], take plan: List<Assignment>) -> List<Assignment> {
+  proved require every chosen in plan { ranked.has(chosen) }
+
+  claim every chosen in result { ranked.has(chosen) }
+  claim every option in ranked { not is_passed_over(option, result) }
+
+  loop {
+    var has_changed = false
+    for option in ranked {
+      if plan.any(chosen => chosen.party == option.party) { continue }
+      at = plan.find_where(chosen => {
+        chosen.area == option.area and option.trip.back < chosen.trip.back
+      }) else continue
+
+      plan[at] = option
+      has_changed = true
+    }
+
+    // A party that lost its area may now be the sooner one for another.
+    if not has_changed { return plan }
+  }
+}
+
+// Puts the proposed assignments in the order of the ranking.
+fn accept(ranked: [Assignment], proposed: [Assignment]) -> List<Assignment> {
   claim has_no_clash(result)
   claim every assignment in result { ranked.has(assignment) }
-  claim result == ranked.filter(
-    assignment => proposed.get(assignment.party) is some(some(area)) and area == assignment.area
-  )
+  claim result == ranked.filter(assignment => proposed.has(assignment))
+  claim every assignment in ranked { result.has(assignment) == proposed.has(assignment) }
 
   var plan = List<Assignment>()
   for assignment in ranked {
-    if proposed[assignment.party] != u32(assignment.area) { continue }
+    if not proposed.has(assignment) { continue }
 
     // The library doesn't claim that it uses each area once.
     if plan.any(other => other.party == assignment.party or other.area == assignment.area) {

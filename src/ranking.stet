@@ -85,6 +85,13 @@ spec fn is_better(a: Assignment, b: Assignment, sheet: Sheet, chances: Odds) -> 
     > success(b, sheet, chances) * minutes_for(a, sheet)
 }
 
+// True if both are for one area, their parties are equally fast, and `a` leaves sooner.
+pub spec fn has_head_start(a: Assignment, b: Assignment, sheet: Sheet) -> Bool {
+  a.area == b.area
+    and sheet.parties.get(a.party)?.pace == sheet.parties.get(b.party)?.pace
+    and a.trip.leave < b.trip.leave
+}
+
 pub spec fn is_best_first(assignments: [Assignment], sheet: Sheet, chances: Odds) -> Bool {
   every i in 0..assignments.size {
     every j in 0..i {
