@@ -215,3 +215,24 @@ test "where clocks go back, a party gets the least time that its form could mean
   party = desk.app.outlook.sheet.parties[0]
   expect party.cutoff == samples.at(change - 1, 50) and party.free_from == samples.at(change, 10)
 }
+
+test "a time more than 72 hours ahead is refused, and the form keeps what was typed" {
+  (at, typed) = each(
+    (1, "2083-09-23 13:00"),
+    (1, "2027-02-07 13:00"),
+    (1, "2027-01-10 09:01"),
+    (2, "2027-02-07 09:00"),
+  )
+  var desk = Desk.in_nepal(samples.langtang())
+  screen = desk.press("3\x1b[Be" + "\r".repeat(at) + "\x15{typed}\x13")
+  expect desk.app.outlook.sheet == samples.langtang() and desk.app.is_saved
+  expect screen.contains("{["Back before", "Free from"][at - 1]} {typed} At most 72 hours ahead.")
+  expect screen.contains("Dates are Gregorian.")
+}
+
+test "a cutoff exactly 72 hours ahead is accepted, with no warning" {
+  var desk = Desk.in_nepal(samples.langtang())
+  desk.session.resize((80, 60))
+  expect desk.press("3\x1b[Be\r\x152027-01-10 09:00\x13").contains("Gaida 100% now 10 Jan 09:00")
+  expect not desk.press(each("3", "6")).contains("CHECK CUTOFF")
+}

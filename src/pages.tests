@@ -1,7 +1,8 @@
+import json
 import ./desk { Desk }
 import ./model
 import ./samples { Drawn, npt }
-import ./sheet { Leader, Party }
+import ./sheet { Leader, Party, Sheet }
 
 test "the areas are listed with their chances, then off the map and the totals" {
   var valley = samples.valley()
@@ -242,4 +243,20 @@ test "page 5 and the briefing say when the hours run from, if any assignment wai
       expect shown.contains("hours run from {desk.app.zone.format("%H:%M", departures[0])}.")
     }
   }
+}
+
+test "a saved cutoff that's years ahead is flagged until it's changed" {
+  saved = samples.langtang_json.utf8_lossy().replace("2027-01-07T07:15", "2083-09-23T07:15")
+  var desk = Desk.in_nepal(json.decode_saved<Sheet>(saved))
+  desk.session.resize((80, 60))
+  (parties, paper) = (desk.press("3"), desk.press("6"))
+  expect parties.contains("Gaida 100% now 2083-09-23 13:00 CHECK CUTOFF")
+  expect paper.contains("Gaida: search Birch forest\nCHECK CUTOFF")
+  expect parties.count("CHECK CUTOFF") == 1 and paper.count("CHECK CUTOFF") == 1
+  expect desk.press("5").contains("Gaida Tserko Ri") and desk.app.is_saved
+
+  // Saving its form as it is doesn't confirm it.
+  expect desk.press("3\x1b[Be\x13").contains("At most 72 hours ahead.")
+  expect not (desk.press("\x1513:00\x13") + desk.press("6")).contains("CHECK CUTOFF")
+  expect desk.app.outlook.sheet == samples.langtang()
 }
