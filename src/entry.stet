@@ -104,8 +104,21 @@ fn search_entry(current: Sheet, at: Size?, area: Size, detection: Text?, party: 
 
 fn field(label: Str, hint: Str, text: Text?) -> Field { Field { label, hint, text: text else "" } }
 
+spec fn is_within_72_hours(party: Party, minute: Time) -> Bool {
+  party.cutoff <= minute + 72h and (party.free_from else minute) <= minute + 72h
+}
+
 // Returns the sheet with this entry made, and a line that says what was done.
 pub fn Entry.applied_to(self, current: Sheet, local: Zone, minute: Time) -> (Sheet, Text) {
+  // No form saves a party's time that's more than 72 hours ahead. One that the sheet already has
+  // only stays if the form isn't that party's.
+  claim if succeeds {
+    every i, party in result.0.parties {
+      is_within_72_hours(party, minute)
+        or (current.parties.get(i) == party and not (@subject is :party(at, _) and at == i))
+    }
+  }
+
   var changed = current, reader = Reader.new(@fields)
   notice = match @subject {
     :area(at) => enter_area(edit changed, at, edit reader)

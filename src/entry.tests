@@ -1,7 +1,7 @@
 // Forms are tested by typing into them. Ctrl-U (\x15) clears a field, and Ctrl-S (\x13) saves.
 import ./app { App }
 import ./desk { Desk }
-import ./samples { Drawn, MinuteOfDay }
+import ./samples { Distant, Drawn, MinuteOfDay }
 
 test "a new area asks for each leader's estimate" {
   var desk = Desk.new(samples.valley())
@@ -235,4 +235,24 @@ test "a cutoff exactly 72 hours ahead is accepted, with no warning" {
   desk.session.resize((80, 60))
   expect desk.press("3\x1b[Be\r\x152027-01-10 09:00\x13").contains("Gaida 100% now 10 Jan 09:00")
   expect not desk.press(each("3", "6")).contains("CHECK CUTOFF")
+}
+
+test "a party is saved just when both its times are within 72 hours of the minute of saving" (
+  wait: MinuteOfDay,
+  cutoff: Distant,
+  free: Distant,
+  is_new: Bool,
+) {
+  var desk = Desk.new(samples.valley_with_parties())
+  _ = desk.press(if is_new { "3aCharlie" } else { "3e" })
+  desk.now += 1m * wait + 59s
+  times = [cutoff, free].map(time => time.after(samples.at(9, wait)))
+  typed = times.map(time => full_time_text(time, desk.app.zone))
+  screen = desk.press("\r\x15{typed[0]}\r{typed[1]}\x13")
+  if times.all(time => time <= samples.at(9 + 72, wait)) {
+    party = desk.app.outlook.sheet.parties[if is_new { 2 } else { 0 }]
+    expect party.cutoff == times[0] and party.free_from == times[1]
+  } else {
+    expect screen.contains("72 hours") and desk.app.outlook.sheet == samples.valley_with_parties()
+  }
 }

@@ -1,7 +1,7 @@
 import json
 import ./desk { Desk }
 import ./model
-import ./samples { Drawn, npt }
+import ./samples { Distant, Drawn, npt }
 import ./sheet { Leader, Party, Sheet }
 
 test "the areas are listed with their chances, then off the map and the totals" {
@@ -259,4 +259,28 @@ test "a saved cutoff that's years ahead is flagged until it's changed" {
   expect desk.press("3\x1b[Be\x13").contains("At most 72 hours ahead.")
   expect not (desk.press("\x1513:00\x13") + desk.press("6")).contains("CHECK CUTOFF")
   expect desk.app.outlook.sheet == samples.langtang()
+}
+
+test "each party is flagged for just as long as its cutoff is more than 72 hours ahead" (
+  cutoffs: [Distant; 4],
+) {
+  // With three areas, at least one party has no assignment.
+  var valley = samples.valley()
+  for i, cutoff in cutoffs {
+    valley.add_party(samples.party("Party {i}", cutoff.after(samples.at(9, 0))))
+  }
+
+  var desk = Desk.new(valley)
+  for _ in 0..4 {
+    rows = desk.press("3").lines().map(line => copy line)
+    paper = briefing(desk.app.outlook.value, desk.app.zone).replace("ASSIGNMENTS\n", "")
+    for party in valley.parties {
+      for pieces in [rows, paper.split_text("\n\n").map(block => copy block)] {
+        own = pieces.first_where(it => it.starts_with(party.name)) else panic("no {party.name}")
+        expect own.contains("CHECK CUTOFF") == (party.cutoff - desk.now > 72h)
+      }
+    }
+
+    desk.now += 1m
+  }
 }

@@ -61,6 +61,17 @@ pub type Leg = Int where 0 <= it <= 200
 pub type MinuteOfDay = Int where 0 <= it < 1440
 pub type NearPace = Int where 50 <= it <= 200
 
+// How far ahead a time is: within a few minutes of 72 hours, or else from days to centuries.
+pub type Distant = near_limit(FewMinutes) | days(u16)
+pub type FewMinutes = Int where -3 <= it <= 3
+
+pub fn Distant.after(self, minute: Time) -> Time {
+  match self {
+    :near_limit(minutes) => minute + 72h + 1m * minutes
+    :days(days) => minute + 24h * days
+  }
+}
+
 // Generated values lean toward the small and the empty. This one is as full as an Exercise can be.
 fn Exercise.full(seed: u64) -> Exercise {
   var rng = random.new(seed), full = Exercise { areas: [], leaders: [], parties: [], searches: [] }
