@@ -1,9 +1,7 @@
 # Notes
 
 ## Open questions about the spec
-- **Should a cutoff that's far ahead be refused?** Dates are Gregorian, and any is accepted. So a
-  mistyped month, or a Bikram Sambat date such as 2083-09-23, lets every area fit, with no warning.
-  The alternative is to refuse a cutoff that's more than, say, two days ahead.
+None.
 
 ## Rules that must always hold
 1. Each column that says where the walker is totals exactly 100, counting everywhere off the map.
@@ -18,6 +16,8 @@
 8. The percentage that's shown for a new area's estimate is the one that I then see on page 2.
 9. Of two equally fast parties that can both do an area in time, the one that can leave sooner ranks
    higher for it, and is never left without an assignment while the other is given that area.
+10. No form saves a time more than 72 hours ahead, and no briefing gives such a cutoff without its
+    warning.
 
 ## Other rules
 - A leader's estimates are from 1 to 100 and needn't total 100, as they're scaled. They're always
@@ -49,6 +49,10 @@
   If a form is open over midnight, its times count from the day on which it was opened.
   Where clocks go back, a cutoff is the earlier of two like times, and "free from" the later.
   A party's orders say which of the two they mean, as in "01:10 BST".
+- The 72 hours count from the minute in which a party's form is saved, and exactly 72 is accepted.
+  A saved cutoff that's further ahead is kept, and ranked as usual. For as long as it's that far
+  ahead, page 3 and that party's part of the briefing say "CHECK CUTOFF", even if it has no
+  assignment, and its form can't be saved until the cutoff is corrected.
 - Names are unique among areas, among leaders and among parties, whatever their case. A sheet.json
   that breaks this counts as damaged.
 - At 80 columns no figure is cut off, and a long name wraps. Only a heading may cut a name, if it's

@@ -45,7 +45,8 @@ a tabletop exercise, `--at` starts the clock at another time, as for this made-u
 
 In a form, Enter or Tab goes to the next field, Ctrl-U clears one, and Enter on the last or Ctrl-S
 saves. Type lengths of time as `45` or `1h30`, and times as `17:30`, `tomorrow 02:00` or
-`2027-01-08 02:00`. Devanagari digits work too.
+`2027-01-08 02:00`. Devanagari digits work too. Dates are Gregorian, and a party's "Back before" and
+"Free from" can be at most 72 hours ahead.
 
 "Per hour" counts waiting: the hours run from the earliest departure of any ranked assignment until
 this one is back at the base. "Takes" is the trip alone.
@@ -81,6 +82,8 @@ don't rule out a crash or a hang.
   ranks higher. No area goes to a party while an idle one is ranked for it and would be back sooner.
 
 **The sheet**
+- No form gives a party a cutoff or a "free from" that's more than 72 hours ahead, and a party's own
+  form can't be saved with one that it already had.
 - Adding or deleting an area leaves each estimate with its own place, and deleting one leaves each
   search with the area that was searched.
 - After any change, the sheet counts as unsaved until that very sheet has been written to the file
@@ -93,6 +96,8 @@ That the plan never uses a party or an area twice is checked each time that one 
   "Only set out before" and "Start back before". Tests read them back from generated sheets, and
   compare them with an exact model, in src/model.tests.
 - That page 5 and the briefing say from what time the hours run, just when a wait is counted.
+- That a time within 72 hours is accepted, and that page 3 and the briefing say "CHECK CUTOFF" for
+  just as long as a saved cutoff is further ahead.
 - That no other plan has more chance per hour, to one part in a million.
 - That an assignment is listed only once, and the order of those that tie.
 - That a change or a deletion is made to the selected row alone, and that names are unique.

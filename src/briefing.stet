@@ -4,6 +4,7 @@ import zone { Zone }
 import ./notation { minutes_text, order_time_text, time_text }
 import ./outlook { Outlook }
 import ./ranking { Assignment }
+import ./sheet { Party, Time, is_too_far_ahead, max_hours_ahead }
 import ./trip { Deadlines }
 
 // How many assignments outside the plan are listed, for comparison.
@@ -28,7 +29,8 @@ fn orders(outlook: Outlook, local: Zone) -> Text {
   var blocks = outlook.plan.map(assignment => order(outlook, assignment, local))
   for at, party in outlook.sheet.parties {
     if outlook.planned_for(at) is none {
-      blocks.push("{party.name}: no assignment, as {outlook.idle_reason(at)}.\n")
+      warning = cutoff_warning(party, local, outlook.minute)
+      blocks.push("{party.name}: no assignment, as {outlook.idle_reason(at)}.{warning}\n")
     }
   }
 
@@ -51,7 +53,7 @@ fn order(outlook: Outlook, assignment: Assignment, local: Zone) -> Text {
   )
   success = assignment.success_text(current, outlook.odds)
   """
-    {party.name}: search {area.name}
+    {party.name}: search {area.name}{cutoff_warning(party, local, now)}
       Leave {times[0]}, arrive {times[1]}, start back {times[2]}, at base {times[3]}.
       CUTOFF {times[4]}. Only set out before {order_time_text(deadlines.set_out, local, now)}.
       Start back before {order_time_text(deadlines.start_back, local, now)}, finished or not.
@@ -59,6 +61,14 @@ fn order(outlook: Outlook, assignment: Assignment, local: Zone) -> Text {
       Afterward, report the chance that you'd have spotted someone: ____%
 
     """
+}
+
+// A line to go below the party's name, if one is needed. The forms refuse such a cutoff, but a
+// saved sheet may have one.
+fn cutoff_warning(party: Party, local: Zone, minute: Time) -> Text {
+  if not is_too_far_ahead(party.cutoff, minute) { return "" }
+  cutoff = time_text(party.cutoff, local, minute)
+  "\n  CHECK CUTOFF: {cutoff} is over {max_hours_ahead} hours away. Dates are Gregorian."
 }
 
 fn chances(outlook: Outlook) -> Text {

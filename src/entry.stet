@@ -169,7 +169,7 @@ fn enter_party(
   // If midnight passed while the form was open, the earlier day is the safer one for the cutoff.
   // Both times count from it, so that "tomorrow" means one day.
   today: Moment = min(opened, minute)
-  cutoff = reader.deadline(local, today)
+  cutoff = reader.deadline(local, today, minute)
   party = Party {
     name,
     cutoff,

@@ -1,12 +1,12 @@
 // A form's fields as they were typed, and the checks that turn them into values.
 import unicode
 import zone { Zone }
-import ./notation
-import ./sheet { Minutes, Name, Time }
+import ./notation { Leaning }
+import ./sheet { Minutes, Name, Time, is_too_far_ahead, max_hours_ahead }
 
 pub data Field { label: Text, hint: Text = "", text: Text = "" }
 
-// The message takes the place of the hint, so keep both within 33 columns.
+// The message takes the place of the hint, so keep each line of both within 33 columns.
 pub data Mistake { field: Size, message: Text }
 
 const time_help = "Type 17:30 or tomorrow 02:00."
@@ -51,8 +51,26 @@ pub fn Reader.minutes(edit self, least: Int) -> Minutes {
   fail @mistake("Type 45 or 1h30, {least}m to a week.")
 }
 
-pub fn Reader.deadline(edit self, local: Zone, today: Moment) -> Time {
-  notation.parse_time(@text(), local, today, :earlier) else fail @mistake(time_help)
+// Reads `text`, which is from the field that was read last.
+fn Reader.time(
+  self,
+  text: Str,
+  local: Zone,
+  today: Moment,
+  minute: Time,
+  leaning: Leaning,
+) -> Time {
+  time = notation.parse_time(text, local, today, leaning) else fail @mistake(time_help)
+  if is_too_far_ahead(time, minute) {
+    fail @mistake("At most {max_hours_ahead} hours ahead.\nDates are Gregorian.")
+  }
+
+  time
+}
+
+pub fn Reader.deadline(edit self, local: Zone, today: Moment, minute: Time) -> Time {
+  text = @text()
+  @time(text, local, today, minute, :earlier)
 }
 
 // A time that has passed is refused. It's likely a slip for the afternoon or for tomorrow, and
@@ -60,7 +78,7 @@ pub fn Reader.deadline(edit self, local: Zone, today: Moment) -> Time {
 pub fn Reader.optional_start(edit self, local: Zone, today: Moment, minute: Time) -> Time? {
   text = @text()
   if text.is_empty() { return none }
-  start = notation.parse_time(text, local, today, :later) else fail @mistake(time_help)
+  start = @time(text, local, today, minute, :later)
   if start < minute { fail @mistake("That's past. Blank means now.") }
 
   start

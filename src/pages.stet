@@ -9,12 +9,13 @@ import ./notation { minutes_text }
 import ./odds { leader_shares }
 import ./outlook { Outlook }
 import ./shares { Shares }
-import ./sheet { Area, Leader }
+import ./sheet { Area, Leader, is_too_far_ahead }
 
 data Row { cells: List<Text>, style: Style = Style {} }
 
 const total_style = Style { bold: true }
 const hint_style = Style { color: :yellow }
+pub const alarm = Style { color: :red, bold: true }
 const bar_width = 12
 
 // On the leaders' page, this is kept for the areas' names and the consensus.
@@ -253,10 +254,16 @@ fn party_row(app: App, at: Size) -> Row {
   }
 
   cells: List<Text> = [party.name, "{party.pace}%", free, app.time_text(party.cutoff)]
-  if app.outlook.planned_for(at) is some(assignment) {
-    Row { cells: cells + [app.outlook.sheet.areas[assignment.area].name] }
+  (next, style) = if app.outlook.planned_for(at) is some(assignment) {
+    (app.outlook.sheet.areas[assignment.area].name, Style {})
   } else {
-    Row { cells: cells + [app.outlook.idle_reason(at)], style: hint_style }
+    (app.outlook.idle_reason(at), hint_style)
+  }
+
+  if is_too_far_ahead(party.cutoff, app.outlook.minute) {
+    Row { cells: cells + ["CHECK CUTOFF\n{next}"], style: alarm }
+  } else {
+    Row { cells: cells + [next], style }
   }
 }
 

@@ -70,6 +70,13 @@ pub fn is_name(text: Str) -> Bool {
   not unicode.trim(text).is_empty() and not text.char_list().any(char => char.is_unsafe_to_print())
 }
 
+// A party's time that's further ahead is likely a slip, or a date in Bikram Sambat.
+pub const max_hours_ahead = 72
+
+pub fn is_too_far_ahead(moment: Time, minute: Time) -> Bool {
+  moment > minute + 1h * max_hours_ahead
+}
+
 pub fn Party.busy_until(self, minute: Time) -> Time? {
   if @free_from is some(free) and free > minute { free } else { none }
 }

@@ -3,9 +3,7 @@ import extra/term_ui as ui
 import extra/tui { Style }
 import ./app { App, Item, Page }
 import ./entry { Entry }
-import ./pages
-
-const alarm = Style { color: :red, bold: true }
+import ./pages { alarm }
 
 // This runs again after every key or timer, so change the state only inside a handler.
 // Returns true if the coordinator asked for the briefing to be printed.
@@ -84,7 +82,7 @@ fn field_row(edit open: Entry, at: Size) -> Bool {
     ui.text(field.label, style: style, align: :right, width: :fixed(18))
     is_entered = ui.text_input(field_name(at), edit field.text, width: :fixed(21))
     if open.mistake is some(mistake) and mistake.field == at {
-      ui.label(mistake.message, style: alarm, width: :fill)
+      ui.text(mistake.message, style: alarm, width: :fill)
     } else {
       ui.label(field.hint, style: Style { dim: true }, width: :fill)
     }
