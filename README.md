@@ -48,6 +48,9 @@ saves. Type lengths of time as `45` or `1h30`, and times as `17:30`, `tomorrow 0
 `2027-01-08 02:00`. Devanagari digits work too. Dates are Gregorian, and a party's "Back before" and
 "Free from" can be at most 72 hours ahead.
 
+A new area's estimates are on each leader's own scale. Its form shows what each leader's others
+total, and, as you type, the percentage that page 2 will give it.
+
 "Per hour" counts waiting: the hours run from the earliest departure of any ranked assignment until
 this one is back at the base. "Takes" is the trip alone.
 
@@ -98,6 +101,7 @@ That the plan never uses a party or an area twice is checked each time that one 
 - That page 5 and the briefing say from what time the hours run, just when a wait is counted.
 - That a time within 72 hours is accepted, and that page 3 and the briefing say "CHECK CUTOFF" for
   just as long as a saved cutoff is further ahead.
+- That a new area's form shows each leader's total, and the percentage that's then on page 2.
 - That no other plan has more chance per hour, to one part in a million.
 - That an assignment is listed only once, and the order of those that tie.
 - That a change or a deletion is made to the selected row alone, and that names are unique.

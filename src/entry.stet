@@ -2,6 +2,7 @@
 import zone { Zone }
 import ./form { Field, Mistake, Reader }
 import ./notation { full_time_text, minutes_text }
+import ./odds { leader_shares }
 import ./sheet { Area, Estimate, Leader, Party, Search, Sheet, Time, off_map_name }
 
 // Each has the position of what's being changed, or none if it's new.
@@ -33,10 +34,29 @@ pub fn Entry.for_area(current: Sheet, at: Size?) -> Entry {
   }
 
   for leader in current.leaders {
-    fields.push(Field { label: leader.name, hint: estimate_hint })
+    blank = Field { label: leader.name, hint: estimate_hint }
+    fields.push(Field { ..blank, note: scale_note(leader, blank) })
   }
 
   Entry { subject: :area(none), title: "New area", fields }
+}
+
+// Call this when a field's text changes. On a large sheet, it's too slow to do for each frame.
+pub fn Entry.update_note(edit self, at: Size, current: Sheet) {
+  if @subject is not :area(none) { return }
+
+  // The leaders' fields come last.
+  leader = current.leaders.get(at - (@fields.size - current.leaders.size)) else return
+  @fields[at].note = scale_note(leader, @fields[at])
+}
+
+// Says what the leader's estimates total, and what page 2 will show for the new one in this field.
+fn scale_note(take leader: Leader, typed: Field) -> Text {
+  (total, new_place) = ("others total {leader.estimates.sum()}", leader.estimates.size - 1)
+  fields = [typed]
+  var reader = Reader.new(fields)
+  leader.add_estimate(read_estimate(edit reader) catch _ { return total })
+  "{total}, this is {leader_shares(leader).text(new_place)}"
 }
 
 pub fn Entry.for_leader(current: Sheet, at: Size?) -> Entry {
@@ -204,9 +224,11 @@ fn enter_search(
   if detection == 100 { "A perfect search rules out {name}." } else { "Nobody found in {name}." }
 }
 
+fn read_estimate(edit reader: Reader) -> Estimate { reader.number(1, 100) }
+
 fn read_estimates(count: Size, edit reader: Reader) -> List<Estimate> {
   var estimates = List<Estimate>()
-  for _ in 0..count { estimates.push(reader.number(1, 100)) }
+  for _ in 0..count { estimates.push(read_estimate(edit reader)) }
   estimates
 }
 

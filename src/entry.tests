@@ -5,7 +5,7 @@ import ./samples { Distant, Drawn, MinuteOfDay }
 
 test "a new area asks for each leader's estimate" {
   var desk = Desk.new(samples.valley())
-  expect desk.press("a").contains("Sita estimate before any search")
+  expect desk.press("a").contains("Sita others total 10 │\n│ estimate before any search")
   screen = desk.press("ताल\r45\r2h\r1:10\r65%\r100\r10\r")
   expect desk.app.entry is none and screen.contains("45m 2h00 1h10 65% 50.0% 50.0%")
   expect desk.app.outlook.sheet.areas[3].name == "ताल" and desk.app.selected_place == 3
@@ -255,4 +255,74 @@ test "a party is saved just when both its times are within 72 hours of the minut
   } else {
     expect screen.contains("72 hours") and desk.app.outlook.sheet == samples.valley_with_parties()
   }
+}
+
+const lake = "aLake\r10\r10\r10\r50\r"
+
+test "a new area's form shows each leader's total, and then the percentage that page 2 will" {
+  var desk = Desk.in_nepal(samples.langtang())
+  blank = desk.press(lake)
+  for row in ["Pemba others total 100 │", "Sita others total 100 │", "Dawa others total 28 │"] {
+    expect blank.contains(row)
+  }
+
+  expect desk.press("10\r10\r1").contains("Dawa 1 others total 28, this is 3.4%")
+  filled = desk.press("0")
+  expect filled.contains("Pemba 10 others total 100, this is 9.1%")
+  expect filled.contains("Sita 10 others total 100, this is 9.1%")
+  expect filled.contains("Dawa 10 others total 28, this is 26.3%")
+  expect desk.press("\r2").contains("Lake 9.1% 9.1% 26.3%")
+}
+
+test "an estimate that isn't valid has the total and no percentage, before and after it's refused" {
+  var desk = Desk.in_nepal(samples.langtang())
+  typed = each("", "0", "x", "101")
+  expect desk.press("{lake}10\r10\r10\x15{typed}").contains("{typed} others total 28 │")
+  expect desk.press("\x13").contains("{typed} others total 28 │\n│ Type a whole number, 1 to 100.")
+  expect desk.press("\x15१०").contains("others total 28, this is 26.3%")
+}
+
+test "no other form shows a leader's total" {
+  var desk = Desk.in_nepal(samples.langtang())
+  form = each("e", "r", "2a", "2e", "3a", "3e", "4e")
+  expect not desk.press(form + "1\t".repeat(8)).contains("others total")
+}
+
+test "a total and a mistake are both in view, among more leaders than fit on the screen" {
+  var valley = samples.bare_valley()
+  for n in 0..30 {
+    valley.add_leader(Leader { name: "No. {n}", estimates: [1, 1, 1, 1] })
+  }
+
+  var desk = Desk.new(valley)
+  wrong = each(0, 15, 29)
+  _ = desk.press(lake + "1\r".repeat(wrong) + "x" + "\t".repeat(each(0, 20)))
+  screen = desk.press("\x13")
+  expect screen.contains("No. {wrong} x others total 4") and screen.contains("Type a whole number")
+  expect not screen.contains("…")
+}
+
+// Equal estimates differ in their last digit, and tiny ones add decimal places.
+test "the percentage that's shown for a new area's estimate is the one then on page 2" (
+  drawn: Drawn,
+  typed: [Estimate; 4],
+  crowd: u8,
+  crowd_estimate: Estimate,
+) {
+  var valley = drawn.sheet()
+  for n in 0..crowd % 32 {
+    valley.add_area(samples.area("Gully {n}"), valley.leaders.map(_ => crowd_estimate))
+  }
+
+  var desk = Desk.new(valley), expected: List<Text> = ["Lake"]
+  desk.session.resize((80, 50))
+  form =
+    desk.press(lake.trim_suffix("\r") + typed[..valley.leaders.size].map(n => "\r{n}").join(""))
+  for i, leader in valley.leaders {
+    row = "{leader.name} {typed[i]} others total {leader.estimates.sum()}, this is "
+    (_, some(rest)) = form.cut_text(row) else panic("no {row}")
+    expected.push(rest.words().first_where(word => word.ends_with("%")) else panic("no figure"))
+  }
+
+  expect desk.press("\x132").contains("\n{expected.join(" ")} ")
 }

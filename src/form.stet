@@ -4,7 +4,8 @@ import zone { Zone }
 import ./notation { Leaning }
 import ./sheet { Minutes, Name, Time, is_too_far_ahead, max_hours_ahead }
 
-pub data Field { label: Text, hint: Text = "", text: Text = "" }
+// A note is shown above the hint, and stays when there's a mistake.
+pub data Field { label: Text, hint: Text = "", text: Text = "", note: Text? = none }
 
 // The message takes the place of the hint, so keep each line of both within 33 columns.
 pub data Mistake { field: Size, message: Text }

@@ -33,6 +33,11 @@ pub type Estimate = Int where 1 <= it <= 100
 
 pub data Leader { name: Name, estimates: List<Estimate> }
 
+// A new area goes after the others, and before off the map.
+pub fn Leader.add_estimate(edit self, estimate: Estimate) {
+  @estimates.insert(@estimates.size - 1, estimate)
+}
+
 // A search that found nobody.
 pub data Search {
   area: Size,
@@ -121,7 +126,7 @@ pub fn Sheet.add_area(edit self, take area: Area, estimates: [Estimate]) {
       == before.estimates[..old @areas.size] + [estimates[i]] + before.estimates[old @areas.size..]
   }
 
-  for at, estimate in estimates { @leaders[at].estimates.insert(@areas.size, estimate) }
+  for at, estimate in estimates { @leaders[at].add_estimate(estimate) }
   @areas.push(area)
 }
 

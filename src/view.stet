@@ -56,7 +56,10 @@ fn entry_dialog(edit app: App) {
   var is_submitted = false, is_canceled = false
   ui.dialog("entry", copy open.title, width: :fixed(78), () => {
     for at in 0..open.fields.size {
-      if not field_row(edit open, at) { continue }
+      before = copy open.fields[at].text
+      is_entered = field_row(edit open, at)
+      if open.fields[at].text != before { open.update_note(at, app.outlook.sheet) }
+      if not is_entered { continue }
       open.mistake = none
       if at + 1 < open.fields.size { ui.focus(field_name(at + 1)) } else { is_submitted = true }
     }
@@ -81,11 +84,14 @@ fn field_row(edit open: Entry, at: Size) -> Bool {
     style = Style { bold: true, color: if ui.has_focus(field_name(at)) { :cyan } else { :usual } }
     ui.text(field.label, style: style, align: :right, width: :fixed(18))
     is_entered = ui.text_input(field_name(at), edit field.text, width: :fixed(21))
-    if open.mistake is some(mistake) and mistake.field == at {
-      ui.text(mistake.message, style: alarm, width: :fill)
-    } else {
-      ui.label(field.hint, style: Style { dim: true }, width: :fill)
-    }
+    ui.column(width: :fill, () => {
+      if field.note is some(note) { ui.text(note) }
+      if open.mistake is some(mistake) and mistake.field == at {
+        ui.text(mistake.message, style: alarm)
+      } else {
+        ui.label(field.hint, style: Style { dim: true })
+      }
+    })
   })
 
   is_entered
