@@ -122,20 +122,42 @@ pub fn rank(sheet: Sheet, chances: Odds, minute: Time) -> List<Assignment> {
     every area in 0..sheet.areas.size { is_covered(result, party, area, sheet, chances, minute) }
   }
 
-  var ranked = List<Assignment>()
+  var ranked = candidates(sheet, chances, minute)
+  first = ranked.find_min_by(assignment => assignment.trip.leave) else return []
+  hours_from = ranked[first].trip.leave
+  for edit assignment in ranked { assignment.hours_from = hours_from }
+  best_first(ranked, sheet, chances)
+}
+
+// Every assignment that fits and has some chance. So far, each one's hours run from when it leaves.
+fn candidates(sheet: Sheet, chances: Odds, minute: Time) -> List<Assignment> {
+  require chances.weights.size == sheet.place_count()
+
+  claim every assignment in result { is_sound(assignment, sheet, minute) }
+  claim every assignment in result {
+    assignment.hours_from == assignment.trip.leave and is_rated(assignment, sheet, chances)
+  }
+
+  claim every party in 0..sheet.parties.size {
+    every area in 0..sheet.areas.size { is_covered(result, party, area, sheet, chances, minute) }
+  }
+
+  var found = List<Assignment>()
   for party in 0..sheet.parties.size {
+    invariant every done in 0..party {
+      every area in 0..sheet.areas.size { is_covered(found, done, area, sheet, chances, minute) }
+    }
+
     for area in 0..sheet.areas.size {
+      invariant every done in 0..area { is_covered(found, party, done, sheet, chances, minute) }
+
       if chances.weights[area].is_zero() { continue }
       trip = Trip.plan(sheet.parties[party], sheet.areas[area], minute) else continue
-      ranked.push(Assignment { party, area, trip, hours_from: trip.leave })
+      found.push(Assignment { party, area, trip, hours_from: trip.leave })
     }
   }
 
-  // Only now is it known which of them leaves first.
-  first = ranked.min_by(assignment => assignment.trip.leave) else return []
-  hours_from = first.trip.leave
-  for edit assignment in ranked { assignment.hours_from = hours_from }
-  best_first(ranked, sheet, chances)
+  found
 }
 
 // A stable merge sort. With `sort_with` the order can't be proved, since that needs a comparison

@@ -61,5 +61,5 @@ proof fn head_start_is_better(
 
   if not has_head_start(a, b, sheet) { return }
   prove minutes_for(a, sheet) < minutes_for(b, sheet)
-  prove is_better(a, b, sheet, chances) by { unfold is_better(a, b, sheet, chances) }
+  prove is_better(a, b, sheet, chances)
 }
