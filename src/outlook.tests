@@ -98,9 +98,11 @@ test "of equally fast parties, the one that can leave sooner goes first, however
 test "a party that hands over its area takes another from one that's later still" {
   var valley = samples.gully([
     samples.party("First", at(11, 30)),
-    Party { ..samples.party("Second", at(20, 0)), free_from: at(10, 0) },
+    Party { ..samples.party("Second", at(20, 0)), free_from: at(9, 30) },
     Party { ..samples.party("Third", at(20, 0)), free_from: at(11, 0) },
   ])
+
+  // Second's row for the gorge is at the top, so it has gone by when Second loses the gully.
   valley.add_area(Area { ..samples.area("Gorge"), expected_detection: 100 }, [])
   ranked = Outlook.of(valley, at(9, 0)).ranked
   proposed = ranked.filter(option => (option.party, option.area) is (1, 0) | (2, 1))
