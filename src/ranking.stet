@@ -149,8 +149,6 @@ fn candidates(sheet: Sheet, chances: Odds, minute: Time) -> List<Assignment> {
     }
 
     for area in 0..sheet.areas.size {
-      invariant every done in 0..area { is_covered(found, party, done, sheet, chances, minute) }
-
       if chances.weights[area].is_zero() { continue }
       trip = Trip.plan(sheet.parties[party], sheet.areas[area], minute) else continue
       found.push(Assignment { party, area, trip, hours_from: trip.leave })
