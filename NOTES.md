@@ -1,23 +1,34 @@
 # Notes
 
 ## Open questions about the spec
-None.
+1. Should the sheet warn when a party that's out is found to be slower? As the ticket asks, "Start
+   back before" uses the walk back as sent. So in its case 7, Monal is told 16:10 with no "RECALL",
+   though by the corrected pace and times its walk back takes six hours, and its cutoff is 17:00.
+   For now, rule 3 is read as being about the pace and times with which the party was sent.
 
 ## Rules that must always hold
 1. Each column that says where the walker is totals exactly 100, counting everywhere off the map.
 2. An imperfect search never rules an area out, and never makes it read as 0%.
 3. No party is told to go where it can't walk, search and return before its cutoff. One that
-   obeys the times in its briefing, and keeps its pace, is back before then.
+   obeys the times in its briefing, and keeps its pace, is back before then. For a party that's out,
+   that's the pace of the timetable with which it was sent.
 4. An empty search moves the chances exactly as Bayes' rule says, starting from a consensus in which
    every leader has the same say.
-5. The assignment with the best chance of success per hour comes first, and none that fits is hidden.
-6. A briefing never sends one party to two areas, or two parties to one.
+5. The assignment with the best chance of success per hour comes first, and none that fits is hidden,
+   unless its party is out or its area is being searched.
+6. A briefing never sends one party to two areas, or two parties to one. A party that has reported
+   no longer holds its area.
 7. What I entered is still there when I open the sheet again.
 8. The percentage that's shown for a new area's estimate is the one that I then see on page 2.
-9. Of two equally fast parties that can both do an area in time, the one that can leave sooner ranks
-   higher for it, and is never left without an assignment while the other is given that area.
+9. Of two equally fast parties at the base that can both do an area in time, the one that can leave
+   sooner ranks higher for it, and is never left without an assignment while the other is given
+   that area.
 10. No form saves a time more than 72 hours ahead, and no briefing gives such a cutoff without its
     warning.
+11. A party that I sent stays out until I mark it back, even across a restart. Meanwhile it's never
+    offered another assignment, and is never late without a warning.
+12. No party is offered, or sent to, an area that another is still searching.
+13. One outing records at most one search.
 
 ## Other rules
 - A leader's estimates are from 1 to 100 and needn't total 100, as they're scaled. They're always
@@ -37,7 +48,20 @@ None.
 - "Per hour" counts all three legs, and waiting. The hours run from the earliest departure of any
   ranked assignment until this one is back at the base. If any ranked assignment leaves later than
   that, page 5 and the briefing say from what time they run. "Takes" is the trip alone.
-- The sheet doesn't track who is out. Give such a party a "free from" time, which can't be past.
+- A "free from" time can't be past. Marking a party back replaces it, even with a blank.
+- A sending is refused as soon as `s` is pressed, if it can't be made then, and is checked again when
+  it's confirmed. While the question is open, its timetable follows the clock.
+- A party that's out, or an area that's being searched, doesn't count as left out for a cutoff, nor
+  toward the earliest departure. An idle party that could only do such areas has "others cover its
+  areas".
+- "PARTIES OUT" comes just below the briefing's dated title, with the earliest due first and ties in
+  page 3's order. Those parties aren't listed under "ASSIGNMENTS".
+- A report of 0 is still that outing's one report. Deleting a report's search doesn't reopen it.
+- A report's search has the party's name at that time, and the minute in which the form is saved.
+- A party is "PAST CUTOFF" from the minute of its cutoff even if it isn't due yet. Reporting doesn't
+  stop a party from being late. "RECALL" alone isn't in the warning that's on every page.
+- That warning names the party that's earliest past its cutoff, or else the longest overdue, and of
+  equals the first on page 3. It counts the others that are either, and no form hides it.
 - The chance of success uses the area's expected chance of spotting someone, whichever party goes.
 - The plan has the most chance per hour over all parties, so it may pass over the top-ranked
   assignment to leave that area for a party that can reach no other. It treats assignments as equal
@@ -58,6 +82,7 @@ None.
 - At 80 columns no figure is cut off, and a long name wraps. Only a heading may cut a name, if it's
   more than 40 columns wide.
 - There's no limit on a sheet's size.
-- Deleting asks first. An area that has searches can't be deleted until they are.
+- Deleting asks first. An area that has searches can't be deleted until they are. Nor can a party
+  that's out, or its area, until it's back, even if it has reported.
 - Only one copy of the program can have a sheet open. A damaged sheet is refused and left alone. One
   that can't be saved says so on the screen, and is printed on exit.
