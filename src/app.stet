@@ -124,7 +124,12 @@ pub fn App.describe(self, item: Item) -> Text {
 }
 
 pub fn App.ask_to_remove(edit self, item: Item) {
-  if item is :area(at) and @outlook.sheet.search_count(at) > 0 {
+  current = @outlook.sheet
+  if item is :party(at) and current.parties[at].outing is not none {
+    @notice = "{current.parties[at].name} is out, and can't be deleted until it's back."
+  } else if item is :area(at) and current.party_out_in(at) is some(party) {
+    @notice = "That area can't be deleted until {current.parties[party].name} is back from it."
+  } else if item is :area(at) and current.search_count(at) > 0 {
     @notice = "That area has been searched. Delete its searches first, on page 4."
   } else {
     @removal = item

@@ -326,3 +326,12 @@ test "the percentage that's shown for a new area's estimate is the one then on p
 
   expect desk.press("\x132").contains("\n{expected.join(" ")} ")
 }
+
+test "changing a party that's out, or its area, doesn't move its timetable" {
+  var desk = Desk.in_nepal(samples.both_sent())
+  desk.now += 1h
+  expect desk.press("3e\x15Monal\r\r15:00\r\x15200\r").contains("Entered Monal.")
+  expect desk.press("1e\r\r\r\x153h\x13").contains("Entered the area Kyanjin Ri trail.")
+  expect desk.app.outlook.sheet.parties.map(party => party.outing)
+    == samples.both_sent().parties.map(party => party.outing)
+}

@@ -63,3 +63,22 @@ test "a sheet is refused if any name is another's of its kind, in any case" (
     to_json(valley).replace(names[changed], " {taken.upper_ascii()}").into_bytes()
   expect load("drill") fails Failure { .. }
 }
+
+test "an older sheet opens with nobody out, and parties that are out read back as they were" {
+  expect samples.langtang().parties.all(party => party.outing is none)
+  Fs.files["drill/sheet.json"] = to_json(samples.both_sent()).into_bytes()
+  expect load("drill") == samples.both_sent()
+}
+
+test "a sheet with an outing that can't be is refused" {
+  (good, bad) = each(
+    (`"area":2`, `"area":6`),
+    (`"area":2`, `"area":0`),  // Danphe is searching that.
+    ("06:35:00", "06:35:30"),
+    ("06:35:00", "03:00:00"),  // Gaida would be due before it left.
+  )
+  saved = json.encode(samples.both_sent())
+  expect saved.count(good) == 1
+  Fs.files["drill/sheet.json"] = saved.replace(good, bad).into_bytes()
+  expect load("drill") fails Failure { .. }
+}

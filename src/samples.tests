@@ -5,6 +5,7 @@ import random
 import zone { Zone }
 import ./shares
 import ./sheet { Area, Estimate, Leader, Party, Percent, Search, Sheet, Time }
+import ./trip { Trip }
 
 // An hour each way, and an hour to search.
 pub fn area(name: Str) -> Area {
@@ -164,9 +165,23 @@ pub fn gully(parties: [Party]) -> Sheet {
   small
 }
 
+// The party leaves at `minute`, or when it's free.
+pub fn send(edit valley: Sheet, who: Size, goal: Size, minute: Time) {
+  trip = Trip.plan(valley.parties[who], valley.areas[goal], minute) else panic("it fits")
+  valley.send(who, goal, trip)
+}
+
 pub const langtang_json: [u8] = embed "../example/sheet.json"
 
 // The example exercise.
 pub fn langtang() -> Sheet {
   json.decode_saved<Sheet>(langtang_json) catch _ { panic("the example opens") }
+}
+
+// The same, once Danphe has left for Kyanjin Ri trail and Gaida for Birch forest, at 09:00.
+pub fn both_sent() -> Sheet {
+  var valley = langtang()
+  send(edit valley, 0, 0, npt(9, 0))
+  send(edit valley, 1, 2, npt(9, 0))
+  valley
 }

@@ -3,6 +3,7 @@
 import json { Json }
 import time
 import unicode
+import ./trip { Trip }
 
 // A name is printed in briefings as it is, so it can't hold a line break or an escape code.
 pub type Name = Text where is_name(it), "must be one line of text"
@@ -51,8 +52,18 @@ pub data Search {
 // How long a party takes, as a percentage of the times that are listed for an area.
 pub type Pace = Int where 10 <= it <= 1000
 
-// A party waits at the base. One that's still out or resting has a time from which it's free.
-pub data Party { name: Name, cutoff: Time, free_from: Time?, pace: Pace }
+// Where a party was sent. The timetable is the one that it left with, whatever is changed later.
+pub data Outing { area: Size, trip: Trip, has_reported: Bool }
+  where trip.leave <= trip.arrive < trip.start_back <= trip.back
+
+// A party is at the base unless it has an outing. One that's resting has a time from which it's
+// free.
+pub data Party { name: Name, cutoff: Time, free_from: Time?, pace: Pace, outing: Outing? = none }
+
+// A party searches its area from when it's sent until it reports.
+pub fn Party.is_searching(self, area: Size) -> Bool {
+  @outing is some(outing) and outing.area == area and not outing.has_reported
+}
 
 pub type Sheet {
   pub readonly areas: List<Area> = [],
@@ -65,6 +76,19 @@ pub type Sheet {
 
   // Every leader has an estimate for every place.
   claim every leader in @leaders { leader.estimates.size == @areas.size + 1 }
+
+  // A party is only out in an area on the map.
+  claim every party in @parties {
+    if party.outing is some(outing) { outing.area < @areas.size }
+  }
+
+  // No two parties are searching the same area.
+  // allow(slow-guard): reading a sheet compares pairs of parties, which costs less than its plan.
+  claim every i, party in @parties {
+    if party.outing is some(outing) and not outing.has_reported {
+      every j in 0..i { not @parties[j].is_searching(outing.area) }
+    }
+  }
 
 pub Sheet is Json { is_saved = true }
 
@@ -97,6 +121,16 @@ pub fn Sheet.place_name(self, place: Size) -> Text {
 
 pub fn Sheet.search_count(self, area: Size) -> Size {
   @searches.count(search => search.area == area)
+}
+
+// The party that's searching the area now.
+pub fn Sheet.searcher(self, area: Size) -> Size? {
+  @parties.find_where(party => party.is_searching(area))
+}
+
+// A party that's out in the area, whether or not it has reported.
+pub fn Sheet.party_out_in(self, area: Size) -> Size? {
+  @parties.find_where(party => party.outing?.area == area)
 }
 
 // People go by names, so no two areas, leaders or parties may share one.
@@ -134,6 +168,7 @@ pub fn Sheet.replace_area(edit self, at: Size, take area: Area) { @areas[at] = a
 
 pub fn Sheet.remove_area(edit self, at: Size) {
   require at < @areas.size and @searches.all(search => search.area != at)
+  require @party_out_in(at) is none
 
   // Each search still belongs to the area that was searched.
   claim @searches.size == old @searches.size and every i in 0..@searches.size {
@@ -144,10 +179,21 @@ pub fn Sheet.remove_area(edit self, at: Size) {
   claim @areas == (old @areas).without(at) and @leaders.size == old @leaders.size
   claim every i, before in old @leaders { @leaders[i].estimates == before.estimates.without(at) }
 
+  // So does each party that's out.
+  claim @parties.size == old @parties.size and every i, before in old @parties {
+    if before.outing is some(sent) {
+      @parties[i].outing is some(kept) and @areas[kept.area] == (old @areas)[sent.area]
+    }
+  }
+
   _ = @areas.remove(at)
   for edit leader in @leaders { _ = leader.estimates.remove(at) }
   for edit search in @searches {
     if search.area > at { search.area -= 1 }
+  }
+
+  for edit party in @parties {
+    if edit party.outing is some(outing) and outing.area > at { outing.area -= 1 }
   }
 }
 
@@ -165,11 +211,28 @@ pub fn Sheet.replace_leader(edit self, at: Size, take leader: Leader) {
 
 pub fn Sheet.remove_leader(edit self, at: Size) { _ = @leaders.remove(at) }
 
-pub fn Sheet.add_party(edit self, take party: Party) { @parties.push(party) }
+pub fn Sheet.add_party(edit self, take party: Party) {
+  require party.outing is none
 
-pub fn Sheet.replace_party(edit self, at: Size, take party: Party) { @parties[at] = party }
+  @parties.push(party)
+}
 
-pub fn Sheet.remove_party(edit self, at: Size) { _ = @parties.remove(at) }
+// If the party is out, it stays out.
+pub fn Sheet.replace_party(edit self, at: Size, take party: Party) {
+  @parties[at] = Party { ..party, outing: @parties[at].outing }
+}
+
+pub fn Sheet.remove_party(edit self, at: Size) {
+  require @parties[at].outing is none
+
+  _ = @parties.remove(at)
+}
+
+pub fn Sheet.send(edit self, at: Size, area: Size, trip: Trip) {
+  require @parties[at].outing is none and area < @areas.size and @searcher(area) is none
+
+  @parties[at].outing = Outing { area, trip, has_reported: false }
+}
 
 pub fn Sheet.add_search(edit self, take search: Search) {
   require search.area < @areas.size

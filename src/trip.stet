@@ -2,7 +2,7 @@
 import ./sheet { Area, Minutes, Party, Time, micros_per_minute }
 
 // A party's timetable, from the base and back to it.
-pub data Trip { leave: Moment, arrive: Moment, start_back: Moment, back: Moment }
+pub data Trip { leave: Time, arrive: Time, start_back: Time, back: Time }
 
 pub fn Trip.minutes(self) -> Int { (@back - @leave) / 1m }
 
