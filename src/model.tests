@@ -52,19 +52,27 @@ fn leg(listed: Int, party: Party) -> Duration { 1m * ((listed * party.pace + 99)
 
 pub fn departure(party: Party, now: Moment) -> Moment { max(now, party.free_from else now) }
 
-// Each party and area that fit and have some chance, with when the party would be back.
-fn options(valley: Sheet, now: Moment) -> List<(Size, Size, Moment)> {
+// Each party at the base with each area that has some chance and that nobody is searching, and when
+// the party would be back.
+pub fn pairs(valley: Sheet, now: Moment) -> List<(Size, Size, Moment)> {
   weights = posterior(valley)
+  unreported = valley.parties.filter_map(party => party.outing).filter(it => not it.has_reported)
   var found = List<(Size, Size, Moment)>()
   for p, party in valley.parties {
     for a, area in valley.areas {
       [there, search, walk_back] = legs(party, area)
       back = departure(party, now) + there + search + walk_back
-      if not weights[a].is_zero() and back < party.cutoff { found.push((p, a, back)) }
+      is_barred = party.outing is not none or unreported.any(outing => outing.area == a)
+      if not weights[a].is_zero() and not is_barred { found.push((p, a, back)) }
     }
   }
 
   found
+}
+
+// Those of them that fit.
+fn options(valley: Sheet, now: Moment) -> List<(Size, Size, Moment)> {
+  pairs(valley, now).filter(((party, _, back)) => back < valley.parties[party].cutoff)
 }
 
 // When each ranked assignment leaves, with the earliest first.

@@ -3,6 +3,7 @@ import graph
 import ./odds { Odds, is_ruled_out, nat }
 import ./ranking { Assignment, has_head_start, is_best_first, is_rated, is_sound, rank, rate_ratio }
 import ./sheet { Sheet, Time }
+import ./trip { Trip }
 
 pub type Outlook {
   pub readonly sheet: Sheet,
@@ -13,6 +14,7 @@ pub type Outlook {
   pub readonly plan: List<Assignment>,
 }
   // Nothing is suggested unless the party can walk there, search and return before its cutoff.
+  // Nor is it if the party is out, or another is still searching the area.
   claim every assignment in @ranked { is_sound(assignment, @sheet, @minute) }
   claim every assignment in @plan { is_sound(assignment, @sheet, @minute) }
 
@@ -79,19 +81,33 @@ pub fn Outlook.waits_from(self) -> Moment? {
 
 // Counts the pairs of a party and an area that aren't ranked because they'd be back too late.
 pub fn Outlook.too_late_count(self) -> Size {
-  open_areas = @odds.weights[..@sheet.areas.size].count(weight => not weight.is_zero())
-  open_areas * @sheet.parties.size - @ranked.size
+  var open_areas = 0
+  for area in 0..@sheet.areas.size {
+    if ranking.is_open(area, @sheet, @odds) { open_areas += 1 }
+  }
+
+  open_areas * @sheet.parties.count(party => party.outing is none) - @ranked.size
 }
 
-// Says why a party has no assignment in the plan.
+// Says why a party that's at the base has no assignment in the plan.
 pub fn Outlook.idle_reason(self, party: Size) -> Text {
   if @sheet.parties[party].cutoff <= @minute {
     "its cutoff has passed"
-  } else if @ranked.any(assignment => assignment.party == party) {
+  } else if @ranked.any(assignment => assignment.party == party) or @is_kept_out(party) {
     "others cover its areas"
   } else {
     "no open area fits in time"
   }
+}
+
+// True if the party would be ranked for an area, were another not searching it.
+fn Outlook.is_kept_out(self, party: Size) -> Bool {
+  @sheet.parties.any(other => {
+    other.outing is some(outing)
+      and not outing.has_reported
+      and not @odds.weights[outing.area].is_zero()
+      and Trip.plan(@sheet.parties[party], @sheet.areas[outing.area], @minute) is not none
+  })
 }
 
 // Pairs parties with areas so that their chances per hour add up to the most. Just going down the

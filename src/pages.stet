@@ -312,6 +312,11 @@ fn next_page(edit app: App) {
       "{late.with_noun("assignment", "assignments")} left out, as the party wouldn't be back before its cutoff.",
       style: hint_style,
     )
+  } else if count == 0 and app.outlook.sheet.has_party_out() {
+    ui.label(
+      "An assignment needs a party at the base, and an area that's open to search.",
+      style: hint_style,
+    )
   } else if count == 0 {
     ui.label(
       "An assignment needs a party (page 3) and an area that isn't ruled out.",

@@ -284,3 +284,36 @@ test "each party is flagged for just as long as its cutoff is more than 72 hours
     desk.now += 1m
   }
 }
+
+test "nobody is ranked for an area that's being searched, and no party that's out for any" {
+  var desk = Desk.in_nepal(samples.both_sent())
+  screen = desk.press("5")
+  expect screen.contains("""
+    Spare
+    * 1 Himal Yak pastures 1.63% 4.93% 3h02 13:02 3h28
+    2 Himal Lirung moraine 1.53% 9.90% 6h28 16:28 2m
+    3 Himal River bank 1.41% 4.12% 2h56 12:56 3h34
+
+    """)
+  expect desk.app.outlook.ranked.size == 3 and screen.contains("1 assignment left out")
+  expect not screen.contains(each("wait", "hours run"))
+
+  desk.now = npt(11, 30)
+  later = desk.press("")
+  expect later.contains("* 1 Himal Yak pastures") and later.contains("2 Himal River bank")
+  expect desk.app.outlook.ranked.size == 2
+}
+
+test "an idle party's reason stays true while the only area is being searched" {
+  var valley = samples.gully([ready(), late(), samples.party("Short", npt(11, 0))])
+  samples.send(edit valley, 0, 0, npt(9, 0))
+  var desk = Desk.in_nepal(valley)
+  parties = desk.press("3")
+  expect parties.contains("Late 100% 15:00 22:00 others cover its areas")
+  expect parties.contains("Short 100% now 11:00 no open area fits in time")
+  next = desk.press("5")
+  expect next.contains("needs a party at the base") and not next.contains("left out")
+
+  // Once it's ruled out, it wouldn't be Late's anyway.
+  expect desk.press("1r100\x133").contains("Late 100% 15:00 22:00 no open area fits in time")
+}

@@ -24,10 +24,18 @@ pub fn Assignment.is_same_task(self, other: Assignment) -> Bool {
   @party == other.party and @area == other.area
 }
 
-// True if the party can make the trip in time, and the timetable that it's given says so.
+// True if the party is at the base, and no party has been sent to the area and has yet to report.
+pub spec fn is_available(party: Int, area: Int, sheet: Sheet) -> Bool {
+  sheet.parties[party].outing is none and every other in sheet.parties {
+    if other.outing is some(outing) { outing.area != area or outing.has_reported }
+  }
+}
+
+// True if the party can be sent, can make the trip in time, and is given a timetable that says so.
 pub spec fn is_sound(assignment: Assignment, sheet: Sheet, minute: Time) -> Bool {
   assignment.party < sheet.parties.size
     and assignment.area < sheet.areas.size
+    and is_available(assignment.party, assignment.area, sheet)
     and is_safe(sheet.parties[assignment.party], sheet.areas[assignment.area], minute)
     and is_timetable(
       assignment.trip,
@@ -48,6 +56,7 @@ spec fn is_covered(
   minute: Time,
 ) -> Bool {
   chances.weights[area].value() == 0
+    or not is_available(party, area, sheet)
     or not fits(sheet.parties[party], sheet.areas[area], minute)
     or any assignment in ranked { assignment.party == party and assignment.area == area }
 }
@@ -117,7 +126,8 @@ pub fn rank(sheet: Sheet, chances: Odds, minute: Time) -> List<Assignment> {
   claim every assignment in result { is_rated(assignment, sheet, chances) }
   claim counts_from_first_departure(result) and is_best_first(result, sheet, chances)
 
-  // Nothing that fits is hidden, unless its area is ruled out.
+  // Nothing that fits is hidden, unless its party is out, or its area is ruled out or being
+  // searched.
   claim every party in 0..sheet.parties.size {
     every area in 0..sheet.areas.size { is_covered(result, party, area, sheet, chances, minute) }
   }
@@ -129,7 +139,8 @@ pub fn rank(sheet: Sheet, chances: Odds, minute: Time) -> List<Assignment> {
   best_first(ranked, sheet, chances)
 }
 
-// Every assignment that fits and has some chance. So far, each one's hours run from when it leaves.
+// Every assignment that's available, fits and has some chance. So far, each one's hours run from
+// when it leaves.
 fn candidates(sheet: Sheet, chances: Odds, minute: Time) -> List<Assignment> {
   require chances.weights.size == sheet.place_count()
 
@@ -148,14 +159,20 @@ fn candidates(sheet: Sheet, chances: Odds, minute: Time) -> List<Assignment> {
       every area in 0..sheet.areas.size { is_covered(found, done, area, sheet, chances, minute) }
     }
 
+    if sheet.parties[party].outing is not none { continue }
     for area in 0..sheet.areas.size {
-      if chances.weights[area].is_zero() { continue }
+      if not is_open(area, sheet, chances) { continue }
       trip = Trip.plan(sheet.parties[party], sheet.areas[area], minute) else continue
       found.push(Assignment { party, area, trip, hours_from: trip.leave })
     }
   }
 
   found
+}
+
+// True if the area isn't ruled out, and nobody is searching it.
+pub fn is_open(area: Size, sheet: Sheet, chances: Odds) -> Bool {
+  not chances.weights[area].is_zero() and sheet.searcher(area) is none
 }
 
 // A stable merge sort. With `sort_with` the order can't be proved, since that needs a comparison

@@ -123,6 +123,8 @@ pub fn Sheet.search_count(self, area: Size) -> Size {
   @searches.count(search => search.area == area)
 }
 
+pub fn Sheet.has_party_out(self) -> Bool { @parties.any(party => party.outing is not none) }
+
 // The party that's searching the area now.
 pub fn Sheet.searcher(self, area: Size) -> Size? {
   @parties.find_where(party => party.is_searching(area))
