@@ -1,23 +1,35 @@
 // The briefing, as plain text for the screen or for paper.
+import arrays
 import unicode
 import zone { Zone }
 import ./notation { minutes_text, order_time_text, time_text }
 import ./outlook { Outlook }
 import ./ranking { Assignment }
-import ./sheet { Party, Time, is_too_far_ahead, max_hours_ahead }
+import ./sheet { Outing, Party, Time, is_too_far_ahead, max_hours_ahead }
 import ./trip { Deadlines }
 
 // How many assignments outside the plan are listed, for comparison.
 const alternative_count = 5
 
 pub fn briefing(outlook: Outlook, local: Zone) -> Text {
-  sections: List<Text> = [
+  has_party_out = outlook.sheet.has_party_out()
+  (no_orders, no_alternatives) = if has_party_out {
+    ("Every party is out.", "No other open area fits a party at the base before its cutoff.")
+  } else {
+    ("There are no parties.", "Nothing else fits before a cutoff.")
+  }
+
+  var sections: List<Text> = [
     local.format("SEARCH BRIEFING, %A %-d %B %Y, %H:%M (UTC%:z)\n", outlook.minute),
-    section("ASSIGNMENTS", orders(outlook, local), "There are no parties."),
+    section("ASSIGNMENTS", orders(outlook, local), no_orders),
     "WHERE THE WALKER MAY BE\n{chances(outlook)}",
-    section("NEXT BEST", alternatives(outlook, local), "Nothing else fits before a cutoff."),
+    section("NEXT BEST", alternatives(outlook, local), no_alternatives),
     section("EMPTY SEARCHES", searches(outlook, local), "None so far."),
   ]
+  if has_party_out {
+    sections.insert(1, "PARTIES OUT\n{parties_out(outlook, local)}")
+  }
+
   sections.join("\n")
 }
 
@@ -25,10 +37,37 @@ fn section(title: Str, body: Str, if_empty: Str) -> Text {
   if body.is_empty() { "{title}\n{if_empty}\n" } else { "{title}\n{body}" }
 }
 
+// The earliest due comes first, and equals stay in the order of the parties.
+fn parties_out(outlook: Outlook, local: Zone) -> Text {
+  outlook.sheet.parties
+    .filter_map(party => party.outing.map(outing => (copy party, outing)))
+    .sorted_by(((_, outing)) => outing.trip.back)
+    .map(((party, outing)) => party_out(outlook, party, outing, local))
+    .join("\n")
+}
+
+// The lines are short enough for every time to have its date.
+fn party_out(outlook: Outlook, party: Party, outing: Outing, local: Zone) -> Text {
+  (area, trip, now) = (outlook.sheet.areas[outing.area], outing.trip, outlook.minute)
+  [left, arrive, start_back, due, cutoff] = arrays.map(
+    [trip.leave, trip.arrive, trip.start_back, trip.back, party.cutoff],
+    moment => { order_time_text(moment, local, now) },
+  )
+  deadline = order_time_text(trip.start_back_deadline(party.cutoff), local, now)
+  """
+    {party.name}: out in {area.name}{cutoff_warning(party, local, now)}
+      Left {left}, arrive {arrive}, start back {start_back}.
+      Due at base {due}. CUTOFF {cutoff}.
+      Start back before {deadline}, finished or not.
+      {if outing.has_reported { "It has reported." } else { "It hasn't reported yet." }}
+
+    """
+}
+
 fn orders(outlook: Outlook, local: Zone) -> Text {
   var blocks = outlook.plan.map(assignment => order(outlook, assignment, local))
   for at, party in outlook.sheet.parties {
-    if outlook.planned_for(at) is none {
+    if party.outing is none and outlook.planned_for(at) is none {
       warning = cutoff_warning(party, local, outlook.minute)
       blocks.push("{party.name}: no assignment, as {outlook.idle_reason(at)}.{warning}\n")
     }

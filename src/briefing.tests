@@ -1,5 +1,5 @@
 import ./model
-import ./samples { Drawn, MinuteOfDay, at, nepal }
+import ./samples { Drawn, MinuteOfDay, at, nepal, npt }
 import ./sheet { Sheet }
 
 test "a briefing has each party's orders, the chances, the alternatives and the searches" {
@@ -131,4 +131,55 @@ test "the next best are the model's first five that aren't in the plan" (drawn: 
       "Party {choice.party} Area {choice.area} {choice.figures(valley)} "
     )
   }
+}
+
+test "the briefing begins with the parties that are out, and the earliest due is first" {
+  expect briefing(Outlook.of(samples.both_sent(), npt(9, 0)), nepal()).starts_with("""
+    SEARCH BRIEFING, Thursday 7 January 2027, 09:00 (UTC+05:45)
+
+    PARTIES OUT
+    Gaida: out in Birch forest
+      Left 09:00, arrive 09:25, start back 11:55.
+      Due at base 12:20. CUTOFF 13:00.
+      Start back before 12:35, finished or not.
+      It hasn't reported yet.
+
+    Danphe: out in Kyanjin Ri trail
+      Left 09:00, arrive 10:30, start back 12:30.
+      Due at base 13:20. CUTOFF 17:00.
+      Start back before 16:10, finished or not.
+      It hasn't reported yet.
+
+    ASSIGNMENTS
+    Himal: search Yak pastures
+      Leave 10:00, arrive 10:57, start back 12:12, at base 13:02.
+      CUTOFF 16:30. Only set out before 13:28.
+      Start back before 15:40, finished or not.
+      Chance of success 4.93%, or 1.63% per hour.
+      Afterward, report the chance that you'd have spotted someone: ____%
+
+    WHERE THE WALKER MAY BE
+    """)
+}
+
+test "parties that are due together are in page 3's order, whichever was sent first" {
+  var valley = samples.valley()
+  for name in ["Zulu", "Alpha"] { valley.add_party(samples.party(name, at(17, 0))) }
+  samples.send(edit valley, 1, 2, at(9, 0))
+  samples.send(edit valley, 0, 1, at(10, 0))
+  text = briefing(Outlook.of(valley, at(10, 0)), Zone.new_utc())
+  expect text.contains("PARTIES OUT\nZulu: out in Forest") and text.count("Due at base 12:00") == 2
+  expect text.contains("ASSIGNMENTS\nEvery party is out.")
+  expect text.contains("NEXT BEST\nNo other open area fits a party at the base")
+}
+
+test "a party that's out has its cutoff flagged, if the clock is set back by days" {
+  text = briefing(Outlook.of(samples.both_sent(), npt(13 - 72, 0)), nepal())
+  expect text.contains("Danphe: out in Kyanjin Ri trail\n  CHECK CUTOFF")
+  expect text.contains("Gaida: out in Birch forest\n  Left")
+}
+
+test "the parties that are out fit in 80 columns when every time has a date" {
+  text = briefing(Outlook.of(samples.both_sent(), npt(24 * each(1, 400), 0)), nepal())
+  expect text.lines().all(line => line.size <= 80)
 }

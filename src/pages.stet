@@ -9,12 +9,13 @@ import ./notation { minutes_text }
 import ./odds { leader_shares }
 import ./outlook { Outlook }
 import ./shares { Shares }
-import ./sheet { Area, Leader, is_too_far_ahead }
+import ./sheet { Area, Leader, Outing, is_too_far_ahead }
 
 data Row { cells: List<Text>, style: Style = Style {} }
 
 const total_style = Style { bold: true }
 const hint_style = Style { color: :yellow }
+const out_style = Style { color: :cyan }
 pub const alarm = Style { color: :red, bold: true }
 const bar_width = 12
 
@@ -138,6 +139,7 @@ fn area_row(outlook: Outlook, place: Size) -> Row {
   }
 
   var cells: List<Text> = [outlook.sheet.place_name(place)]
+  if outlook.sheet.searcher(place) is not none { cells[0] += "\n(being searched)" }
   if outlook.sheet.areas.get(place) is some(area) {
     cells += area_details(area, outlook.sheet.search_count(place))
   } else {
@@ -247,14 +249,18 @@ fn open_party(edit app: App, at: Size?) {
 
 fn party_row(app: App, at: Size) -> Row {
   party = app.outlook.sheet.parties[at]
-  free: Text = if party.busy_until(app.outlook.minute) is some(time) {
+  free: Text = if party.outing is not none {
+    "out"
+  } else if party.busy_until(app.outlook.minute) is some(time) {
     app.time_text(time)
   } else {
     "now"
   }
 
   cells: List<Text> = [party.name, "{party.pace}%", free, app.time_text(party.cutoff)]
-  (next, style) = if app.outlook.planned_for(at) is some(assignment) {
+  (next, style) = if party.outing is some(outing) {
+    (outing_text(app, outing), out_style)
+  } else if app.outlook.planned_for(at) is some(assignment) {
     (app.outlook.sheet.areas[assignment.area].name, Style {})
   } else {
     (app.outlook.idle_reason(at), hint_style)
@@ -265,6 +271,12 @@ fn party_row(app: App, at: Size) -> Row {
   } else {
     Row { cells: cells + [next], style }
   }
+}
+
+fn outing_text(app: App, outing: Outing) -> Text {
+  area = app.outlook.sheet.areas[outing.area]
+  reported = if outing.has_reported { ", reported" } else { "" }
+  "out in {area.name}\ndue {app.time_text(outing.trip.back)}{reported}"
 }
 
 fn searches_page(edit app: App) {

@@ -317,3 +317,18 @@ test "an idle party's reason stays true while the only area is being searched" {
   // Once it's ruled out, it wouldn't be Late's anyway.
   expect desk.press("1r100\x133").contains("Late 100% 15:00 22:00 no open area fits in time")
 }
+
+test "page 1 marks the areas that are being searched, and page 3 says who is out" {
+  var desk = Desk.in_nepal(samples.both_sent())
+  areas = desk.press("1")
+  expect areas.contains("14.3% ███████▉\n(being searched)\nLirung moraine")
+  expect areas.contains("21.7% ███████████▉\n(being searched)\nTserko Ri")
+  expect areas.count("being searched") == 2
+  expect desk.press("3").contains("""
+    Danphe 100% out 17:00 out in Kyanjin Ri trail
+    due 13:20
+    Gaida 100% out 13:00 out in Birch forest
+    due 12:20
+    Himal 125% 10:00 16:30 Yak pastures
+    """)
+}

@@ -6,6 +6,16 @@ pub data Trip { leave: Time, arrive: Time, start_back: Time, back: Time }
 
 pub fn Trip.minutes(self) -> Int { (@back - @leave) / 1m }
 
+// A party that's out on this trip has to start back before this time.
+pub fn Trip.start_back_deadline(self, cutoff: Time) -> Moment {
+  // It's back before its cutoff just if it does, when the walk takes as long as in the timetable.
+  claim every turn: Moment {
+    (turn < result) == (turn.micros() + @back.micros() - @start_back.micros() < cutoff.micros())
+  }
+
+  cutoff - (@back - @start_back)
+}
+
 // True if a party that leaves at `leave` is back before its cutoff, with nothing rounded. Times in
 // claims are in microseconds.
 pub spec fn is_in_time(party: Party, area: Area, leave: Int) -> Bool {
