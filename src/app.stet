@@ -3,9 +3,11 @@
 import zone { Zone }
 import ./entry { Entry }
 import ./notation
+import ./outing { Refusal, leave_now }
 import ./outlook { Outlook }
 import ./ranking { Assignment }
 import ./sheet { Sheet, Time }
+import ./trip { Trip }
 
 pub table Page | key: Char | title: Str {
   areas        | '1'       | "Areas"
@@ -17,6 +19,8 @@ pub table Page | key: Char | title: Str {
 }
 
 pub type Item = area(Size) | leader(Size) | party(Size) | search(Size)
+
+pub data Sending { party: Size, area: Size }
 
 pub type App {
   // The app is copied before each event, which a Frozen makes cheap.
@@ -34,6 +38,8 @@ pub type App {
   pub entry: Entry? = none,
   // What will be deleted if the coordinator confirms it.
   pub readonly removal: Item? = none,
+  // Who will be sent where if the coordinator confirms it, wherever the selection moves meanwhile.
+  pub readonly sending: Sending? = none,
   // What was done last.
   pub notice: Text = "",
   pub readonly is_saved: Bool = true,
@@ -152,6 +158,47 @@ pub fn App.confirm_removal(edit self) {
   }
 
   @change(changed, "Deleted {@describe(item)}.")
+}
+
+// The timetable that the party would have if it left now. This fails with a Refusal if it can't.
+pub fn App.trip_for(self, sending: Sending) -> Trip {
+  current = @outlook.sheet
+  leave_now(current.parties[sending.party], current.areas[sending.area], @outlook.minute)
+}
+
+pub fn App.refusal_text(self, sending: Sending, refusal: Refusal) -> Text {
+  reason: Text = match refusal {
+    :doubtful_cutoff => "it has CHECK CUTOFF. Correct that on page 3"
+    :not_free(until) => "it's free from {@time_text(until)}"
+    :too_late => "it wouldn't be back before its cutoff"
+  }
+
+  "{@outlook.sheet.parties[sending.party].name} can't be sent, as {reason}."
+}
+
+pub fn App.ask_to_send(edit self, sending: Sending) {
+  _ = @trip_for(sending) catch refusal {
+    @notice = @refusal_text(sending, refusal)
+    return
+  }
+
+  @sending = sending
+}
+
+pub fn App.cancel_sending(edit self) { @sending = none }
+
+pub fn App.confirm_sending(edit self) {
+  sending = @sending.take() else return
+  timetable = @trip_for(sending) catch refusal {
+    @notice = @refusal_text(sending, refusal)
+    return
+  }
+
+  var changed = copy @outlook.sheet
+  changed.send(sending.party, sending.area, timetable)
+  (party, area) = (changed.parties[sending.party], changed.areas[sending.area])
+  notice = "Sent {party.name} to {area.name}. It's due at {@time_text(timetable.back)}."
+  @change(changed, notice)
 }
 
 fn App.change(edit self, take changed: Sheet, take notice: Text) {

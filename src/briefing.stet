@@ -6,7 +6,7 @@ import ./notation { minutes_text, order_time_text, time_text }
 import ./outlook { Outlook }
 import ./ranking { Assignment }
 import ./sheet { Outing, Party, Time, is_too_far_ahead, max_hours_ahead }
-import ./trip { Deadlines }
+import ./trip { Deadlines, Trip }
 
 // How many assignments outside the plan are listed, for comparison.
 const alternative_count = 5
@@ -87,19 +87,24 @@ fn order(outlook: Outlook, assignment: Assignment, local: Zone) -> Text {
   (current, trip, now) = (outlook.sheet, assignment.trip, outlook.minute)
   (party, area) = (current.parties[assignment.party], current.areas[assignment.area])
   deadlines = Deadlines.of(party, area)
-  times = [trip.leave, trip.arrive, trip.start_back, trip.back, party.cutoff].map(
-    moment => order_time_text(moment, local, now)
-  )
+  cutoff = order_time_text(party.cutoff, local, now)
   success = assignment.success_text(current, outlook.odds)
   """
     {party.name}: search {area.name}{cutoff_warning(party, local, now)}
-      Leave {times[0]}, arrive {times[1]}, start back {times[2]}, at base {times[3]}.
-      CUTOFF {times[4]}. Only set out before {order_time_text(deadlines.set_out, local, now)}.
+      {timetable_text(trip, local, now)}
+      CUTOFF {cutoff}. Only set out before {order_time_text(deadlines.set_out, local, now)}.
       Start back before {order_time_text(deadlines.start_back, local, now)}, finished or not.
       Chance of success {success}, or {assignment.rate_text(current, outlook.odds)} per hour.
       Afterward, report the chance that you'd have spotted someone: ____%
 
     """
+}
+
+pub fn timetable_text(trip: Trip, local: Zone, now: Time) -> Text {
+  times = [trip.leave, trip.arrive, trip.start_back, trip.back].map(
+    moment => order_time_text(moment, local, now)
+  )
+  "Leave {times[0]}, arrive {times[1]}, start back {times[2]}, at base {times[3]}."
 }
 
 // A line to go below the party's name, if one is needed. The forms refuse such a cutoff, but a

@@ -1,7 +1,8 @@
 // What surrounds each page of the screen, and the keys that work on all of them.
 import extra/term_ui as ui
 import extra/tui { Style }
-import ./app { App, Item, Page }
+import ./app { App, Item, Page, Sending }
+import ./briefing { timetable_text }
 import ./entry { Entry }
 import ./pages { alarm }
 
@@ -32,6 +33,7 @@ pub fn show(edit app: App, now: Moment) -> Bool {
   if ui.is_pressed(:char('q'), help: "quit") { ui.quit() }
   if app.entry is not none { entry_dialog(edit app) }
   if app.removal is some(item) { removal_dialog(edit app, item) }
+  if app.sending is some(sending) { sending_dialog(edit app, sending) }
   wants_print
 }
 
@@ -47,6 +49,21 @@ fn removal_dialog(edit app: App, item: Item) {
     ui.text("Delete {app.describe(item)}? This can't be undone.")
     if ui.is_pressed(:char('y'), help: "delete") { app.confirm_removal() }
     if ui.is_pressed(:escape, help: "keep") or ui.is_pressed(:char('n')) { app.cancel_removal() }
+    ui.key_help()
+  })
+}
+
+// The timetable follows the clock, so what's shown is what the party is sent with.
+fn sending_dialog(edit app: App, sending: Sending) {
+  ui.dialog("sending", "Send", width: :fixed(78), () => {
+    current = app.outlook.sheet
+    ui.text("Send {current.parties[sending.party].name} to {current.areas[sending.area].name}?")
+    ui.text(timetable_text(app.trip_for(sending), app.zone, app.outlook.minute)) catch refusal {
+      ui.text(app.refusal_text(sending, refusal), style: alarm)
+    }
+
+    if ui.is_pressed(:char('y'), help: "send") { app.confirm_sending() }
+    if ui.is_pressed(:escape, help: "cancel") or ui.is_pressed(:char('n')) { app.cancel_sending() }
     ui.key_help()
   })
 }

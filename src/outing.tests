@@ -1,0 +1,101 @@
+// A party's outing is followed by typing, in the example exercise in Nepal.
+import json
+import ./briefing { briefing }
+import ./desk { Desk }
+import ./samples { npt }
+import ./sheet { Sheet }
+import ./folder
+
+const down = "\x1b[B"
+
+// Quits and opens the saved sheet again, or else carries on. Each test is run both ways.
+fn Desk.pause(edit self, is_reopened: Bool) {
+  if not is_reopened { return }
+  saved = json.decode_saved<Sheet>(folder.to_json(@app.outlook.sheet)) catch e { panic("{e}") }
+  self = Desk { ..Desk.in_nepal(saved), now: @now }
+}
+
+// Selects an assignment on page 5, and returns the screen.
+fn Desk.select(edit self, party: Str, area: Str) -> Text {
+  _ = @press("5")
+  current = @app.outlook.sheet
+  row = @app.outlook.ranked.find_where(it => {
+    current.parties[it.party].name == party and current.areas[it.area].name == area
+  }) else panic("{party} isn't ranked for {area}")
+
+  @press("\x1b[H" + down.repeat(row))
+}
+
+fn Desk.send(edit self, party: Str, area: Str) -> Text {
+  _ = @select(party, area)
+  @press("sy")
+}
+
+fn Desk.paper(edit self) -> Text {
+  _ = @press("")
+  briefing(@app.outlook.value, @app.zone)
+}
+
+fn both_sent(is_reopened: Bool) -> Desk {
+  var desk = Desk.in_nepal(samples.langtang())
+  _ = desk.send("Danphe", "Kyanjin Ri trail")
+  desk.pause(is_reopened)
+  _ = desk.send("Gaida", "Birch forest")
+  desk.pause(is_reopened)
+  desk
+}
+
+test "sent parties stay out, and no chance changes" {
+  var desk = both_sent(each(false, true))
+  expect desk.app.outlook.sheet == samples.both_sent()
+  expect desk.app.outlook.odds == Desk.in_nepal(samples.langtang()).app.outlook.odds
+  desk.now = npt(11, 30)
+  expect desk.press("3").count("% out ") == 2 and desk.paper().count(": out in ") == 2
+}
+
+test "sending shows the timetable and asks first" {
+  var desk = Desk.in_nepal(samples.langtang())
+  asked = desk.press("5s")
+  expect asked.contains("Send Danphe to Kyanjin Ri trail?")
+  expect asked.contains("Leave 09:00, arrive 10:30, start back 12:30, at base 13:20.")
+  _ = desk.press(each("n", "\x1b") + "y")
+  expect desk.app.outlook.sheet == samples.langtang() and desk.app.is_saved
+  expect desk.press("sy").contains("Sent Danphe to Kyanjin Ri trail. It's due at 13:20.")
+  expect not desk.app.is_saved
+}
+
+test "a party can't be sent until it's free" {
+  var desk = Desk.in_nepal(samples.langtang())
+  area = each("Kyanjin Ri trail", "Lirung moraine", "Birch forest", "River bank", "Yak pastures")
+  expect desk.send("Himal", area).contains("Himal can't be sent, as it's free from 10:00.")
+  expect desk.app.outlook.sheet == samples.langtang() and desk.app.is_saved
+  desk.now = npt(10, 0)
+  expect desk.send("Himal", area).contains("Sent Himal to {area}.")
+}
+
+test "a party leaves in the minute of confirming, on a planned assignment or not, if it still fits" {
+  var desk = Desk.in_nepal(samples.langtang())
+  expect desk.send("Danphe", "Tserko Ri").contains("It's due at 16:30.")
+  desk.pause(each(false, true))
+  _ = desk.select("Gaida", "Birch forest")
+  desk.now = npt(9, each(0, 39))
+  _ = desk.press("s")
+  before = copy desk.app.outlook.sheet
+  if each(false, true) {
+    desk.now = npt(9, 39) + 59s
+    expect desk.press("").contains("Leave 09:39, arrive 10:04, start back 12:34, at base 12:59.")
+    expect desk.press("y3").contains("Gaida 100% out 13:00 out in Birch forest\ndue 12:59")
+  } else {
+    desk.now = npt(9, 40)
+    reason = "Gaida can't be sent, as it wouldn't be back before its cutoff."
+    expect desk.press("").contains(reason) and desk.press("y").contains(reason)
+    expect desk.app.sending is none and desk.app.outlook.sheet == before
+  }
+}
+
+test "a party that has CHECK CUTOFF can't be sent" {
+  saved = samples.langtang_json.utf8_lossy().replace("2027-01-07T07:15", "2083-09-23T07:15")
+  var desk = Desk.in_nepal(json.decode_saved<Sheet>(saved))
+  expect desk.send("Gaida", "Birch forest").contains("as it has CHECK CUTOFF")
+  expect not desk.app.outlook.sheet.has_party_out() and desk.app.is_saved
+}
