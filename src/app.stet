@@ -3,6 +3,7 @@
 import zone { Zone }
 import ./entry { Entry }
 import ./notation
+import ./odds { Odds }
 import ./outing { Refusal, leave_now }
 import ./outlook { Outlook }
 import ./ranking { Assignment }
@@ -109,10 +110,28 @@ pub fn App.submit(edit self) {
     :area(at) => @selected_place = at else before.sheet.areas.size
     :leader(at) => @selected_leader = at else before.sheet.leaders.size
     :party(at, _) => @selected_party = at else before.sheet.parties.size
-    :search(at, area) => {
-      @selected_search = at else before.sheet.searches.size
-      @notice += " It was {before.odds.now.text(area)}, and is {@outlook.odds.now.text(area)}."
+    :search(at, _) => @show_search(at else before.sheet.searches.size, before.odds)
+    :report(_) => if @outlook.sheet.searches.size > before.sheet.searches.size {
+      @show_search(before.sheet.searches.size, before.odds)
     }
+  }
+}
+
+// Selects a search that was just entered, and says how it moved its area's chance.
+fn App.show_search(edit self, at: Size, before: Odds) {
+  area = @outlook.sheet.searches[at].area
+  @selected_search = at
+  @notice += " It was {before.now.text(area)}, and is {@outlook.odds.now.text(area)}."
+}
+
+pub fn App.ask_for_report(edit self, at: Size) {
+  party = @outlook.sheet.parties[at]
+  match party.outing {
+    none => @notice = "{party.name} isn't out."
+    some(outing) if outing.has_reported => {
+      @notice = "{party.name} has already reported. Make any correction on page 4."
+    }
+    some(_) => @entry = Entry.for_report(@outlook.sheet, at)
   }
 }
 

@@ -11,8 +11,16 @@ pub type Subject =
   | leader(Size?)
   | party(at: Size?, opened: Time)
   | search(at: Size?, area: Size)
+  | report(party: Size)
 
-pub data Entry { subject: Subject, title: Text, fields: List<Field>, mistake: Mistake? = none }
+pub data Entry {
+  subject: Subject,
+  title: Text,
+  // What to read before filling in the fields.
+  preface: Text? = none,
+  fields: List<Field>,
+  mistake: Mistake? = none,
+}
 
 const estimate_hint = "estimate before any search, 1-100"
 
@@ -103,7 +111,12 @@ pub fn Entry.for_party(current: Sheet, at: Size?, local: Zone, minute: Time) -> 
 
 // The chance starts blank, since it's the party's report that counts and not what was expected.
 pub fn Entry.for_new_search(current: Sheet, area: Size, party: Text?) -> Entry {
-  search_entry(current, none, area, none, party)
+  preface = current.searcher(area).map(at => {
+    "{current.parties[at].name} is searching this area, and its report belongs on page 3. "
+      + "This form is for somebody else's search."
+  })
+
+  Entry { ..search_entry(current, none, area, none, party), preface }
 }
 
 pub fn Entry.for_search(current: Sheet, at: Size) -> Entry {
@@ -122,6 +135,28 @@ fn search_entry(current: Sheet, at: Size?, area: Size, detection: Text?, party: 
   }
 }
 
+pub fn Entry.for_report(current: Sheet, at: Size) -> Entry {
+  Entry {
+    subject: :report(at),
+    title: "Report by radio",
+    preface: "{current.parties[at].name} reports from {outing_area(current, at)}, and stays out.",
+    fields: [report_field()],
+  }
+}
+
+fn report_field() -> Field {
+  Field {
+    label: "Spot %",
+    note: "chance they'd have seen someone",
+    hint: "0 if they didn't search",
+  }
+}
+
+fn outing_area(current: Sheet, party: Size) -> Text {
+  outing = current.parties[party].outing else panic("the party is out")
+  current.areas[outing.area].name
+}
+
 fn field(label: Str, hint: Str, text: Text?) -> Field { Field { label, hint, text: text else "" } }
 
 spec fn is_within_72_hours(party: Party, minute: Time) -> Bool {
@@ -131,11 +166,14 @@ spec fn is_within_72_hours(party: Party, minute: Time) -> Bool {
 // Returns the sheet with this entry made, and a line that says what was done.
 pub fn Entry.applied_to(self, current: Sheet, local: Zone, minute: Time) -> (Sheet, Text) {
   // No form saves a party's time that's more than 72 hours ahead. One that the sheet already has
-  // only stays if the form isn't that party's.
+  // only stays if the form isn't the one that changes that party.
   claim if succeeds {
     every i, party in result.0.parties {
       is_within_72_hours(party, minute)
         or (current.parties.get(i) == party and not (@subject is :party(at, _) and at == i))
+        or (@subject == :report(i)
+          and current.parties.get(i) is some(before)
+          and party == Party { ..before, outing: party.outing })
     }
   }
 
@@ -145,6 +183,7 @@ pub fn Entry.applied_to(self, current: Sheet, local: Zone, minute: Time) -> (She
     :leader(at) => enter_leader(edit changed, at, edit reader)
     :party(at, opened) => enter_party(edit changed, at, local, opened, minute, edit reader)
     :search(at, area) => enter_search(edit changed, at, area, minute, edit reader)
+    :report(party) => enter_report(edit changed, party, minute, edit reader)
   }
 
   (changed, notice)
@@ -220,8 +259,18 @@ fn enter_search(
     changed.add_search(Search { area, detection, searched_by, recorded: minute })
   }
 
-  name = changed.areas[area].name
-  if detection == 100 { "A perfect search rules out {name}." } else { "Nobody found in {name}." }
+  search_notice(changed.areas[area].name, detection)
+}
+
+fn enter_report(edit changed: Sheet, party: Size, minute: Time, edit reader: Reader) -> Text {
+  detection = reader.number(0, 100)
+  changed.report(party, detection, minute)
+  area = outing_area(changed, party)
+  if detection == 0 { "No search of {area} was recorded." } else { search_notice(area, detection) }
+}
+
+fn search_notice(area: Str, detection: Int) -> Text {
+  if detection == 100 { "A perfect search rules out {area}." } else { "Nobody found in {area}." }
 }
 
 fn read_estimate(edit reader: Reader) -> Estimate { reader.number(1, 100) }

@@ -31,6 +31,18 @@ fn Desk.send(edit self, party: Str, area: Str) -> Text {
   @press("sy")
 }
 
+// Selects a party on page 3, and presses the keys.
+fn Desk.on_party(edit self, party: Str, keys: Str) -> Text {
+  row = @app.outlook.sheet.parties.find_where(it => it.name == party) else panic("no {party}")
+  @press("3\x1b[H" + down.repeat(row) + keys)
+}
+
+fn Desk.search_count(self) -> Size { @app.outlook.sheet.searches.size }
+
+fn Desk.is_offered(self, area: Str) -> Bool {
+  @app.outlook.ranked.any(it => @app.outlook.sheet.areas[it.area].name == area)
+}
+
 fn Desk.paper(edit self) -> Text {
   _ = @press("")
   briefing(@app.outlook.value, @app.zone)
@@ -98,4 +110,61 @@ test "a party that has CHECK CUTOFF can't be sent" {
   var desk = Desk.in_nepal(json.decode_saved<Sheet>(saved))
   expect desk.send("Gaida", "Birch forest").contains("as it has CHECK CUTOFF")
   expect not desk.app.outlook.sheet.has_party_out() and desk.app.is_saved
+}
+
+test "a report records a search and frees the area, and the party stays out" {
+  is_reopened = each(false, true)
+  var desk = both_sent(is_reopened)
+  desk.now = npt(11, 54)
+  expect desk.on_party("Gaida", "r").contains("Gaida reports from Birch forest")
+  desk.now = npt(11, 55)
+  expect desk.press("40\r").contains("Nobody found in Birch forest. It was 21.7%, and is 14.2%.")
+  desk.pause(is_reopened)
+  expect desk.press("4").contains("11:55 Birch forest Gaida 40%") and desk.search_count() == 3
+  expect desk.press("1").contains("16.9% 14.2%") and desk.press("").count("being searched") == 1
+  expect desk.press("3").contains("out in Birch forest\ndue 12:20, reported")
+  expect desk.paper().contains("before 12:35, finished or not.\n  It has reported.")
+  next = desk.press("5")
+  expect next.contains("1 Himal Yak pastures 1.78%") and next.contains("2 Himal River bank 1.54%")
+  expect next.contains("3 Himal Birch forest 1.19%") and desk.app.outlook.ranked.size == 3
+}
+
+test "a second report is refused, even after one of 0 or once its search is deleted" {
+  is_reopened = each(false, true)
+  var desk = both_sent(is_reopened)
+  (keys, count) = each(("r40\r", 3), ("r0\r", 2), ("r40\r4dy", 2))
+  _ = desk.on_party("Gaida", keys)
+  desk.pause(is_reopened)
+  expect desk.on_party("Gaida", "r").contains("already reported. Make any correction on page 4.")
+  expect desk.app.entry is none and desk.search_count() == count and desk.is_offered("Birch forest")
+  expect desk.press("1" + down + down + "dy").contains("until Gaida is back")
+}
+
+test "a report that's blank, out of range or dropped changes nothing" {
+  var desk = both_sent(false)
+  expect desk.on_party("Gaida", "r{each("", "101", "x")}\r").contains("number, 0 to 100")
+  _ = desk.press("\x1540\x1b")
+  expect desk.app.entry is none and desk.app.outlook.sheet == samples.both_sent()
+}
+
+test "somebody else's search of an area that's being searched changes no party" {
+  is_reopened = each(false, true)
+  var desk = both_sent(is_reopened)
+  desk.now = npt(10, 0)
+  expect not desk.press("1" + down + "r").contains("is searching")
+  expect desk.press("\x1b" + down + "r")
+    .contains("Gaida is searching this area, and its report belongs on page 3.")
+  _ = desk.press("40\rHelicopter\r")
+  desk.pause(is_reopened)
+  expect desk.press("1").contains("14.2% ███████▏\n(being searched)\nTserko Ri")
+  expect desk.app.outlook.sheet.parties == samples.both_sent().parties
+  expect not desk.is_offered("Birch forest")
+  expect desk.on_party("Gaida", "r30\r4").contains("Helicopter 40%\n10:00 Birch forest Gaida 30%")
+  expect desk.search_count() == 4
+}
+
+test "a party at the base has nothing to report" {
+  var desk = both_sent(false)
+  expect desk.on_party("Himal", "r").contains("Himal isn't out.")
+  expect desk.app.entry is none and desk.app.outlook.sheet == samples.both_sent()
 }

@@ -239,8 +239,10 @@ fn parties_page(edit app: App) {
   }
 
   if ui.is_pressed(:char('a'), help: "add") { open_party(edit app, none) }
-  if count > 0 and is_edit_pressed() { open_party(edit app, app.selected_party) }
-  if count > 0 and is_delete_pressed() { app.ask_to_remove(:party(app.selected_party)) }
+  if count == 0 { return }
+  if is_edit_pressed() { open_party(edit app, app.selected_party) }
+  if is_delete_pressed() { app.ask_to_remove(:party(app.selected_party)) }
+  if ui.is_pressed(:char('r'), help: "report") { app.ask_for_report(app.selected_party) }
 }
 
 fn open_party(edit app: App, at: Size?) {

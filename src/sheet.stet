@@ -236,6 +236,37 @@ pub fn Sheet.send(edit self, at: Size, area: Size, trip: Trip) {
   @parties[at].outing = Outing { area, trip, has_reported: false }
 }
 
+// Takes an outing's one report, which frees its area. A detection of 0 means that it didn't search.
+pub fn Sheet.report(edit self, at: Size, detection: Percent, minute: Time) {
+  require @parties[at].outing is some(outing) and not outing.has_reported
+
+  // The party stays out, and this can't be called for that outing again.
+  claim (old @parties)[at].outing is some(sent)
+    and @parties[at].outing == Outing { ..sent, has_reported: true }
+
+  claim if detection == 0 {
+    @searches == old @searches
+  } else {
+    (old @parties)[at].outing is some(sent)
+      and @searches
+        == old @searches + [
+          Search { area: sent.area, detection, searched_by: @parties[at].name, recorded: minute },
+        ]
+  }
+
+  edit party = @parties[at]
+  edit outing = party.outing else panic("the party is out")
+  outing.has_reported = true
+  if detection > 0 {
+    @searches.push(Search {
+      area: outing.area,
+      detection,
+      searched_by: party.name,
+      recorded: minute,
+    })
+  }
+}
+
 pub fn Sheet.add_search(edit self, take search: Search) {
   require search.area < @areas.size
 

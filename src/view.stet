@@ -72,6 +72,11 @@ fn entry_dialog(edit app: App) {
   edit open = app.entry else return
   var is_submitted = false, is_canceled = false
   ui.dialog("entry", copy open.title, width: :fixed(78), () => {
+    if open.preface is some(preface) {
+      ui.text(preface)
+      ui.separator()
+    }
+
     for at in 0..open.fields.size {
       before = copy open.fields[at].text
       is_entered = field_row(edit open, at)
