@@ -111,7 +111,7 @@ pub fn App.submit(edit self) {
     :leader(at) => @selected_leader = at else before.sheet.leaders.size
     :party(at, _) => @selected_party = at else before.sheet.parties.size
     :search(at, _) => @show_search(at else before.sheet.searches.size, before.odds)
-    :report(_) => if @outlook.sheet.searches.size > before.sheet.searches.size {
+    :report(_) | :back(_, _) => if @outlook.sheet.searches.size > before.sheet.searches.size {
       @show_search(before.sheet.searches.size, before.odds)
     }
   }
@@ -132,6 +132,15 @@ pub fn App.ask_for_report(edit self, at: Size) {
       @notice = "{party.name} has already reported. Make any correction on page 4."
     }
     some(_) => @entry = Entry.for_report(@outlook.sheet, at)
+  }
+}
+
+pub fn App.ask_about_return(edit self, at: Size) {
+  party = @outlook.sheet.parties[at]
+  if party.outing is none {
+    @notice = "{party.name} isn't out."
+  } else {
+    @entry = Entry.for_return(@outlook.sheet, at, @outlook.minute)
   }
 }
 

@@ -12,6 +12,7 @@ pub type Subject =
   | party(at: Size?, opened: Time)
   | search(at: Size?, area: Size)
   | report(party: Size)
+  | back(party: Size, opened: Time)
 
 pub data Entry {
   subject: Subject,
@@ -144,6 +145,22 @@ pub fn Entry.for_report(current: Sheet, at: Size) -> Entry {
   }
 }
 
+pub fn Entry.for_return(current: Sheet, at: Size, minute: Time) -> Entry {
+  var fields = List<Field>()
+  if not has_reported(current, at) { fields.push(report_field()) }
+  fields.push(field("Free from", "blank if it needs no rest", none))
+  Entry {
+    subject: :back(at, minute),
+    title: "Back at the base",
+    preface: "{current.parties[at].name} is back from {outing_area(current, at)}.",
+    fields,
+  }
+}
+
+fn has_reported(current: Sheet, party: Size) -> Bool {
+  current.parties[party].outing is some(outing) and outing.has_reported
+}
+
 fn report_field() -> Field {
   Field {
     label: "Spot %",
@@ -174,6 +191,10 @@ pub fn Entry.applied_to(self, current: Sheet, local: Zone, minute: Time) -> (She
         or (@subject == :report(i)
           and current.parties.get(i) is some(before)
           and party == Party { ..before, outing: party.outing })
+        or (@subject is :back(at, _)
+          and at == i
+          and current.parties.get(i)?.cutoff == party.cutoff
+          and (party.free_from else minute) <= minute + 72h)
     }
   }
 
@@ -184,6 +205,7 @@ pub fn Entry.applied_to(self, current: Sheet, local: Zone, minute: Time) -> (She
     :party(at, opened) => enter_party(edit changed, at, local, opened, minute, edit reader)
     :search(at, area) => enter_search(edit changed, at, area, minute, edit reader)
     :report(party) => enter_report(edit changed, party, minute, edit reader)
+    :back(party, opened) => enter_return(edit changed, party, local, opened, minute, edit reader)
   }
 
   (changed, notice)
@@ -267,6 +289,23 @@ fn enter_report(edit changed: Sheet, party: Size, minute: Time, edit reader: Rea
   changed.report(party, detection, minute)
   area = outing_area(changed, party)
   if detection == 0 { "No search of {area} was recorded." } else { search_notice(area, detection) }
+}
+
+fn enter_return(
+  edit changed: Sheet,
+  party: Size,
+  local: Zone,
+  opened: Time,
+  minute: Time,
+  edit reader: Reader,
+) -> Text {
+  var notice = "{changed.parties[party].name} is back."
+  if not has_reported(changed, party) {
+    notice += " {enter_report(edit changed, party, minute, edit reader)}"
+  }
+
+  changed.mark_back(party, reader.optional_start(local, min(opened, minute), minute))
+  notice
 }
 
 fn search_notice(area: Str, detection: Int) -> Text {

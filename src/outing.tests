@@ -163,8 +163,69 @@ test "somebody else's search of an area that's being searched changes no party" 
   expect desk.search_count() == 4
 }
 
-test "a party at the base has nothing to report" {
+test "a party at the base can neither report nor come back" {
   var desk = both_sent(false)
-  expect desk.on_party("Himal", "r").contains("Himal isn't out.")
+  expect desk.on_party("Himal", each("r", "b")).contains("Himal isn't out.")
   expect desk.app.entry is none and desk.app.outlook.sheet == samples.both_sent()
+}
+
+test "a party that has reported is asked only when it's free, and records no second search" {
+  is_reopened = each(false, true)
+  var desk = both_sent(is_reopened)
+  desk.now = npt(11, 55)
+  _ = desk.on_party("Gaida", "r40\r")
+  desk.pause(is_reopened)
+  desk.now = npt(12, 20)
+  form = desk.on_party("Gaida", "b")
+  expect form.contains("│ Free from blank if") and not form.contains("Spot %")
+  expect desk.press("\r").contains("Gaida is back.\n")
+  desk.pause(is_reopened)
+  expect desk.press("3").contains("Gaida 100% now 13:00") and desk.search_count() == 3
+}
+
+test "marking a party back takes its report and its rest together" {
+  is_reopened = each(false, true)
+  var desk = both_sent(is_reopened)
+  desk.now = npt(13, 20)
+  expect desk.on_party("Danphe", "b\r13:50\r").contains("Type a whole number, 0 to 100.")
+  expect desk.app.outlook.sheet == samples.both_sent()
+  expect desk.press("70\x13")
+    .contains("Danphe is back. Nobody found in Kyanjin Ri trail. It was 14.3%, and is 4.8%.")
+  desk.pause(is_reopened)
+  expect desk.press("4").contains("13:20 Kyanjin Ri trail Danphe 70%")
+  expect desk.press("3").contains("Danphe 100% 13:50 17:00 Yak pastures")
+  plan = desk.press("5")
+  expect plan.contains("* 1 Danphe Yak pastures 1.88%") and plan.contains("Himal River bank 1.56%")
+  expect desk.app.outlook.planned_for(2)?.area == 4 and not desk.is_offered("Birch forest")
+}
+
+test "a return that's refused or dropped saves none of its report" {
+  var desk = both_sent(false)
+  (typed, message) =
+    each(("08:59", "That's past"), ("2027-01-10 09:01", "At most 72 hours"), ("soon", "Type 17:30"))
+  expect desk.on_party("Danphe", "b70\r{typed}\r").contains(message)
+  _ = desk.press("\x1510:00\x1b")
+  expect desk.app.entry is none and desk.app.outlook.sheet == samples.both_sent()
+}
+
+test "a return's \"free from\" starts blank, replaces the old one and doesn't slip a day" {
+  var desk = both_sent(false)
+  _ = desk.on_party("Danphe", "e\r\rtomorrow 09:00\x13")
+  desk.now = npt(23, 59)
+  (typed, meant): (Str, Time?) = each(("", none), ("tomorrow 04:00", some(npt(28, 0))))
+  _ = desk.press("b0\r{typed}")
+  desk.now += 2m
+  expect desk.press("\r").contains("Danphe is back.")
+  expect desk.app.outlook.sheet.parties[0].free_from == meant
+}
+
+test "parties that were sent by mistake and marked back leave no trace" {
+  is_reopened = each(false, true)
+  var desk = both_sent(is_reopened), before = Desk.in_nepal(samples.langtang())
+  for party in ["Danphe", "Gaida"] {
+    expect desk.on_party(party, "b0\r\r").contains("{party} is back. No search of ")
+    desk.pause(is_reopened)
+  }
+
+  expect desk.paper() == before.paper() and desk.app.outlook.sheet == samples.langtang()
 }

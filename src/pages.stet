@@ -243,6 +243,7 @@ fn parties_page(edit app: App) {
   if is_edit_pressed() { open_party(edit app, app.selected_party) }
   if is_delete_pressed() { app.ask_to_remove(:party(app.selected_party)) }
   if ui.is_pressed(:char('r'), help: "report") { app.ask_for_report(app.selected_party) }
+  if ui.is_pressed(:char('b'), help: "back") { app.ask_about_return(app.selected_party) }
 }
 
 fn open_party(edit app: App, at: Size?) {

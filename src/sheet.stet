@@ -267,6 +267,12 @@ pub fn Sheet.report(edit self, at: Size, detection: Percent, minute: Time) {
   }
 }
 
+pub fn Sheet.mark_back(edit self, at: Size, free_from: Time?) {
+  require @parties[at].outing is some(outing) and outing.has_reported
+
+  @parties[at] = Party { ..@parties[at], free_from, outing: none }
+}
+
 pub fn Sheet.add_search(edit self, take search: Search) {
   require search.area < @areas.size
 
