@@ -3,6 +3,7 @@ import arrays
 import unicode
 import zone { Zone }
 import ./notation { minutes_text, order_time_text, time_text }
+import ./outing { Alert }
 import ./outlook { Outlook }
 import ./ranking { Assignment }
 import ./sheet { Outing, Party, Time, is_too_far_ahead, max_hours_ahead }
@@ -54,8 +55,9 @@ fn party_out(outlook: Outlook, party: Party, outing: Outing, local: Zone) -> Tex
     moment => { order_time_text(moment, local, now) },
   )
   deadline = order_time_text(trip.start_back_deadline(party.cutoff), local, now)
+  alert = Alert.of(party, now).map(it => "\n  {it.text()}") else ""
   """
-    {party.name}: out in {area.name}{cutoff_warning(party, local, now)}
+    {party.name}: out in {area.name}{alert}{cutoff_warning(party, local, now)}
       Left {left}, arrive {arrive}, start back {start_back}.
       Due at base {due}. CUTOFF {cutoff}.
       Start back before {deadline}, finished or not.

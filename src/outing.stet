@@ -1,4 +1,5 @@
-// Whether a party may be sent now.
+// Whether a party may be sent now, and whether one that's out is late.
+import ./notation { minutes_text }
 import ./sheet { Area, Party, Time, is_too_far_ahead }
 import ./trip { Trip, fits, is_safe, is_timetable }
 
@@ -20,4 +21,82 @@ pub fn leave_now(party: Party, area: Area, minute: Time) -> Trip {
   if is_too_far_ahead(party.cutoff, minute) { fail Refusal.doubtful_cutoff }
   if party.busy_until(minute) is some(free) { fail Refusal.not_free(free) }
   Trip.plan(party, area, minute) else fail Refusal.too_late
+}
+
+pub type Alert = recall | overdue(minutes: Size) | past_cutoff
+
+pub fn Alert.of(party: Party, minute: Time) -> Alert? {
+  claim match party.outing {
+    none => result is none
+    some(outing) => match result {
+      none => minute <= outing.trip.back < party.cutoff
+      some(:recall) => minute < party.cutoff <= outing.trip.back
+      some(:overdue(minutes)) => {
+        minutes > 0 and outing.trip.back + 1m * minutes == minute < party.cutoff
+      }
+      some(:past_cutoff) => party.cutoff <= minute
+    }
+  }
+
+  due = (try party.outing).trip.back
+  if minute >= party.cutoff {
+    :past_cutoff
+  } else if minute > due {
+    :overdue((minute - due) / 1m)
+  } else if due >= party.cutoff {
+    :recall
+  } else {
+    none
+  }
+}
+
+pub fn Alert.text(self) -> Text {
+  match self {
+    :recall => "RECALL"
+    :overdue(minutes) if minutes < 60 => "OVERDUE by {minutes.with_noun("minute", "minutes")}"
+    :overdue(minutes) => "OVERDUE by {minutes_text(minutes)}"
+    :past_cutoff => "PAST CUTOFF"
+  }
+}
+
+spec fn is_late(party: Party, minute: Time) -> Bool {
+  party.outing is some(outing) and (outing.trip.back < minute or party.cutoff <= minute)
+}
+
+// The party that's latest of all, and how many more are late.
+pub data Warning { party: Size, alert: Alert, others: Size }
+
+pub fn Warning.of(parties: [Party], minute: Time) -> Warning? {
+  // No party is late without a warning, and each one is either named or counted.
+  claim (result is not none) == parties.any(party => is_late(party, minute))
+  claim if result is some(warning) {
+    warning.party < parties.size
+      and is_late(parties[warning.party], minute)
+      and Alert.of(parties[warning.party], minute) == warning.alert
+      and warning.others + 1 == parties.count(party => is_late(party, minute))
+  }
+
+  var worst: (Size, Alert)? = none, count = 0
+  for at, party in parties {
+    alert = Alert.of(party, minute) else continue
+    if alert is :recall { continue }
+    count += 1
+    if worst is some((other, _)) and not is_worse(party, parties[other], minute) { continue }
+    worst = (at, alert)
+  }
+
+  (party, alert) = try worst
+  Warning { party, alert, others: count - 1 }
+}
+
+// Of two late parties, the worse is the earlier past its cutoff, or else the longer overdue.
+fn is_worse(a: Party, b: Party, minute: Time) -> Bool {
+  if a.cutoff <= minute or b.cutoff <= minute { return a.cutoff < b.cutoff }
+  a.outing is some(ours) and b.outing is some(theirs) and ours.trip.back < theirs.trip.back
+}
+
+pub fn Warning.text(self, parties: [Party]) -> Text {
+  worst = "{parties[@party].name} is {@alert.text()}"
+  if @others == 0 { return "{worst}." }
+  "{worst}, and {@others.with_noun("other is", "others are")} late."
 }

@@ -48,6 +48,16 @@ fn Desk.paper(edit self) -> Text {
   briefing(@app.outlook.value, @app.zone)
 }
 
+// The bottom line of the screen, if it's a warning. It has to be the same on every page.
+fn Desk.warning(edit self) -> Text? {
+  lines = ["1", "2", "3", "4", "5", "6"].map(page => last_line(@press(page)))
+  if lines.all(line => line.ends_with("q quit")) { return none }
+  expect lines.all(line => line == lines[0])
+  lines[0]
+}
+
+fn last_line(screen: Str) -> Text { screen.lines().last() else panic("the screen is empty") }
+
 fn both_sent(is_reopened: Bool) -> Desk {
   var desk = Desk.in_nepal(samples.langtang())
   _ = desk.send("Danphe", "Kyanjin Ri trail")
@@ -228,4 +238,94 @@ test "parties that were sent by mistake and marked back leave no trace" {
   }
 
   expect desk.paper() == before.paper() and desk.app.outlook.sheet == samples.langtang()
+}
+
+test "a party is overdue from the minute after it's due, and then past its cutoff" {
+  is_reopened = each(false, true)
+  var desk = both_sent(is_reopened)
+  desk.now = npt(12, 20) + 59s
+  expect desk.warning() is none and not (desk.press("3") + desk.paper()).contains("OVERDUE")
+
+  desk.now += 1s
+  expect last_line(desk.press("")) == "Gaida is OVERDUE by 1 minute."
+  desk.pause(is_reopened)
+  expect desk.warning() == "Gaida is OVERDUE by 1 minute."
+  expect desk.paper().contains("Gaida: out in Birch forest\n  OVERDUE by 1 minute\n")
+
+  desk.now = npt(12, 59)
+  expect desk.warning() == "Gaida is OVERDUE by 39 minutes."
+  desk.now = npt(13, 0)
+  expect desk.warning() == "Gaida is PAST CUTOFF."
+
+  desk.now = npt(13, 21)
+  desk.pause(is_reopened)
+  expect desk.warning() == "Gaida is PAST CUTOFF, and 1 other is late."
+  expect desk.press("3").contains("Danphe 100% out 17:00 OVERDUE by 1 minute\nout in Kyanjin")
+  desk.now = npt(14, 25)
+  expect desk.press("3").contains("Danphe 100% out 17:00 OVERDUE by 1h05")
+
+  desk.now = npt(24 + 9, 0)
+  desk.pause(is_reopened)
+  expect desk.press("3").count(":00 PAST CUTOFF\nout in") == 2
+  expect desk.paper().count("PAST CUTOFF") == 2 and desk.app.outlook.sheet == samples.both_sent()
+}
+
+test "a party that has reported is still late until it's back" {
+  var desk = both_sent(false)
+  desk.now = npt(12, 30)
+  _ = desk.on_party("Gaida", "r40\r")
+  expect desk.warning() == "Gaida is OVERDUE by 10 minutes."
+  _ = desk.on_party("Gaida", "b\r")
+  expect desk.warning() is none
+}
+
+test "the warning names the earliest past its cutoff, or else the longest overdue" {
+  // Danphe is due at 13:20, and Gaida at 12:20. A tie goes to Danphe, which is first on page 3.
+  (danphe, gaida, expected) = each(
+    ("17:00", "18:00", "Gaida is OVERDUE by 1h10"),
+    ("13:30", "18:00", "Danphe is PAST CUTOFF"),
+    ("13:10", "13:15", "Danphe is PAST CUTOFF"),
+    ("13:15", "13:10", "Gaida is PAST CUTOFF"),
+    ("13:10", "13:10", "Danphe is PAST CUTOFF"),
+  )
+  var desk = both_sent(false)
+  _ = desk.on_party("Danphe", "e\r\x15{danphe}\x13")
+  _ = desk.on_party("Gaida", "e\r\x15{gaida}\x13")
+  desk.now = npt(13, 30)
+  expect desk.warning() == "{expected}, and 1 other is late."
+}
+
+test "only a changed cutoff moves \"Start back before\", and it may call for a recall" {
+  is_reopened = each(false, true)
+  var desk = both_sent(is_reopened)
+  desk.now = npt(10, 0)
+  _ = desk.on_party("Danphe", "e\x15Monal\r\r\r\x15200\r")
+  _ = desk.press("1e\r\r\r\x153h\x13")
+  desk.pause(is_reopened)
+  expect desk.paper().contains("""
+    Monal: out in Kyanjin Ri trail
+      Left 09:00, arrive 10:30, start back 12:30.
+      Due at base 13:20. CUTOFF 17:00.
+      Start back before 16:10, finished or not.
+    """)
+
+  expect desk.on_party("Monal", "e\r\x1513:20\x13").contains("Monal 200% out 13:20 RECALL")
+  desk.pause(is_reopened)
+  expect desk.paper().contains(each("Kyanjin Ri trail\n  RECALL\n", "Start back before 12:30"))
+  expect desk.warning() is none
+  expect not (desk.on_party("Monal", "e\r\x1513:21\x13") + desk.paper()).contains("RECALL")
+
+  // A cutoff that has passed counts, though the party isn't due yet.
+  expect not (desk.on_party("Monal", "e\r\x1510:00\x13") + desk.paper()).contains("RECALL")
+  expect desk.warning() == "Monal is PAST CUTOFF."
+}
+
+test "a form that's taller than the screen hides neither the warning nor the field in use" {
+  var valley = samples.both_sent()
+  for n in 0..40 { valley.add_area(samples.area("Gully {n}"), [1, 1, 1]) }
+  var desk = Desk.in_nepal(valley)
+  _ = desk.press("2e" + "\r".repeat(30) + "\x1577")
+  desk.now = npt(12, 21)
+  screen = desk.press("")
+  expect last_line(screen) == "Gaida is OVERDUE by 1 minute." and screen.contains("Gully 23 77")
 }

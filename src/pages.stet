@@ -7,6 +7,7 @@ import ./briefing { briefing, wait_note }
 import ./entry { Entry }
 import ./notation { minutes_text }
 import ./odds { leader_shares }
+import ./outing { Alert }
 import ./outlook { Outlook }
 import ./shares { Shares }
 import ./sheet { Area, Leader, Outing, is_too_far_ahead }
@@ -269,11 +270,10 @@ fn party_row(app: App, at: Size) -> Row {
     (app.outlook.idle_reason(at), hint_style)
   }
 
-  if is_too_far_ahead(party.cutoff, app.outlook.minute) {
-    Row { cells: cells + ["CHECK CUTOFF\n{next}"], style: alarm }
-  } else {
-    Row { cells: cells + [next], style }
-  }
+  var alarms = ""
+  if Alert.of(party, app.outlook.minute) is some(alert) { alarms += "{alert.text()}\n" }
+  if is_too_far_ahead(party.cutoff, app.outlook.minute) { alarms += "CHECK CUTOFF\n" }
+  Row { cells: cells + [alarms + next], style: if alarms.is_empty() { style } else { alarm } }
 }
 
 fn outing_text(app: App, outing: Outing) -> Text {

@@ -4,6 +4,7 @@ import extra/tui { Style }
 import ./app { App, Item, Page, Sending }
 import ./briefing { timetable_text }
 import ./entry { Entry }
+import ./outing { Warning }
 import ./pages { alarm }
 
 // This runs again after every key or timer, so change the state only inside a handler.
@@ -29,12 +30,22 @@ pub fn show(edit app: App, now: Moment) -> Bool {
     ui.key_help()
   })
 
+  // This keeps the warning's rows free. It's drawn again at the end, so that no dialog hides it.
+  late_warning(app)
+
   wants_print = ui.is_pressed(:char('p'), help: "print briefing")
   if ui.is_pressed(:char('q'), help: "quit") { ui.quit() }
   if app.entry is not none { entry_dialog(edit app) }
   if app.removal is some(item) { removal_dialog(edit app, item) }
   if app.sending is some(sending) { sending_dialog(edit app, sending) }
+  ui.overlay(:bottom_left, width: :fill, () => late_warning(app))
   wants_print
+}
+
+fn late_warning(app: App) {
+  parties = app.outlook.sheet.parties
+  warning = Warning.of(parties, app.outlook.minute) else return
+  ui.text(" {warning.text(parties)}", style: Style { ..alarm, reverse: true })
 }
 
 fn tab(edit app: App, page: Page) {
