@@ -99,6 +99,9 @@ const changes: List<Text> = [
   "2e\r\x159\x13",
   "3e\r\rtomorrow 06:00\x13",
   "3aCharlie\r23:00\x13",
+  "5sy",
+  "3r40\x13",
+  "3r0\x13b\x13",
 ]
 
 test "whatever is entered is on the disk when the program ends" (choices: List<u8>) {

@@ -92,3 +92,23 @@ test "--at starts an exercise's clock, which runs on from there" {
     expect run_command("drill --briefing --at 13:59").stdout.contains("at base 16:59")
   })
 }
+
+test "a party that was sent is still out after a kill, and is warned of with no key pressed" {
+  scenarios.run(main.main, autostart: false, () => {
+    first = start_command("drill --at 09:00", has_terminal: true)
+    first.type_text(add_ridge + "3aAlpha\r17:00\x135sy")
+    expect shows(first, "Sent Alpha to Ridge. It's due at 12:00.")
+    wait(200ms)
+    first.signal(:kill)
+
+    second = start_command("drill --at 12:00", has_terminal: true)
+    expect shows(second, "(being searched)") and not shows(second, "OVERDUE")
+    wait(1m)
+    expect shows(second, "Alpha is OVERDUE by 1 minute.")
+    expect run_command("drill --briefing --at 12:01").stdout.contains("OVERDUE by 1 minute")
+    second.type_text("3b50\r\rq")
+    expect second.wait_for_exit(1s) == 0
+    printed = run_command("drill --briefing --at 12:01").stdout
+    expect not printed.contains("PARTIES OUT") and printed.contains("50%  Alpha")
+  })
+}

@@ -48,9 +48,10 @@ test "an area that was searched stays until its searches are deleted" {
 
 // Single keys, and then whole forms, since single keys would seldom fill one in.
 const steps: List<Text> = [
-  "1", "2", "3", "4", "5", "a", "e", "d", "y", "r", "\r", "\t", "\x13", "\x15", "\x1b",
+  "1", "2", "3", "4", "5", "a", "e", "d", "y", "r", "s", "b", "\r", "\t", "\x13", "\x15", "\x1b",
   "\x1b[A", "\x1b[B", "\x1b[C", "\x1b[D", "\x1b[F", "dy", "r99\x13", "r100\x13",
   "1aLake\r5\r5\r5\r5\r5\r5\r", "2aDawa\r1\r2\r3\r4\r", "3aCharlie\r13:00\x13",
+  "5sy", "3r40\r", "3b0\x13",
 ]
 
 test "no keys break the screen, at any size" (presses: List<(u8, u8)>, width: u8, height: u8) {
@@ -125,4 +126,26 @@ test "deleting another area or party leaves each party that's out with its own a
   after = desk.app.outlook.sheet
   expect after.parties.filter_map(party => party.outing.map(it => after.areas[it.area].name))
     == ["Kyanjin Ri trail", "Birch forest"]
+}
+
+test "nothing is cut off at 80 columns while parties are sent, late and back" (
+  bulky: Bulky,
+  days_late: u16,
+) {
+  // No party can be sent with a cutoff that's over 72 hours ahead, so these trips are short.
+  var valley = bulky.sheet(0)
+  for at, party in copy valley.parties {
+    valley.replace_party(at, Party { ..party, cutoff: samples.at(9 + 72, 0) })
+    valley.replace_area(at, samples.area(valley.areas[at].name))
+  }
+
+  var desk = Desk.new(valley)
+  for keys in ["5s", "y", "s", "y"] { expect not desk.press(keys).contains("…") }
+  expect desk.app.outlook.sheet.parties.all(party => party.outing is not none)
+  desk.now += 24h * days_late + 15h
+  for keys in [
+    "1", "r", "\x1b", "2", "4", "5", "6", "3", "d", "r", "50\r", "r", "\x1b[Bb", "0\x13",
+  ] {
+    expect not desk.press(keys).contains("…")
+  }
 }
