@@ -8,7 +8,7 @@ import ./outing { Refusal, leave_now }
 import ./outlook { Outlook }
 import ./ranking { Assignment }
 import ./sheet { Sheet, Time }
-import ./trip { Trip }
+import ./trip { Trip, is_timetable }
 
 pub table Page | key: Char | title: Str {
   areas        | '1'       | "Areas"
@@ -216,6 +216,16 @@ pub fn App.ask_to_send(edit self, sending: Sending) {
 pub fn App.cancel_sending(edit self) { @sending = none }
 
 pub fn App.confirm_sending(edit self) {
+  // Only the party that was asked about is sent, to that area, in this minute, and if it's in time.
+  claim @outlook.sheet.parties.size == (old @outlook).sheet.parties.size
+  claim every i, before in (old @outlook).sheet.parties {
+    @outlook.sheet.parties[i] == before
+      or (@outlook.sheet.parties[i].outing is some(sent)
+        and old @sending == Sending { party: i, area: sent.area }
+        and sent.trip.leave == @outlook.minute
+        and is_timetable(sent.trip, before, @outlook.sheet.areas[sent.area], @outlook.minute))
+  }
+
   sending = @sending.take() else return
   timetable = @trip_for(sending) catch refusal {
     @notice = @refusal_text(sending, refusal)
@@ -223,6 +233,8 @@ pub fn App.confirm_sending(edit self) {
   }
 
   var changed = copy @outlook.sheet
+
+  // allow(slow-guard): each sending checks once that nobody is searching the area.
   changed.send(sending.party, sending.area, timetable)
   (party, area) = (changed.parties[sending.party], changed.areas[sending.area])
   notice = "Sent {party.name} to {area.name}. It's due at {@time_text(timetable.back)}."

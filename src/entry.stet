@@ -3,7 +3,7 @@ import zone { Zone }
 import ./form { Field, Mistake, Reader }
 import ./notation { full_time_text, minutes_text }
 import ./odds { leader_shares }
-import ./sheet { Area, Estimate, Leader, Party, Search, Sheet, Time, off_map_name }
+import ./sheet { Area, Estimate, Leader, Party, Search, Sheet, Time, off_map_name, stays_out }
 
 // Each has the position of what's being changed, or none if it's new.
 pub type Subject =
@@ -196,6 +196,22 @@ pub fn Entry.applied_to(self, current: Sheet, local: Zone, minute: Time) -> (She
           and current.parties.get(i)?.cutoff == party.cutoff
           and (party.free_from else minute) <= minute + 72h)
     }
+  }
+
+  // Only the form that marks a party back ends its outing.
+  claim if succeeds {
+    every i, before in current.parties {
+      (@subject is :back(at, _) and at == i)
+        or (i < result.0.parties.size and stays_out(before, result.0.parties[i]))
+    }
+  }
+
+  // A report or a return records at most one search, and none if the party had already reported.
+  // Either way, the outing has no report left to make.
+  claim if succeeds and @subject is :report(at) | :back(at, _) {
+    result.0.searches.size
+        <= current.searches.size + (if has_reported(current, at) { 0 } else { 1 })
+      and result.0.parties[at].outing?.has_reported != false
   }
 
   var changed = current, reader = Reader.new(@fields)

@@ -90,7 +90,20 @@ pub type Sheet {
     }
   }
 
+  // A party stays out until it's marked back. Those two methods say what becomes of the others.
+  claim every method except [mark_back, remove_party] {
+    every i, before in old @parties { i < @parties.size and stays_out(before, @parties[i]) }
+  }
+
 pub Sheet is Json { is_saved = true }
+
+// True if a party that was out still is, with the same timetable, and no report is taken back.
+pub spec fn stays_out(before: Party, after: Party) -> Bool {
+  sent = before.outing else return true
+  after.outing is some(kept)
+    and kept.trip == sent.trip
+    and (kept.has_reported or not sent.has_reported)
+}
 
 // The name of the row that follows the areas, and stands for everywhere else.
 pub const off_map_name = "Off the map"
@@ -227,11 +240,17 @@ pub fn Sheet.replace_party(edit self, at: Size, take party: Party) {
 pub fn Sheet.remove_party(edit self, at: Size) {
   require @parties[at].outing is none
 
+  claim @parties == (old @parties).without(at)
+
   _ = @parties.remove(at)
 }
 
 pub fn Sheet.send(edit self, at: Size, area: Size, trip: Trip) {
   require @parties[at].outing is none and area < @areas.size and @searcher(area) is none
+
+  claim @areas == old @areas and @searches == old @searches and @parties.size == old @parties.size
+  claim @parties[at].outing == Outing { area, trip, has_reported: false }
+  claim every i, before in old @parties { i == at or @parties[i] == before }
 
   @parties[at].outing = Outing { area, trip, has_reported: false }
 }
@@ -269,6 +288,11 @@ pub fn Sheet.report(edit self, at: Size, detection: Percent, minute: Time) {
 
 pub fn Sheet.mark_back(edit self, at: Size, free_from: Time?) {
   require @parties[at].outing is some(outing) and outing.has_reported
+
+  claim @parties.size == old @parties.size and @searches == old @searches
+  claim every i, before in old @parties {
+    @parties[i] == if i == at { Party { ..before, free_from, outing: none } } else { before }
+  }
 
   @parties[at] = Party { ..@parties[at], free_from, outing: none }
 }
