@@ -35,18 +35,22 @@ searches = [
     for _ in range(SEARCHES)
 ]
 
-os.mkdir("large")
-with open("large/sheet.json", "w") as file:
-    json.dump({"areas": areas, "leaders": leaders, "parties": parties, "searches": searches}, file)
 
-briefing = subprocess.run(
-    [os.environ["PROGRAM"], "large", "--briefing", "--at", "2027-01-07 06:00"],
-    env={**os.environ, "TZ": "NPT-5:45"},
-    stdout=subprocess.PIPE,
-    text=True,
-    check=True,
-    timeout=60,
-).stdout
+def print_briefing():
+    with open("large/sheet.json", "w") as file:
+        json.dump({"areas": areas, "leaders": leaders, "parties": parties, "searches": searches}, file)
+    return subprocess.run(
+        [os.environ["PROGRAM"], "large", "--briefing", "--at", "2027-01-07 06:00"],
+        env={**os.environ, "TZ": "NPT-5:45"},
+        stdout=subprocess.PIPE,
+        text=True,
+        check=True,
+        timeout=60,
+    ).stdout
+
+
+os.mkdir("large")
+briefing = print_briefing()
 
 chances = [
     sum(Fraction(leader["estimates"][i], sum(leader["estimates"])) for leader in leaders)
@@ -69,3 +73,16 @@ assert len({p for p, _ in orders}) == len({a for _, a in orders}) == len(orders)
 for p, a in orders:
     listed = areas[a]["walk_there"] + areas[a]["search_time"] + areas[a]["walk_back"]
     assert NOW + Fraction(listed * parties[p]["pace"], 100) < cutoffs[p]
+
+# Half of those parties left for their areas in the night, and are overdue.
+sent = orders[::2]
+for minute, (p, a) in enumerate(sent):
+    times = [f"2027-01-07T0{hour}:{minute:02}:00+05:45" for hour in range(1, 5)]
+    trip = dict(zip(["leave", "arrive", "start_back", "back"], times))
+    parties[p]["outing"] = {"area": a, "trip": trip, "has_reported": False}
+
+briefing = print_briefing()
+late = re.findall(r"^P(\d+): out in A(\d+)\n  OVERDUE by", briefing, re.M)
+assert [(int(p), int(a)) for p, a in late] == sent
+offers = re.findall(r"^P(\d+)(?:: search)? +A(\d+)\b", briefing, re.M)
+assert offers and not any(int(p) == who or int(a) == where for p, a in offers for who, where in sent)
