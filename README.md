@@ -2,7 +2,8 @@
 A search coordinator's table, in the terminal. Divide a valley into areas, and have each leader
 estimate where the missing walker is. After every empty search, enter the chance that the party would
 have spotted someone, and Bayes' rule moves the probability to the other areas and off the map. The
-sheet ranks the next assignments by chance of success per hour, and prints a briefing.
+sheet ranks the next assignments by chance of success per hour, keeps track of who is out, and prints
+a briefing.
 
 ```
  1 Areas  2 Leaders  3 Parties  4 Searches  5 Next  6 Briefing   Exercise 09:00
@@ -34,12 +35,14 @@ a tabletop exercise, `--at` starts the clock at another time, as for this made-u
 |-|-|
 | `1` | Areas: times to walk and search, the expected chance of spotting someone, and the chances now |
 | `2` | Leaders: their estimates side by side. Left and Right choose a leader |
-| `3` | Parties: each one's cutoff, pace and next area |
+| `3` | Parties: each one's cutoff, pace and next area, or where it's out and when it's due |
 | `4` | Searches: the empty searches so far, to correct or delete |
 | `5` | Next: the ranked assignments. A `*` marks the plan, which has one area for each party |
 | `6` | Briefing |
 | `a` `e` `d` | Add, edit or delete |
 | `r` | Record an empty search of the selected area, on page 1 or 5 |
+| `s` | Send the selected assignment, on page 5 |
+| `r` `b` | Take the selected party's report by radio, or mark it back, on page 3 |
 | `p` | Print the briefing to briefing.txt in the folder |
 | `q` | Quit |
 
@@ -53,6 +56,34 @@ total, and, as you type, the percentage that page 2 will give it.
 
 "Per hour" counts waiting: the hours run from the earliest departure of any ranked assignment until
 this one is back at the base. "Takes" is the trip alone.
+
+## Parties that are out
+**Send** a party with `s` on page 5, whether or not the assignment is in the plan. You're shown the
+timetable, and the party leaves in the minute in which you press `y`. It's refused if the trip no
+longer fits, if the party isn't free yet, or if it has "CHECK CUTOFF". From then on the party has no
+ranked assignments, page 1 marks its area as being searched, and nobody is ranked for that area.
+Page 3 says where it is and when it's due, and the briefing begins with "PARTIES OUT".
+
+The timetable is fixed at sending. Changing the pace, "Free from" or the area's times doesn't move
+it. Changing the cutoff moves "Start back before", by the walk back as sent. Neither the party nor
+its area can be deleted until it's back.
+
+**Its report** is `r` on page 3. That records an empty search by that party and frees the area, and
+the party stays out. A Spot % of 0 means that it didn't search, and records nothing. Each outing has
+one report, which you can correct on page 4. `r` on page 1 is for somebody else's search.
+
+**Mark it back** with `b` on page 3, as the clock never does. That asks for its Spot %, unless it has
+reported, and for a new "Free from" if it needs a rest. To undo a sending, mark it back with 0.
+
+| Page 3 and the briefing say | When |
+|-|-|
+| RECALL | Its cutoff was changed, and it's now due at or after it |
+| OVERDUE, and by how long | From the minute after it's due |
+| PAST CUTOFF | From the minute of its cutoff |
+
+Each replaces those above it. For the last two, the bottom line of every page names the worst party
+and counts the others, with no key pressed. All of this is saved. If you reopen a tabletop exercise,
+give `--at` the time that it had reached, since lateness goes by that clock.
 
 ## What's proved
 The proofs start from the sheet once it's been entered. They follow a percentage as far as its text,
@@ -72,7 +103,8 @@ don't rule out a crash or a hang.
 **The assignments**
 - For every assignment that's ranked or planned, the party can walk there, search and return before
   its cutoff, leaving at any moment in the current minute, or when it's free. Every assignment that
-  fits, with each leg rounded up to a minute, is ranked unless its area is ruled out.
+  fits, with each leg rounded up to a minute, is ranked unless its party is out, or its area is
+  ruled out or being searched.
 - Its timetable starts now, or when the party is free if that's later. Each leg is as long as that
   party needs, with less than a minute over.
 - A party that sets out, or starts back, before the deadline that's worked out for it is back before
@@ -84,9 +116,24 @@ don't rule out a crash or a hang.
 - Of two parties with the same pace that are both ranked for an area, the one that can leave sooner
   ranks higher. No area goes to a party while an idle one is ranked for it and would be back sooner.
 
+**Parties that are out**
+- Nothing is ranked or planned for a party that's out, or for an area that a party was sent to and
+  hasn't reported from. No two parties are ever searching one area.
+- A party may be sent just when it's free, the trip fits, and its cutoff is at most 72 hours ahead.
+  Confirming sends no party but the one that was asked about, to that area, leaving in that minute.
+- No change to the sheet but marking it back ends a party's outing, moves its timetable or reopens
+  its report, and no other form marks it back. Deleting another area leaves it with its own.
+- A report or a return records at most one search, and none if the party had already reported. It's
+  of that party's area, in its name and at that minute, and a report of 0 records none.
+- A party that starts back before its deadline, and walks back as sent, is in before its cutoff.
+- A party counts as recalled, overdue or past its cutoff at just the times in the table above. There's
+  a warning just when a party is late. It names one that is, and counts all the others.
+
+That a party isn't deleted while it's out is checked at each deletion.
+
 **The sheet**
-- No form gives a party a cutoff or a "free from" that's more than 72 hours ahead, and a party's own
-  form can't be saved with one that it already had.
+- No form gives a party a cutoff or a "free from" that's more than 72 hours ahead, and the form that
+  edits a party can't be saved with one that it already had.
 - Adding or deleting an area leaves each estimate with its own place, and deleting one leaves each
   search with the area that was searched.
 - After any change, the sheet counts as unsaved until that very sheet has been written to the file
@@ -101,6 +148,10 @@ That the plan never uses a party or an area twice is checked each time that one 
 - That page 5 and the briefing say from what time the hours run, just when a wait is counted.
 - That a time within 72 hours is accepted, and that page 3 and the briefing say "CHECK CUTOFF" for
   just as long as a saved cutoff is further ahead.
+- That pages 1 and 3 and the briefing show who is out, that the warning names the worst party and is
+  on every page, and that a party is still out after a restart. Random days of sending, reporting,
+  editing and reopening are compared with a plain log, in src/days.tests.
+- The count of assignments that are left out, and an idle party's reason.
 - That a new area's form shows each leader's total, and the percentage that's then on page 2.
 - That no other plan has more chance per hour, to one part in a million.
 - That an assignment is listed only once, and the order of those that tie.
@@ -118,6 +169,7 @@ That the plan never uses a party or an area twice is checked each time that one 
 | sheet, folder | What was entered, and its files |
 | odds, shares | The consensus, Bayes' rule and rounding |
 | trip, ranking, outlook | Cutoffs, the ranking and the plan |
+| outing | Whether a party may be sent, and whether it's late |
 | notation, form, entry | Reading what's typed, and the forms |
 | app, view, pages, briefing, main | The interface |
 | proofs/ | Lemmas for odds, shares and ranking |
