@@ -1,5 +1,4 @@
 // The briefing, as plain text for the screen or for paper.
-import arrays
 import unicode
 import zone { Zone }
 import ./notation { minutes_text, order_time_text, time_text }
@@ -50,16 +49,15 @@ fn parties_out(outlook: Outlook, local: Zone) -> Text {
 // The lines are short enough for every time to have its date.
 fn party_out(outlook: Outlook, party: Party, outing: Outing, local: Zone) -> Text {
   (area, trip, now) = (outlook.sheet.areas[outing.area], outing.trip, outlook.minute)
-  [left, arrive, start_back, due, cutoff] = arrays.map(
-    [trip.leave, trip.arrive, trip.start_back, trip.back, party.cutoff],
-    moment => { order_time_text(moment, local, now) },
+  times = [trip.leave, trip.arrive, trip.start_back, trip.back, party.cutoff].map(
+    moment => order_time_text(moment, local, now)
   )
   deadline = order_time_text(trip.start_back_deadline(party.cutoff), local, now)
   alert = Alert.of(party, now).map(it => "\n  {it.text()}") else ""
   """
     {party.name}: out in {area.name}{alert}{cutoff_warning(party, local, now)}
-      Left {left}, arrive {arrive}, start back {start_back}.
-      Due at base {due}. CUTOFF {cutoff}.
+      Left {times[0]}, arrive {times[1]}, start back {times[2]}.
+      Due at base {times[3]}. CUTOFF {times[4]}.
       Start back before {deadline}, finished or not.
       {if outing.has_reported { "It has reported." } else { "It hasn't reported yet." }}
 
