@@ -119,12 +119,11 @@ don't rule out a crash or a hang.
 **Parties that are out**
 - Nothing is ranked or planned for a party that's out, or for an area that a party was sent to and
   hasn't reported from. No two parties are ever searching one area.
-- A party may be sent just when it's free, the trip fits, and its cutoff is at most 72 hours ahead.
-  Confirming sends no party but the one that was asked about, to that area, leaving in that minute.
+- Confirming sends no party but the one that was asked about, to that area, leaving in that minute,
+  and only if it's free, the trip fits, and its cutoff is at most 72 hours ahead.
 - No change to the sheet but marking it back ends a party's outing, moves its timetable or reopens
   its report, and no other form marks it back. Deleting another area leaves it with its own.
-- A report or a return records at most one search, and none if the party had already reported. It's
-  of that party's area, in its name and at that minute, and a report of 0 records none.
+- A report or a return records at most one search, and none if the party had already reported.
 - A party that starts back before its deadline, and walks back as sent, is in before its cutoff.
 - A party counts as recalled, overdue or past its cutoff at just the times in the table above. There's
   a warning just when a party is late. It names one that is, and counts all the others.
@@ -151,6 +150,8 @@ That the plan never uses a party or an area twice is checked each time that one 
 - That pages 1 and 3 and the briefing show who is out, that the warning names the worst party and is
   on every page, and that a party is still out after a restart. Random days of sending, reporting,
   editing and reopening are compared with a plain log, in src/days.tests.
+- That a sending that's allowed is made, and that a report's search has the right area, party, Spot %
+  and minute, or isn't recorded if it's 0.
 - The count of assignments that are left out, and an idle party's reason.
 - That a new area's form shows each leader's total, and the percentage that's then on page 2.
 - That no other plan has more chance per hour, to one part in a million.

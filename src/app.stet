@@ -223,6 +223,7 @@ pub fn App.confirm_sending(edit self) {
       or (@outlook.sheet.parties[i].outing is some(sent)
         and old @sending == Sending { party: i, area: sent.area }
         and sent.trip.leave == @outlook.minute
+        and before.cutoff <= @outlook.minute + 72h
         and is_timetable(sent.trip, before, @outlook.sheet.areas[sent.area], @outlook.minute))
   }
 
