@@ -1,17 +1,16 @@
 # Notes
 
 ## Open questions about the spec
-1. Should the sheet warn when a party that's out is found to be slower? As the ticket asks, "Start
-   back before" uses the walk back as sent. So in its case 7, Monal is told 16:10 with no "RECALL",
-   though by the corrected pace and times its walk back takes six hours, and its cutoff is 17:00.
-   For now, rule 3 is read as being about the pace and times with which the party was sent.
+1. Is 99% right for imperfect sweeps that round to 100%? `95+95` is 99.75, so the ticket's rounding
+   would record a perfect search and rule the area out, which rule 2 forbids. For now, sweeps that
+   come to 99.5 or more are shown and recorded as 99%, unless one of them is 100. That leaves the
+   area likelier than it would be if each sweep were entered as a search of its own.
 
 ## Rules that must always hold
 1. Each column that says where the walker is totals exactly 100, counting everywhere off the map.
 2. An imperfect search never rules an area out, and never makes it read as 0%.
 3. No party is told to go where it can't walk, search and return before its cutoff. One that
-   obeys the times in its briefing, and keeps its pace, is back before then. For a party that's out,
-   that's the pace of the timetable with which it was sent.
+   obeys the times in its briefing, and keeps its pace, is back before then.
 4. An empty search moves the chances exactly as Bayes' rule says, starting from a consensus in which
    every leader has the same say.
 5. The assignment with the best chance of success per hour comes first, and none that fits is hidden,
@@ -29,11 +28,17 @@
     offered another assignment, and is never late without a warning.
 12. No party is offered, or sent to, an area that another is still searching.
 13. One outing records at most one search.
+14. The combined figure that the form shows is the one that's recorded, whatever the order of the
+    sweeps.
+15. Correcting a pace or a walk never gives a party that's out a later time to start back than the
+    walk as sent would.
 
 ## Other rules
 - A leader's estimates are from 1 to 100 and needn't total 100, as they're scaled. They're always
   for the start, before any search. Changing one, or adding an area, applies every search again.
-- The least estimate is 1, so only a search that's entered as 100% rules an area out.
+- The least estimate is 1, so only a search with a sweep that's entered as 100% rules an area out.
+- A Spot % may hold any number of sweeps. Only what they come to is kept, and Bayes' rule uses that
+  rounded figure.
 - A new area's estimate is on each leader's own scale. Its form shows what their other estimates
   total, including off the map, and the percentage as soon as the field holds a valid number.
 - The columns that total 100 are a leader's estimates, their consensus, and the chances now. A chance
@@ -58,6 +63,8 @@
   page 3's order. Those parties aren't listed under "ASSIGNMENTS".
 - A report of 0 is still that outing's one report. Deleting a report's search doesn't reopen it.
 - A report's search has the party's name at that time, and the minute in which the form is saved.
+- "Start back before" and "RECALL" follow the present pace and walk back even once a party has
+  reported. That time is given as it is, even if it has passed or is before the party left.
 - A party is "PAST CUTOFF" from the minute of its cutoff even if it isn't due yet. Reporting doesn't
   stop a party from being late. "RECALL" alone isn't in the warning that's on every page.
 - That warning names the party that's earliest past its cutoff, or else the longest overdue, and of
