@@ -1,7 +1,7 @@
 // The tests' own plain, exact version of the rules. It's written from the spec, and calls none of
 // the code that it checks.
 import big { Integer }
-import ./sheet { Area, Party, Sheet }
+import ./sheet { Area, Party, Percent, Sheet }
 
 pub type Figure = Decimal(8)
 
@@ -41,6 +41,19 @@ pub fn total(weights: [Integer]) -> Integer {
   var sum = exact(0)
   for weight in weights { sum = sum.add(weight) }
   sum
+}
+
+// The Spot % that several sweeps come to. Each one spots its share of what the earlier ones missed.
+pub fn together(sweeps: [Percent]) -> Int {
+  var spotted = exact(0), whole = exact(1)
+  for sweep in sweeps {
+    spotted = spotted.mul_int(100).add(whole.sub(spotted).mul_int(sweep))
+    whole = whole.mul_int(100)
+  }
+
+  rounded = spotted.mul_int(100).div_rounded(whole, :half_up) else panic("it's not 0")
+  if rounded == exact(100) and spotted != whole { return 99 }
+  rounded.to_int() else panic("it's at most 100")
 }
 
 // How long the party takes to walk there, to search and to walk back.
