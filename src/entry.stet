@@ -289,7 +289,7 @@ fn enter_search(
   minute: Time,
   edit reader: Reader,
 ) -> Text {
-  detection = reader.number(0, 100)
+  detection = reader.detection()
   searched_by = reader.optional_name()
   if at is some(index) {
     changed.replace_search(index, Search { ..changed.searches[index], detection, searched_by })
@@ -301,7 +301,7 @@ fn enter_search(
 }
 
 fn enter_report(edit changed: Sheet, party: Size, minute: Time, edit reader: Reader) -> Text {
-  detection = reader.number(0, 100)
+  detection = reader.detection()
   changed.report(party, detection, minute)
   area = outing_area(changed, party)
   if detection == 0 { "No search of {area} was recorded." } else { search_notice(area, detection) }

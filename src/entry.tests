@@ -1,6 +1,8 @@
 // Forms are tested by typing into them. Ctrl-U (\x15) clears a field, and Ctrl-S (\x13) saves.
+import json
 import ./app { App }
 import ./desk { Desk }
+import ./folder
 import ./samples { Distant, Drawn, MinuteOfDay }
 
 test "a new area asks for each leader's estimate" {
@@ -61,6 +63,66 @@ test "an empty search is recorded for the selected area, and can be corrected" {
   screen = desk.press("e\x15100\x13")
   expect screen.contains("09:00 Forest Alpha 100%")
   expect screen.contains("A perfect search rules out Forest. It was 17.6%, and is 0.0%.")
+}
+
+test "several sweeps are recorded as one search" {
+  var desk = Desk.in_nepal(samples.langtang())
+  expect desk.press("\x1b[Br60+50\x13").contains("Lirung moraine. It was 22.0%, and is 5.3%.")
+  if each(false, true) {
+    desk = Desk.in_nepal(json.decode_saved<Sheet>(folder.to_json(desk.app.outlook.sheet)))
+  }
+
+  expect desk.app.outlook.sheet.searches.map(search => search.detection) == [60, 50, 80]
+  expect desk.press("1").contains("45% 1× 17.1% 5.3%")
+  expect desk.press("4").contains("09:00 Lirung moraine 80%")
+  desk.session.resize((80, 60))
+  expect desk.press("6").contains("09:00 Lirung moraine 80%")
+}
+
+test "several sweeps are recorded from page 5, with spaces or in Devanagari" {
+  var desk = Desk.in_nepal(samples.langtang())
+  row = desk.app.outlook.ranked.find_where(it => it.area == 5) else panic("it's ranked")
+  expect desk.press("5" + "\x1b[B".repeat(row) + "r{each("50 + 45", "४५+५०")}\x13")
+    .contains("Nobody found in Yak pastures. It was 5.8%, and is 1.6%.")
+  expect desk.app.outlook.sheet.searches[2].detection == 73
+}
+
+test "three sweeps are rounded once, in either order" {
+  var desk = Desk.in_nepal(samples.langtang())
+  expect desk.press("\x1b[B".repeat(3) + "r{each("15+15+30", "30+15+15")}\x134")
+    .contains("09:00 Tserko Ri 49%")
+}
+
+test "a search that's corrected to several sweeps keeps its time and name" {
+  var desk = Desk.in_nepal(samples.langtang())
+  expect desk.press("4\x1b[Be+40\x13").contains("08:40 River bank Lodge staff 70%")
+  expect desk.app.outlook.sheet.searches.size == 2
+  expect desk.press("e").contains("Spot % 70 chance they'd have seen someone")
+}
+
+test "an area's expected Spot % takes one figure" {
+  var desk = Desk.in_nepal(samples.langtang())
+  expect desk.press(each("aLake\r10\r10\r10\r", "e\r\r\r\r\x15") + "60+50\x13")
+    .contains("Spot % 60+50 Type a whole number, 1 to 100.")
+  expect desk.app.outlook.sheet == samples.langtang() and desk.app.is_saved
+}
+
+test "imperfect sweeps don't rule an area out, though they'd round to 100%" {
+  var desk = Desk.in_nepal(samples.langtang())
+  expect desk.press("\x1b[Br95+95\x13").contains("Lirung moraine. It was 22.0%, and is 0.3%.")
+  expect desk.press("4").contains("Lirung moraine 99%")
+  expect desk.press("e\x1595+100\x13").contains("A perfect search rules out Lirung moraine.")
+}
+
+// With both parties sent, these open each form that takes an empty search, with its Spot % blank.
+const search_forms: List<Text> = ["1r", "5r", "4e\x15", "3r", "3b"]
+
+test "a missing or bad sweep is refused by every form, and changes nothing" {
+  var desk = Desk.in_nepal(samples.both_sent())
+  typed = each("60+", "+60", "60++50", "60+101", "60 50")
+  screen = desk.press(each(search_forms) + "{typed}\x13")
+  expect screen.contains("Type a whole number, 0 to 100.") and screen.contains("as in 60+50.")
+  expect desk.app.outlook.sheet == samples.both_sent() and desk.app.is_saved
 }
 
 test "off the map can't be searched" {

@@ -2,7 +2,8 @@
 import unicode
 import zone { Zone }
 import ./notation { Leaning }
-import ./sheet { Minutes, Name, Time, is_too_far_ahead, max_hours_ahead }
+import ./sheet { Minutes, Name, Percent, Time, is_too_far_ahead, max_hours_ahead }
+import ./sweeps { combined }
 
 // A note is shown above the hint, and stays when there's a mistake.
 pub data Field { label: Text, hint: Text = "", text: Text = "", note: Text? = none }
@@ -43,6 +44,12 @@ pub fn Reader.number(edit self, low: Int, high: Int) -> Int {
 
   if notation.parse_number(@text()) is some(number) and low <= number <= high { return number }
   fail @mistake("Type a whole number, {low} to {high}.")
+}
+
+// The chance of spotting someone in one sweep, or in several together.
+pub fn Reader.detection(edit self) -> Percent {
+  if notation.parse_sweeps(@text()) is some(sweeps) { return combined(sweeps) }
+  fail @mistake("Type a whole number, 0 to 100.\nJoin sweeps with +, as in 60+50.")
 }
 
 pub fn Reader.minutes(edit self, least: Int) -> Minutes {

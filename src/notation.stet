@@ -2,7 +2,7 @@
 import time
 import unicode
 import zone { LocalTime, Zone }
-import ./sheet { Minutes, Time }
+import ./sheet { Minutes, Percent, Time }
 
 // Which moment to take for a time that occurs twice, because the clocks go back.
 pub type Leaning = earlier | later
@@ -25,6 +25,13 @@ fn digits(text: Str) -> u32? { u32.of(try text.trim().parse_digits(10)) }
 
 // Reads "60" or "60%".
 pub fn parse_number(typed: Str) -> Int? { Int(try digits(plain(typed).trim_suffix("%"))) }
+
+// Reads "60", "60+50" or "60% + 50%".
+pub fn parse_sweeps(typed: Str) -> List<Percent>? {
+  var sweeps = List<Percent>()
+  for figure in typed.split('+') { sweeps.push(try Percent.of(try parse_number(figure))) }
+  sweeps
+}
 
 // Reads "90", "90m", "1h30", "1:30" or "2h".
 pub fn parse_minutes(typed: Str) -> Minutes? {

@@ -7,6 +7,13 @@ test "a number may have a percent sign, or Devanagari digits" {
   expect parse_number(each("", "%", "-5", "4.5", "4 5", "99999999999999999999")) is none
 }
 
+test "sweeps are numbers from 0 to 100, joined by +" {
+  expect parse_sweeps(each("60+50", " 60 + 50 ", "60%+ 50%", "६०+५०")) == [60, 50]
+  expect parse_sweeps("60") == [60] and parse_sweeps("0+100+7") == [0, 100, 7]
+  typed = each("", "+", "60+", "+60", "60++50", "60+ +50", "60+101", "60 50", "60+-5", "60+4.5")
+  expect parse_sweeps(typed) is none
+}
+
 test "a length of time is in minutes, or hours and minutes" {
   expect parse_minutes(each("90", "90m", "1h30", "1H 30m", "1:30", "१:३०")) == 90
   expect parse_minutes("2h") == 120 and parse_minutes("0") == 0

@@ -139,6 +139,18 @@ test "a report records a search and frees the area, and the party stays out" {
   expect next.contains("3 Himal Birch forest 1.19%") and desk.app.outlook.ranked.size == 3
 }
 
+test "a report or a return may have several sweeps" {
+  is_reopened = each(false, true)
+  var desk = both_sent(is_reopened)
+  desk.now = npt(11, 55)
+  expect desk.on_party("Gaida", "r40+30\r").contains("Birch forest. It was 21.7%, and is 10.4%.")
+  desk.pause(is_reopened)
+  expect desk.press("4").contains("11:55 Birch forest Gaida 58%") and desk.search_count() == 3
+  desk.now = npt(13, 20)
+  expect desk.on_party("Danphe", "b0+0\r\r").contains("Danphe is back. No search of Kyanjin")
+  expect desk.search_count() == 3
+}
+
 test "a second report is refused, even after one of 0 or once its search is deleted" {
   is_reopened = each(false, true)
   var desk = both_sent(is_reopened)
