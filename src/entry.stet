@@ -52,11 +52,27 @@ pub fn Entry.for_area(current: Sheet, at: Size?) -> Entry {
 
 // Call this when a field's text changes. On a large sheet, it's too slow to do for each frame.
 pub fn Entry.update_note(edit self, at: Size, current: Sheet) {
-  if @subject is not :area(none) { return }
+  match @subject {
+    :area(none) => {
+      // The leaders' fields come last.
+      leader = current.leaders.get(at - (@fields.size - current.leaders.size)) else return
+      @fields[at].note = scale_note(leader, @fields[at])
+    }
+    :search(_, _) if at == 0 => @fields[at].note = sweeps_note(@fields[at])
+    :report(party) | :back(party, _) if at == 0 and not has_reported(current, party) => {
+      @fields[at].note = sweeps_note(@fields[at]) else report_field().note
+    }
+    else => {}
+  }
+}
 
-  // The leaders' fields come last.
-  leader = current.leaders.get(at - (@fields.size - current.leaders.size)) else return
-  @fields[at].note = scale_note(leader, @fields[at])
+// Says what will be recorded for this Spot %, if it holds several valid figures.
+fn sweeps_note(typed: Field) -> Text? {
+  if not typed.text.has('+') { return none }
+  fields = [typed]
+  var reader = Reader.new(fields)
+  detection = reader.detection() catch _ { return none }
+  "together {detection}%"
 }
 
 // Says what the leader's estimates total, and what page 2 will show for the new one in this field.

@@ -3,7 +3,9 @@ import json
 import ./app { App }
 import ./desk { Desk }
 import ./folder
+import ./model
 import ./samples { Distant, Drawn, MinuteOfDay }
+import ./sheet { Percent }
 
 test "a new area asks for each leader's estimate" {
   var desk = Desk.new(samples.valley())
@@ -67,7 +69,8 @@ test "an empty search is recorded for the selected area, and can be corrected" {
 
 test "several sweeps are recorded as one search" {
   var desk = Desk.in_nepal(samples.langtang())
-  expect desk.press("\x1b[Br60+50\x13").contains("Lirung moraine. It was 22.0%, and is 5.3%.")
+  expect desk.press("\x1b[Br60+50").contains("Spot % 60+50 together 80%")
+  expect desk.press("\x13").contains("Lirung moraine. It was 22.0%, and is 5.3%.")
   if each(false, true) {
     desk = Desk.in_nepal(json.decode_saved<Sheet>(folder.to_json(desk.app.outlook.sheet)))
   }
@@ -104,12 +107,14 @@ test "an area's expected Spot % takes one figure" {
   var desk = Desk.in_nepal(samples.langtang())
   expect desk.press(each("aLake\r10\r10\r10\r", "e\r\r\r\r\x15") + "60+50\x13")
     .contains("Spot % 60+50 Type a whole number, 1 to 100.")
+  expect not desk.press("").contains("together")
   expect desk.app.outlook.sheet == samples.langtang() and desk.app.is_saved
 }
 
 test "imperfect sweeps don't rule an area out, though they'd round to 100%" {
   var desk = Desk.in_nepal(samples.langtang())
-  expect desk.press("\x1b[Br95+95\x13").contains("Lirung moraine. It was 22.0%, and is 0.3%.")
+  expect desk.press("\x1b[Br95+95").contains("together 99%")
+  expect desk.press("\x13").contains("Lirung moraine. It was 22.0%, and is 0.3%.")
   expect desk.press("4").contains("Lirung moraine 99%")
   expect desk.press("e\x1595+100\x13").contains("A perfect search rules out Lirung moraine.")
 }
@@ -120,9 +125,54 @@ const search_forms: List<Text> = ["1r", "5r", "4e\x15", "3r", "3b"]
 test "a missing or bad sweep is refused by every form, and changes nothing" {
   var desk = Desk.in_nepal(samples.both_sent())
   typed = each("60+", "+60", "60++50", "60+101", "60 50")
-  screen = desk.press(each(search_forms) + "{typed}\x13")
+  expect not desk.press(each(search_forms) + typed).contains("together")
+  screen = desk.press("\x13")
+  expect not screen.contains("together")
   expect screen.contains("Type a whole number, 0 to 100.") and screen.contains("as in 60+50.")
   expect desk.app.outlook.sheet == samples.both_sent() and desk.app.is_saved
+}
+
+test "the combined figure follows each key, and is only shown for several sweeps" {
+  var desk = Desk.in_nepal(samples.both_sent())
+  single = desk.press(each(search_forms) + "60")
+  expect not single.contains("together") and not desk.press("+").contains("together")
+  expect desk.press("5").contains("Spot % 60+5 together 62%")
+  expect desk.press("0").contains("Spot % 60+50 together 80%")
+  expect desk.press("\x7f\x7f\x7f") == single
+}
+
+test "no other field shows a combined figure" {
+  var desk = Desk.in_nepal(samples.both_sent())
+
+  // The last is the return of a party that has reported, whose first field is "Free from".
+  field = each("e\r\r\r\r\x15", "1r\t", "4e\t\x15", "3b\t", "3r40\rb")
+  screen = desk.press(field + "60+50")
+  expect screen.contains("60+50") and not screen.contains("together")
+}
+
+// Many large figures would nearly always come to 99, so `ceiling` keeps some lists low.
+test "the combined figure that's shown is the one that's recorded, in any form and order" (
+  pair: [Percent; 2],
+  more: List<Percent>,
+  ceiling: Percent,
+  form: u8,
+) {
+  sweeps = (pair[..] + more).map(sweep => Percent(sweep % (ceiling + 1)))
+  (opening, expected) = (search_forms[form % search_forms.size], model.together(sweeps))
+  for order in [sweeps, sweeps.reversed()] {
+    var desk = Desk.in_nepal(samples.both_sent())
+    expect desk.press(opening + order.map(n => "{n}").join("+")).contains("together {expected}%")
+    _ = desk.press("\x13")
+    expect desk.app.entry is none
+    recorded = desk.app.outlook.sheet.searches.map(search => Int(search.detection))
+    if opening.starts_with("4") {
+      expect recorded == [expected, 50]
+    } else if opening.starts_with("3") and expected == 0 {
+      expect recorded == [60, 50]
+    } else {
+      expect recorded == [60, 50, expected]
+    }
+  }
 }
 
 test "off the map can't be searched" {
