@@ -52,8 +52,8 @@ fn party_out(outlook: Outlook, party: Party, outing: Outing, local: Zone) -> Tex
   times = [trip.leave, trip.arrive, trip.start_back, trip.back, party.cutoff].map(
     moment => order_time_text(moment, local, now)
   )
-  deadline = order_time_text(trip.start_back_deadline(party.cutoff), local, now)
-  alert = Alert.of(party, now).map(it => "\n  {it.text()}") else ""
+  deadline = order_time_text(trip.start_back_deadline(party, area), local, now)
+  alert = Alert.of(party, outlook.sheet.areas, now).map(it => "\n  {it.text()}") else ""
   """
     {party.name}: out in {area.name}{alert}{cutoff_warning(party, local, now)}
       Left {times[0]}, arrive {times[1]}, start back {times[2]}.

@@ -92,7 +92,14 @@ fn Day.step(edit self, edit rng: Rng) {
   }
 }
 
-fn alert(party: Party, away: Away, now: Moment) -> Text {
+// This allows for the longer of the walk back as sent and the walk back as it's now known.
+fn Day.deadline(self, party: Party, away: Away) -> Moment {
+  area = @sheet().areas.first_where(it => it.name == away.area) else panic("no {away.area}")
+  party.cutoff - max(away.walk_back, model.legs(party, area)[2])
+}
+
+fn Day.alert(self, party: Party, away: Away) -> Text {
+  now = @desk.now
   late = (now - away.due) / 1m
   if now >= party.cutoff { return "PAST CUTOFF" }
   if late >= 60 { return "OVERDUE by {late / 60}h{(late % 60).zero_pad(2)}" }
@@ -100,7 +107,7 @@ fn alert(party: Party, away: Away, now: Moment) -> Text {
     return "OVERDUE by {late} minute{if late == 1 { "" } else { "s" }}"
   }
 
-  if away.due >= party.cutoff { "RECALL" } else { "" }
+  if away.due - away.walk_back >= @deadline(party, away) { "RECALL" } else { "" }
 }
 
 fn Day.check(edit self) {
@@ -128,7 +135,7 @@ fn Day.check(edit self) {
   }
 
   @check_briefing(out.sorted_by(((_, away)) => away.due))
-  check_warning(screen, out, now)
+  @check_warning(screen, out)
 }
 
 fn Day.check_briefing(self, out: [(Party, Away)]) {
@@ -137,24 +144,25 @@ fn Day.check_briefing(self, out: [(Party, Away)]) {
   blocks = paper.replace("PARTIES OUT\n", "").split_text("\n\n").filter(it => it.contains("out in"))
   expect blocks.size == out.size
   for at, (party, away) in out {
-    status = alert(party, away, @desk.now)
+    status = @alert(party, away)
     second_line = if status.is_empty() { "Left " } else { "{status}\n" }
     expect blocks[at].starts_with("{party.name}: out in {away.area}\n  {second_line}")
     expect blocks[at].contains("Due at base {@desk.app.time_text(away.due)}.")
-    deadline = @desk.app.time_text(party.cutoff - away.walk_back)
+    deadline = @desk.app.time_text(@deadline(party, away))
     expect blocks[at].contains("Start back before {deadline},")
     expect blocks[at].ends_with("It has reported.") == away.has_reported
   }
 }
 
-fn check_warning(screen: Str, out: [(Party, Away)], now: Moment) {
+fn Day.check_warning(self, screen: Str, out: [(Party, Away)]) {
+  now = @desk.now
   past = out.filter(((party, _)) => party.cutoff <= now).sorted_by(((party, _)) => party.cutoff)
   overdue = out.filter(((party, away)) => away.due < now < party.cutoff)
   late = past + overdue.sorted_by(((_, away)) => away.due)
   bottom = screen.lines().last() else panic("the screen is empty")
   if late.first() is some((party, away)) {
     others = if late.size == 1 { "." } else { ", and {late.size - 1} other" }
-    expect bottom.starts_with("{party.name} is {alert(party, away, now)}{others}")
+    expect bottom.starts_with("{party.name} is {@alert(party, away)}{others}")
   } else {
     expect bottom.ends_with("q quit")
   }

@@ -1,6 +1,6 @@
 // Whether a party may be sent now, and whether one that's out is late.
 import ./notation { minutes_text }
-import ./sheet { Area, Party, Time, is_too_far_ahead }
+import ./sheet { Area, Outing, Party, Time, is_too_far_ahead }
 import ./trip { Trip, fits, is_safe, is_timetable }
 
 pub type Refusal = doubtful_cutoff | not_free(until: Time) | too_late
@@ -25,12 +25,22 @@ pub fn leave_now(party: Party, area: Area, minute: Time) -> Trip {
 
 pub type Alert = recall | overdue(minutes: Size) | past_cutoff
 
-pub fn Alert.of(party: Party, minute: Time) -> Alert? {
+// True if the party is in before its cutoff when it starts back as its timetable says.
+spec fn is_timetable_safe(party: Party, outing: Outing, areas: [Area]) -> Bool {
+  areas.get(outing.area) is some(area)
+    and outing.trip.can_start_back(party, area, outing.trip.start_back)
+}
+
+pub fn Alert.of(party: Party, areas: [Area], minute: Time) -> Alert? {
   claim match party.outing {
     none => result is none
     some(outing) => match result {
-      none => minute <= outing.trip.back < party.cutoff
-      some(:recall) => minute < party.cutoff <= outing.trip.back
+      none => minute <= outing.trip.back < party.cutoff and is_timetable_safe(party, outing, areas)
+      some(:recall) => {
+        minute <= outing.trip.back
+          and minute < party.cutoff
+          and not is_timetable_safe(party, outing, areas)
+      }
       some(:overdue(minutes)) => {
         minutes > 0 and outing.trip.back + 1m * minutes == minute < party.cutoff
       }
@@ -38,12 +48,13 @@ pub fn Alert.of(party: Party, minute: Time) -> Alert? {
     }
   }
 
-  due = (try party.outing).trip.back
+  outing = try party.outing
+  due = outing.trip.back
   if minute >= party.cutoff {
     :past_cutoff
   } else if minute > due {
     :overdue((minute - due) / 1m)
-  } else if due >= party.cutoff {
+  } else if outing.trip.start_back >= outing.trip.start_back_deadline(party, areas[outing.area]) {
     :recall
   } else {
     none
@@ -66,19 +77,19 @@ spec fn is_late(party: Party, minute: Time) -> Bool {
 // The party that's latest of all, and how many more are late.
 pub data Warning { party: Size, alert: Alert, others: Size }
 
-pub fn Warning.of(parties: [Party], minute: Time) -> Warning? {
+pub fn Warning.of(parties: [Party], areas: [Area], minute: Time) -> Warning? {
   // No party is late without a warning, and each one is either named or counted.
   claim (result is not none) == parties.any(party => is_late(party, minute))
   claim if result is some(warning) {
     warning.party < parties.size
       and is_late(parties[warning.party], minute)
-      and Alert.of(parties[warning.party], minute) == warning.alert
+      and Alert.of(parties[warning.party], areas, minute) == warning.alert
       and warning.others + 1 == parties.count(party => is_late(party, minute))
   }
 
   var worst: (Size, Alert)? = none, count = 0
   for at, party in parties {
-    alert = Alert.of(party, minute) else continue
+    alert = Alert.of(party, areas, minute) else continue
     if alert is :recall { continue }
     count += 1
     if worst is some((other, _)) and not is_worse(party, parties[other], minute) { continue }

@@ -307,7 +307,7 @@ test "the warning names the earliest past its cutoff, or else the longest overdu
   expect desk.warning() == "{expected}, and 1 other is late."
 }
 
-test "only a changed cutoff moves \"Start back before\", and it may call for a recall" {
+test "a party that's found to be slower is recalled, and its cutoff moves \"Start back before\"" {
   is_reopened = each(false, true)
   var desk = both_sent(is_reopened)
   desk.now = npt(10, 0)
@@ -316,20 +316,83 @@ test "only a changed cutoff moves \"Start back before\", and it may call for a r
   desk.pause(is_reopened)
   expect desk.paper().contains("""
     Monal: out in Kyanjin Ri trail
+      RECALL
       Left 09:00, arrive 10:30, start back 12:30.
       Due at base 13:20. CUTOFF 17:00.
-      Start back before 16:10, finished or not.
+      Start back before 11:00, finished or not.
     """)
 
   expect desk.on_party("Monal", "e\r\x1513:20\x13").contains("Monal 200% out 13:20 RECALL")
   desk.pause(is_reopened)
-  expect desk.paper().contains(each("Kyanjin Ri trail\n  RECALL\n", "Start back before 12:30"))
+  expect desk.paper().contains(each("Kyanjin Ri trail\n  RECALL\n", "Start back before 07:20"))
   expect desk.warning() is none
-  expect not (desk.on_party("Monal", "e\r\x1513:21\x13") + desk.paper()).contains("RECALL")
+  expect desk.on_party("Monal", "e\r\x1513:21\x13").contains("Monal 200% out 13:21 RECALL")
+  expect desk.paper().contains(each("Kyanjin Ri trail\n  RECALL\n", "Start back before 07:21"))
 
   // A cutoff that has passed counts, though the party isn't due yet.
   expect not (desk.on_party("Monal", "e\r\x1510:00\x13") + desk.paper()).contains("RECALL")
   expect desk.warning() == "Monal is PAST CUTOFF."
+}
+
+// Page 3 and the briefing have to agree on whether the party is recalled.
+fn Desk.expect_orders(edit self, party: Str, due: Str, deadline: Str, is_recalled: Bool) {
+  block = @paper().split_text("\n\n").first_where(it => it.contains("{party}: out in "))
+    else panic("{party} isn't out")
+  expect block.contains("Due at base {due}.") and block.contains("Start back before {deadline},")
+  expect block.contains("RECALL") == is_recalled
+  page = @press("3")
+  row = page.lines().first_where(line => line.starts_with(party)) else panic("no {party}")
+  expect row.ends_with("RECALL") == is_recalled and page.contains("due {due}")
+}
+
+test "a changed cutoff alone may call for a recall, and a faster pace doesn't lift it" {
+  is_reopened = each(false, true)
+  var desk = both_sent(is_reopened)
+  _ = desk.on_party("Danphe", "e\r\x1513:20\r\r\x15{each(100, 50)}\r")
+  desk.pause(is_reopened)
+  desk.expect_orders("Danphe", "13:20", "12:30", is_recalled: true)
+  _ = desk.on_party("Danphe", "e\r\x1513:21\x13")
+  desk.expect_orders("Danphe", "13:20", "12:31", is_recalled: false)
+}
+
+test "\"Start back before\" allows for the longer of the walk as sent and the present one" {
+  is_reopened = each(false, true)
+  var desk = both_sent(is_reopened)
+  desk.now = npt(10, 0)
+  for (pace, walk_back, deadline, is_recalled) in [
+    (50, "50m", "16:10", false),
+    (200, "50m", "15:20", false),
+    (200, "3h", "11:00", true),
+    (100, "50m", "16:10", false),
+    (101, "50m", "16:09", false),
+    (100, "0", "16:10", false),
+    (1000, "168h", "2026-10-29 17:00", true),
+  ] {
+    _ = desk.on_party("Danphe", "e\r\r\r\x15{pace}\r")
+    _ = desk.press("1e\r\r\r\x15{walk_back}\x13")
+    desk.pause(is_reopened)
+    desk.expect_orders("Danphe", "13:20", deadline, is_recalled)
+    desk.expect_orders("Gaida", "12:20", "12:35", is_recalled: false)
+  }
+}
+
+test "a party is recalled once its timetable starts back at its deadline, until it's overdue" {
+  is_reopened = each(false, true)
+  var desk = both_sent(is_reopened)
+  desk.now = npt(10, 0)
+  for (walk_back, deadline, is_recalled) in [(64, "11:56", false), (65, "11:55", true)] {
+    _ = desk.press("1\x1b[H" + down + down + "e\r\r\r\x15{walk_back}\x13")
+    desk.pause(is_reopened)
+    desk.expect_orders("Gaida", "12:20", deadline, is_recalled)
+  }
+
+  desk.now = npt(12, 20)
+  desk.expect_orders("Gaida", "12:20", "11:55", is_recalled: true)
+  expect desk.warning() is none
+  desk.now = npt(12, 21)
+  desk.expect_orders("Gaida", "12:20", "11:55", is_recalled: false)
+  expect desk.warning() == "Gaida is OVERDUE by 1 minute."
+  expect desk.paper().contains("Gaida: out in Birch forest\n  OVERDUE by 1 minute\n")
 }
 
 test "a form that's taller than the screen hides neither the warning nor the field in use" {

@@ -271,7 +271,10 @@ fn party_row(app: App, at: Size) -> Row {
   }
 
   var alarms = ""
-  if Alert.of(party, app.outlook.minute) is some(alert) { alarms += "{alert.text()}\n" }
+  if Alert.of(party, app.outlook.sheet.areas, app.outlook.minute) is some(alert) {
+    alarms += "{alert.text()}\n"
+  }
+
   if is_too_far_ahead(party.cutoff, app.outlook.minute) { alarms += "CHECK CUTOFF\n" }
   Row { cells: cells + [alarms + next], style: if alarms.is_empty() { style } else { alarm } }
 }

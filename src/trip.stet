@@ -6,14 +6,31 @@ pub data Trip { leave: Time, arrive: Time, start_back: Time, back: Time }
 
 pub fn Trip.minutes(self) -> Int { (@back - @leave) / 1m }
 
-// A party that's out on this trip has to start back before this time.
-pub fn Trip.start_back_deadline(self, cutoff: Time) -> Moment {
-  // It's back before its cutoff just if it does, when the walk takes as long as in the timetable.
+// A party that's out on this trip has to start back before this time. Its pace and the area's times
+// may have been corrected since it was sent, so this allows for the longer of the two walks back.
+pub fn Trip.start_back_deadline(self, party: Party, area: Area) -> Moment {
+  claim every turn: Moment { (turn < result) == @can_start_back(party, area, turn) }
+
+  // No correction makes it later than the walk as sent would.
+  claim result.micros() <= party.cutoff.micros() - (@back.micros() - @start_back.micros())
+
+  // A party that obeys it, and keeps its present pace, is back before its cutoff.
   claim every turn: Moment {
-    (turn < result) == (turn.micros() + @back.micros() - @start_back.micros() < cutoff.micros())
+    if turn < result {
+      area.walk_back * micros_per_minute * party.pace
+        < (party.cutoff.micros() - turn.micros()) * 100
+    }
   }
 
-  cutoff - (@back - @start_back)
+  party.cutoff - max(@back - @start_back, at_pace(area.walk_back, party))
+}
+
+// True if a party that starts back at `turn` is in before its cutoff, both by the walk as sent and
+// by its present pace and the area's present time, rounded up to a minute.
+pub spec fn Trip.can_start_back(self, party: Party, area: Area, turn: Moment) -> Bool {
+  time_left = party.cutoff.micros() - turn.micros()
+  @back.micros() - @start_back.micros() < time_left
+    and (area.walk_back * party.pace + 99) / 100 * micros_per_minute < time_left
 }
 
 // True if a party that leaves at `leave` is back before its cutoff, with nothing rounded. Times in

@@ -44,7 +44,7 @@ pub fn show(edit app: App, now: Moment) -> Bool {
 
 fn late_warning(app: App) {
   parties = app.outlook.sheet.parties
-  warning = Warning.of(parties, app.outlook.minute) else return
+  warning = Warning.of(parties, app.outlook.sheet.areas, app.outlook.minute) else return
   ui.text(" {warning.text(parties)}", style: Style { ..alarm, reverse: true })
 }
 
