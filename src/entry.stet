@@ -230,6 +230,18 @@ pub fn Entry.applied_to(self, current: Sheet, local: Zone, minute: Time) -> (She
       and result.0.parties[at].outing?.has_reported != false
   }
 
+  // The combined figure that's worked out for the form's note is the one that's recorded.
+  claim if succeeds and @subject is :search(at, _) and sweeps_note(@fields[0]) is some(note) {
+    note == "together {result.0.searches[at else current.searches.size].detection}%"
+  }
+
+  claim if succeeds
+      and @subject is :report(at) | :back(at, _)
+      and not has_reported(current, at)
+      and sweeps_note(@fields[0]) is some(note) {
+    note == "together {result.0.searches.get(current.searches.size)?.detection else 0}%"
+  }
+
   var changed = current, reader = Reader.new(@fields)
   notice = match @subject {
     :area(at) => enter_area(edit changed, at, edit reader)

@@ -1,10 +1,12 @@
 // What several sweeps of one area come to, as a single chance of spotting someone.
+part proofs/sweeps
+
 import ./odds { nat }
 import ./sheet { Percent }
 
 // The chance that every sweep misses someone who is there, times 100 for each sweep.
 spec fn all_miss(sweeps: [Percent]) -> Int {
-  claim result >= 0
+  claim 0 <= result <= 100.power(sweeps.size)
   claim (result == 0) == sweeps.has(100)
 
   last = sweeps.last() else return 1
@@ -13,6 +15,10 @@ spec fn all_miss(sweeps: [Percent]) -> Int {
 
 // The exact chance that some sweep spots them, to the nearest whole percent, with halves going up.
 spec fn nearest_percent(sweeps: [Percent]) -> Int {
+  claim (2 * result - 1) * 100.power(sweeps.size)
+    <= 200 * (100.power(sweeps.size) - all_miss(sweeps))
+    < (2 * result + 1) * 100.power(sweeps.size)
+
   certain = 100.power(sweeps.size)
   (200 * (certain - all_miss(sweeps)) + certain) / (2 * certain)
 }
@@ -32,15 +38,33 @@ pub fn combined(sweeps: [Percent]) -> Percent {
   if sweeps.has(100) { return 100 }
 
   var missed = nat(1), certain = nat(1)
-  for sweep in sweeps {
+  for at, sweep in sweeps {
+    invariant missed.value() == all_miss(sweeps[..at]) and certain.value() == 100.power(at)
+
     missed = missed.mul(nat(100 - sweep))
     certain = certain.mul(nat(100))
+  }
+
+  prove every sweep in sweeps { sweep <= nearest_percent(sweeps) } by {
+    adds_to_each(sweeps, sweep)
   }
 
   spotted = certain.checked_sub(missed) else panic("no chance is above 100%")
   division = spotted.mul(nat(200)).div_rem(certain) else panic("a power of 100 isn't zero")
   halves = division.quotient.to_u64() else panic("it's at most 200")
+  prove (Int(halves) + 1) / 2 == nearest_percent(sweeps) by {
+    halves_round_up(200 * spotted.value(), certain.value())
+  }
 
   // 95+95 would round to 100%, which rules the area out (NOTES.md, rule 2).
   min(Int((halves + 1) / 2), 99)
+}
+
+// The order of the sweeps makes no difference.
+pub proof fn order_is_ignored(a: [Percent], b: [Percent]) {
+  require is_permutation(a, b)
+
+  claim combined(a) == combined(b)
+
+  same_misses(a, b)
 }
