@@ -6,7 +6,6 @@ proof fn same_misses(a: [Percent], b: [Percent]) {
 
   claim all_miss(a) == all_miss(b)
 
-  permutation_size(a, b)
   last = a.last() else return
   at = b.find(last) else return
   take_out(b, at)
