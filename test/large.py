@@ -1,6 +1,7 @@
 #!/usr/bin/env python3
 """Prints the briefing for a very large sheet, and checks it against exact fractions."""
 import json
+import math
 import os
 import random
 import re
@@ -86,3 +87,15 @@ late = re.findall(r"^P(\d+): out in A(\d+)\n  OVERDUE by", briefing, re.M)
 assert [(int(p), int(a)) for p, a in late] == sent
 offers = re.findall(r"^P(\d+)(?:: search)? +A(\d+)\b", briefing, re.M)
 assert offers and not any(int(p) == who or int(a) == where for p, a in offers for who, where in sent)
+
+# They aren't due until 09:00 now, and were sent with a minute's walk back, which the areas correct.
+for p, _ in sent:
+    parties[p]["outing"]["trip"].update(start_back="2027-01-07T08:59:00+05:45", back="2027-01-07T09:00:00+05:45")
+
+briefing = print_briefing()
+blocks = re.findall(r"^P\d+: out in A\d+\n(  RECALL\n)?.*\n.*\n  Start back before (\d\d):(\d\d),", briefing, re.M)
+assert len(blocks) == len(sent)
+for (p, a), (recall, hour, minute) in zip(sorted(sent), blocks):  # ties are in page 3's order
+    deadline = cutoffs[p] - max(1, math.ceil(Fraction(areas[a]["walk_back"] * parties[p]["pace"], 100)))
+    assert int(hour) * 60 + int(minute) == deadline and bool(recall) == (8 * 60 + 59 >= deadline)
+assert 0 < briefing.count("RECALL") < len(sent)

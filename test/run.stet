@@ -31,6 +31,12 @@ fn main() {
   wait_for(terminal, edit screen, "Off the map")
   terminal.add("aRidge\r60\r60\r60\r50\rr50\r\r".bytes)
   wait_for(terminal, edit screen, "It was 50.0%, and is 33.3%.")
+
+  // A thousand sweeps are far more than the field can show at once.
+  terminal.add("r{"0+".repeat(998)}50+45".bytes)
+  wait_for(terminal, edit screen, "together 73%")
+  terminal.add("\r\r".bytes)
+  wait_for(terminal, edit screen, "It was 33.3%, and is 11.9%.")
   terminal.add("q".bytes)
 
   // Read to the end, since it can't end while the terminal's buffer is full.
