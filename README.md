@@ -51,6 +51,12 @@ saves. Type lengths of time as `45` or `1h30`, and times as `17:30`, `tomorrow 0
 `2027-01-08 02:00`. Devanagari digits work too. Dates are Gregorian, and a party's "Back before" and
 "Free from" can be at most 72 hours ahead.
 
+**Several sweeps.** Wherever you enter or correct an empty search, Spot % takes several figures from
+0 to 100, joined by `+`. The chances of missing someone are multiplied, so `60+50` is 80%, and the
+form says "together 80%" as you type. That's rounded once, to the nearest whole percent with halves
+going up, and recorded as one search. Only a sweep of 100 makes it 100%, which rules the area out,
+so `95+95` is 99%. An area's expected Spot % takes one figure.
+
 A new area's estimates are on each leader's own scale. Its form shows what each leader's others
 total, and, as you type, the percentage that page 2 will give it.
 
@@ -65,8 +71,9 @@ ranked assignments, page 1 marks its area as being searched, and nobody is ranke
 Page 3 says where it is and when it's due, and the briefing begins with "PARTIES OUT".
 
 The timetable is fixed at sending. Changing the pace, "Free from" or the area's times doesn't move
-it. Changing the cutoff moves "Start back before", by the walk back as sent. Neither the party nor
-its area can be deleted until it's back.
+it. "Start back before" is its present cutoff, less the longer of two walks back: the one as sent,
+and the one by its present pace and the area's present time. Neither the party nor its area can be
+deleted until it's back.
 
 **Its report** is `r` on page 3. That records an empty search by that party and frees the area, and
 the party stays out. A Spot % of 0 means that it didn't search, and records nothing. Each outing has
@@ -77,7 +84,7 @@ reported, and for a new "Free from" if it needs a rest. To undo a sending, mark 
 
 | Page 3 and the briefing say | When |
 |-|-|
-| RECALL | Its cutoff was changed, and it's now due at or after it |
+| RECALL | After a change, its timetable starts back at or after "Start back before" |
 | OVERDUE, and by how long | From the minute after it's due |
 | PAST CUTOFF | From the minute of its cutoff |
 
@@ -99,6 +106,9 @@ don't rule out a crash or a hang.
 - Each of those figures is less than 0.1 points from the exact chance, and a likelier place never has
   a smaller one.
 - A place's chance now is written as 0% if a search of it was entered as 100%, and never otherwise.
+- Several sweeps come to their exact combined chance, rounded once, in whatever order they're given.
+  It stops at 99% unless one of them is 100%, and is never less than any one of them.
+- The "together" figure that's worked out for what's in the field is the one that saving records.
 
 **The assignments**
 - For every assignment that's ranked or planned, the party can walk there, search and return before
@@ -124,7 +134,9 @@ don't rule out a crash or a hang.
 - No change to the sheet but marking it back ends a party's outing, moves its timetable or reopens
   its report, and no other form marks it back. Deleting another area leaves it with its own.
 - A report or a return records at most one search, and none if the party had already reported.
-- A party that starts back before its deadline, and walks back as sent, is in before its cutoff.
+- A party that starts back before its deadline is in before its cutoff, whether it walks back as sent
+  or by its present pace and the area's present time. No correction of a pace or a walk makes that
+  deadline later than the walk as sent would, and it's no earlier than the longer walk needs.
 - A party counts as recalled, overdue or past its cutoff at just the times in the table above. There's
   a warning just when a party is late. It names one that is, and counts all the others.
 
@@ -152,6 +164,8 @@ That the plan never uses a party or an area twice is checked each time that one 
   editing and reopening are compared with a plain log, in src/days.tests.
 - That a sending that's allowed is made, and that a report's search has the right area, party, Spot %
   and minute, or isn't recorded if it's 0.
+- That a Spot % is split into the sweeps that were typed, and that the form's "together" keeps up
+  with each key, and is only shown for several valid figures.
 - The count of assignments that are left out, and an idle party's reason.
 - That a new area's form shows each leader's total, and the percentage that's then on page 2.
 - That no other plan has more chance per hour, to one part in a million.
@@ -169,8 +183,9 @@ That the plan never uses a party or an area twice is checked each time that one 
 |-|-|
 | sheet, folder | What was entered, and its files |
 | odds, shares | The consensus, Bayes' rule and rounding |
+| sweeps | What several sweeps come to |
 | trip, ranking, outlook | Cutoffs, the ranking and the plan |
-| outing | Whether a party may be sent, and whether it's late |
+| outing | Whether a party may be sent, and whether it's recalled or late |
 | notation, form, entry | Reading what's typed, and the forms |
 | app, view, pages, briefing, main | The interface |
-| proofs/ | Lemmas for odds, shares and ranking |
+| proofs/ | Lemmas for odds, shares, sweeps and ranking |
