@@ -93,8 +93,8 @@ and counts the others, with no key pressed. All of this is saved. If you reopen 
 give `--at` the time that it had reached, since lateness goes by that clock.
 
 ## What's proved
-The proofs start from the sheet once it's been entered. They follow a percentage as far as its text,
-and a time as far as its value, and stop before either is put on the screen or in the briefing. They
+The proofs cover how each figure, time and warning is worked out. Reading what you type, putting it
+in the sheet, and showing the answers on the screen and in the briefing are only tested. The proofs
 don't rule out a crash or a hang.
 
 **The chances**
@@ -117,8 +117,8 @@ don't rule out a crash or a hang.
   ruled out or being searched.
 - Its timetable starts now, or when the party is free if that's later. Each leg is as long as that
   party needs, with less than a minute over.
-- A party that sets out, or starts back, before the deadline that's worked out for it is back before
-  its cutoff, if it keeps its pace. Keeping to the timetable meets both deadlines.
+- A party that obeys "Only set out before", or "Start back before", is back before its cutoff if it
+  keeps its pace. Keeping to the timetable obeys both.
 - When the minute changes, the selected assignment stays selected if it's still ranked.
 - The ranking and the plan are in order of chance per hour, compared exactly. An assignment's chance
   of success, and that per hour, are written to the nearest 0.01 points, or as "<0.01%". Its hours
@@ -126,31 +126,36 @@ don't rule out a crash or a hang.
 - Of two parties with the same pace that are both ranked for an area, the one that can leave sooner
   ranks higher. No area goes to a party while an idle one is ranked for it and would be back sooner.
 
+That the plan never uses a party or an area twice is checked each time that one is made. That it's the
+best plan, or gives anyone an area at all, is only tested.
+
 **Parties that are out**
 - Nothing is ranked or planned for a party that's out, or for an area that a party was sent to and
   hasn't reported from. No two parties are ever searching one area.
 - Confirming sends no party but the one that was asked about, to that area, leaving in that minute,
   and only if it's free, the trip fits, and its cutoff is at most 72 hours ahead.
-- No change to the sheet but marking it back ends a party's outing, moves its timetable or reopens
-  its report, and no other form marks it back. Deleting another area leaves it with its own.
+- A party stays out, with the same timetable, until it's marked back. Once it has reported, it can't
+  report again on that outing. Deleting another area leaves it with its own.
 - A report or a return records at most one search, and none if the party had already reported.
-- A party that starts back before its deadline is in before its cutoff, whether it walks back as sent
-  or by its present pace and the area's present time. No correction of a pace or a walk makes that
-  deadline later than the walk as sent would, and it's no earlier than the longer walk needs.
+- "Start back before" is the party's cutoff, less the longer of two walks back: the one as sent, and
+  the one by its present pace and the area's present time. So correcting a pace or a walk never makes
+  it later than the walk as sent would.
 - A party counts as recalled, overdue or past its cutoff at just the times in the table above. There's
-  a warning just when a party is late. It names one that is, and counts all the others.
+  a warning just when a party is overdue or past its cutoff. It names one, and counts the others.
 
-That a party isn't deleted while it's out is checked at each deletion.
+That a party isn't deleted while it's out is checked at each deletion. That other edits leave it in
+its area, and never count as its report, is only tested.
 
 **The sheet**
-- No form gives a party a cutoff or a "free from" that's more than 72 hours ahead, and the form that
-  edits a party can't be saved with one that it already had.
+- No form gives a party a cutoff or a "free from" that's more than 72 hours ahead. If a party already
+  has such a time, an edit of that party can't be saved until the time is corrected.
 - Adding or deleting an area leaves each estimate with its own place, and deleting one leaves each
   search with the area that was searched.
 - After any change, the sheet counts as unsaved until that very sheet has been written to the file
   that's read when it's opened.
 
-That the plan never uses a party or an area twice is checked each time that one is made.
+A save doesn't check what it replaces. So quit before you move or replace an exercise's folder or its
+sheet.json, or you may lose a sheet (see REVIEWS.md).
 
 ## What's only tested
 - That each figure and time is put in the right place on the screen and in the briefing, including
@@ -159,9 +164,9 @@ That the plan never uses a party or an area twice is checked each time that one 
 - That page 5 and the briefing say from what time the hours run, just when a wait is counted.
 - That a time within 72 hours is accepted, and that page 3 and the briefing say "CHECK CUTOFF" for
   just as long as a saved cutoff is further ahead.
-- That pages 1 and 3 and the briefing show who is out, that the warning names the worst party and is
-  on every page, and that a party is still out after a restart. Random days of sending, reporting,
-  editing and reopening are compared with a plain log, in src/days.tests.
+- That the screen and the briefing show who is out, recalled or late, that the warning names the worst
+  party and is on every page, and that a party is still out after a restart. Random days of sending,
+  reporting, editing and reopening are compared with a plain log, in src/days.tests.
 - That a sending that's allowed is made, and that a report's search has the right area, party, Spot %
   and minute, or isn't recorded if it's 0.
 - That a Spot % is split into the sweeps that were typed, and that the form's "together" keeps up
