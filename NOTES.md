@@ -1,10 +1,7 @@
 # Notes
 
 ## Open questions about the spec
-1. Is 99% right for imperfect sweeps that round to 100%? `95+95` is 99.75, so the ticket's rounding
-   would record a perfect search and rule the area out, which rule 2 forbids. For now, sweeps that
-   come to 99.5 or more are shown and recorded as 99%, unless one of them is 100. That leaves the
-   area likelier than it would be if each sweep were entered as a search of its own.
+None.
 
 ## Rules that must always hold
 1. Each column that says where the walker is totals exactly 100, counting everywhere off the map.
