@@ -1,0 +1,107 @@
+// The exercise's folder is changed while the real main has it open, on a simulated machine.
+import io
+import json
+import extra/tui
+import server/scenarios {
+  HostProcess, becomes_true, main_host, read_file, start_command, wait, write_file,
+}
+import ./folder
+import ./main
+import ./samples
+import ./sheet { Sheet }
+
+with scenarios
+
+const sheet_file = "drill/sheet.json"
+
+// A 60% search of the first area, which in the example is Kyanjin Ri trail.
+const record_search = "1r60\r\r"
+
+// Runs the scene in Nepal, with a copy of the example in drill.
+fn with_example(scene: fn()) {
+  scenarios.run(main.main, autostart: false, settings: ["TZ=NPT-5:45"], () => {
+    write_file(sheet_file, samples.langtang_json)
+    scene()
+  })
+}
+
+fn open(name: Str) -> HostProcess {
+  window = start_command("{name} --at \"2027-01-07 09:00\"", has_terminal: true)
+  expect becomes_true(2s, () => screen(window).contains("Exercise 09:00"))
+  window
+}
+
+fn screen(window: HostProcess) -> Text {
+  var pane = tui.Pane.new(80, 24, 0)
+  _ = pane.push(window.terminal_output().bytes)
+  pane.frame(0).text()
+}
+
+// Returns the screen once there has been time to save.
+fn press(window: HostProcess, keys: Str) -> Text {
+  window.type_text(keys)
+  wait(300ms)
+  screen(window)
+}
+
+fn quit(window: HostProcess) -> Int? {
+  window.type_text("q")
+  window.wait_for_exit(1s)
+}
+
+fn saved() -> Sheet {
+  json.decode_saved<Sheet>(read_file(sheet_file) else panic("there's no sheet")) catch e {
+    panic("{e}")
+  }
+}
+
+fn parties_out(current: Sheet) -> List<Text> {
+  current.parties.filter(party => party.outing is not none).map(party => party.name)
+}
+
+fn rename_folder(from: Path, to: Path) {
+  main_host().run_function(() => io.rename(from, to) catch e { panic("{e}") })
+}
+
+fn delete_folder() {
+  main_host().run_function(() => io.remove_tree("drill") catch e { panic("{e}") })
+}
+
+test "a copy that's left open doesn't save over a new exercise of the same name" {
+  with_example(() => {
+    first = open("drill")
+    rename_folder("drill", "morning")
+    second = open("drill")
+    expect press(second, "aRidge\r60\r60\r60\r50\r3aMonal\r17:00\x135sy").contains("Sent Monal")
+    expect quit(second) == 0
+
+    expect press(first, record_search).contains("NOT SAVED")
+    expect quit(first) == 1
+    expect (first.terminal_output() + first.stdout()).count(`"recorded"`) == 3
+    expect saved().areas.map(area => area.name) == ["Ridge"] and parties_out(saved()) == ["Monal"]
+  })
+}
+
+test "a sheet that's copied over the open one is left alone, and saving resumes once it's undone" {
+  with_example(() => {
+    window = open("drill")
+    write_file(sheet_file, folder.to_json(samples.both_sent()))
+    expect press(window, record_search).contains("NOT SAVED") and saved() == samples.both_sent()
+
+    write_file(sheet_file, samples.langtang_json)
+    expect not press(window, "").contains("NOT SAVED")
+    expect saved().searches.size == 3 and parties_out(saved()).is_empty() and quit(window) == 0
+  })
+}
+
+test "a party that's sent in a folder that was reset stays out" {
+  with_example(() => {
+    first = open("drill")
+    delete_folder()
+    write_file(sheet_file, samples.langtang_json)
+    second = open("drill")
+    expect press(second, "5sy").contains("Sent Danphe")
+    expect press(first, record_search).contains("NOT SAVED")
+    expect quit(second) == 0 and quit(first) == 1 and parties_out(saved()) == ["Danphe"]
+  })
+}
