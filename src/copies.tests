@@ -1,14 +1,15 @@
 // The exercise's folder is changed while the real main has it open, on a simulated machine.
 import io
 import json
+import random { Rng }
 import extra/tui
 import server/scenarios {
-  HostProcess, becomes_true, main_host, read_file, start_command, wait, write_file,
+  HostProcess, becomes_true, main_host, read_file, remove_file, start_command, wait, write_file,
 }
 import ./folder
 import ./main
 import ./samples
-import ./sheet { Sheet }
+import ./sheet { Search, Sheet }
 
 with scenarios
 
@@ -103,5 +104,63 @@ test "a party that's sent in a folder that was reset stays out" {
     expect press(second, "5sy").contains("Sent Danphe")
     expect press(first, record_search).contains("NOT SAVED")
     expect quit(second) == 0 and quit(first) == 1 and parties_out(saved()) == ["Danphe"]
+  })
+}
+
+// What may become of sheet.json, given the sheet that the window opened or last saved.
+fn other_contents(own: Sheet, edit rng: Rng) -> Text? {
+  match rng.below(6) {
+    0 => samples.langtang_json.utf8_lossy()
+    1 => folder.to_json(samples.both_sent())
+    2 => folder.to_json(own)
+    3 => json.encode(own)
+    4 => copy folder.to_json(own).first_bytes(rng.below(3) * 100)
+    else => none
+  }
+}
+
+test "whatever is done to the folder, a save replaces just this copy's sheet, or says NOT SAVED" (
+  seed: u64,
+) {
+  with_example(() => {
+    window = open("drill")
+    var rng = random.new(seed)
+    var entered = samples.langtang(), own = samples.langtang(), file = read_file(sheet_file)
+    for _ in 0..12 {
+      if rng.chance(0.4) {
+        window.type_text(record_search)
+        entered.add_search(Search { ..samples.search(0, 60), recorded: samples.npt(9, 0) })
+      } else {
+        file = other_contents(own, edit rng)
+        if file is not none and rng.chance(0.3) { delete_folder() }
+        if file is some(text) { write_file(sheet_file, text) } else { remove_file(sheet_file) }
+      }
+
+      is_replaceable = if file is some(text) { holds(text, own) } else { true }
+      if entered != own and is_replaceable { (own, file) = (copy entered, folder.to_json(entered)) }
+      expect press(window, "").contains("NOT SAVED") == (entered != own)
+      expect read_file(sheet_file) == file
+    }
+
+    expect quit(window) == (if entered == own { 0 } else { 1 }) and read_file(sheet_file) == file
+  })
+}
+
+fn holds(text: Str, expected: Sheet) -> Bool {
+  (json.decode_saved<Sheet>(text) catch _ { return false }) == expected
+}
+
+test "of two copies that save in one folder at once, one is saved and the other is told" {
+  with_example(() => {
+    first = open("drill")
+    delete_folder()
+    write_file(sheet_file, samples.langtang_json)
+    second = open("drill")
+    first.type_text(record_search)
+    wait(1ms * each(0, 1, 99, 100, 101))
+    is_sent = not press(second, "5sy").contains("NOT SAVED")
+    expect screen(first).contains("NOT SAVED") == is_sent
+    expect saved().has_party_out() == is_sent
+      and saved().searches.size == if is_sent { 2 } else { 3 }
   })
 }

@@ -35,6 +35,9 @@ claim before App.mark_saved(marked) inside save_changes {
   folder.save(_, marked.outlook.sheet) returned _
 }
 
+// `io.save` replaces whatever it finds, which only suits a file that can be made again.
+claim never uses io.save except [folder.save_briefing]
+
 fn save_changes(path: Path, edit app: App) {
   claim if succeeds { app.is_saved }
   claim identical(app.outlook.sheet, (old app).outlook.sheet)
