@@ -29,6 +29,8 @@ None.
     sweeps.
 15. Correcting a pace or a walk never gives a party that's out a later time to start back than the
     walk as sent would.
+16. A save never replaces a sheet that this copy hasn't seen, and I'm told whenever my own work isn't
+    saved.
 
 ## Other rules
 - A leader's estimates are from 1 to 100 and needn't total 100, as they're scaled. They're always
@@ -90,3 +92,5 @@ None.
   that's out, or its area, until it's back, even if it has reported.
 - Only one copy of the program can have a sheet open. A damaged sheet is refused and left alone. One
   that can't be saved says so on the screen, and is printed on exit.
+- A sheet.json counts as this copy's own if it holds the same sheet, however it's laid out. A missing
+  one is written again, unless the folder is gone, or is a new one that another copy has open.

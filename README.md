@@ -63,6 +63,16 @@ total, and, as you type, the percentage that page 2 will give it.
 "Per hour" counts waiting: the hours run from the earliest departure of any ranked assignment until
 this one is back at the base. "Takes" is the trip alone.
 
+**If the folder changes while it's open.** A save never replaces a sheet other than the one that this
+copy opened or last saved, even a damaged one. The screen says "NOT SAVED" and why. You can go on
+working, and quitting prints your sheet. If you put your own sheet back, saving resumes. Three limits
+remain:
+- The file is only looked at when there's a change to save. Until then, nothing tells you that it has
+  been replaced, or that a second copy has opened a new folder of the same name.
+- What another program writes in the instant between a save's last look and its end can be lost.
+  Two copies of this program take turns, so they can't do that to each other.
+- `p` writes briefing.txt in whichever folder has the name now.
+
 ## Parties that are out
 **Send** a party with `s` on page 5, whether or not the assignment is in the plan. You're shown the
 timetable, and the party leaves in the minute in which you press `y`. It's refused if the trip no
@@ -153,9 +163,8 @@ its area, and never count as its report, is only tested.
   search with the area that was searched.
 - After any change, the sheet counts as unsaved until that very sheet has been written to the file
   that's read when it's opened.
-
-A save doesn't check what it replaces. So quit before you move or replace an exercise's folder or its
-sheet.json, or you may lose a sheet (see REVIEWS.md).
+- A save only goes ahead if it finds no sheet.json, or one that holds a sheet that this copy opened
+  or wrote. That the file is still the same when it's replaced is left to Stet's library.
 
 ## What's only tested
 - That each figure and time is put in the right place on the screen and in the briefing, including
@@ -180,6 +189,8 @@ sheet.json, or you may lose a sheet (see REVIEWS.md).
 - Reading what's typed, time zones and clock changes, and the screen's clock.
 - That a save is made after each change and on exit, and reads back the same, including with a full
   disk, a power cut and a second copy of the program.
+- That "NOT SAVED" is shown for just as long as another sheet is in the way. Random changes to the
+  folder are made while the program runs, in src/copies.tests.
 - Size: 200 areas, 40 parties and 2,000 searches take about a tenth of a second. The sheet is worked
   out again at each change and each minute, so 1,000 areas and 10,000 searches pause for seconds.
 

@@ -78,8 +78,30 @@ test "a copy that's left open doesn't save over a new exercise of the same name"
 
     expect press(first, record_search).contains("NOT SAVED")
     expect quit(first) == 1
-    expect (first.terminal_output() + first.stdout()).count(`"recorded"`) == 3
+    expect first.terminal_output().count(`"recorded"`) == 3
     expect saved().areas.map(area => area.name) == ["Ridge"] and parties_out(saved()) == ["Monal"]
+  })
+}
+
+test "a new exercise keeps its folder even before it has saved anything" {
+  with_example(() => {
+    first = open("drill")
+    rename_folder("drill", "morning")
+    second = open("drill")
+    expect press(first, record_search).contains("NOT SAVED: that sheet is already open")
+    expect not press(second, "aRidge\r60\r60\r60\r50\r").contains("NOT SAVED")
+    expect quit(second) == 0 and quit(first) == 1 and saved().areas.size == 1
+  })
+}
+
+test "saving resumes once a folder that was moved is put back, or made again" {
+  with_example(() => {
+    window = open("drill")
+    rename_folder("drill", "morning")
+    expect press(window, record_search).contains("NOT SAVED")
+    write_file("spare/notes.txt", "")
+    rename_folder(if each(false, true) { "morning" } else { "spare" }, "drill")
+    expect not press(window, "").contains("NOT SAVED") and saved().searches.size == 3
   })
 }
 
@@ -87,7 +109,8 @@ test "a sheet that's copied over the open one is left alone, and saving resumes 
   with_example(() => {
     window = open("drill")
     write_file(sheet_file, folder.to_json(samples.both_sent()))
-    expect press(window, record_search).contains("NOT SAVED") and saved() == samples.both_sent()
+    expect press(window, record_search).contains("NOT SAVED: something else has changed sheet.json")
+    expect saved() == samples.both_sent()
 
     write_file(sheet_file, samples.langtang_json)
     expect not press(window, "").contains("NOT SAVED")

@@ -1,4 +1,5 @@
 // An exercise is kept in a folder of its own.
+import file_changes { Snapshot }
 import io
 import json
 import ./sheet { Sheet }
@@ -41,15 +42,72 @@ pub fn load(folder: Path) -> Sheet? {
   saved
 }
 
-pub fn save(folder: Path, current: Sheet) {
+// What this copy knows of its sheet.json. The lock doesn't stop a folder from being renamed or
+// copied over, so each save looks at what's there first.
+pub type SheetFile {
+  pub readonly folder: Path,
+  // The folder that had that name when it was claimed.
+  claimed: io.Stat,
+  // The sheet that this copy opened or last saved.
+  pub readonly kept: Frozen<Sheet>,
+  // The last that it tried to write, as a save can fail with its sheet already in place.
+  pub readonly tried: Frozen<Sheet>,
+}
+
+// Claim the folder first. If nothing has been saved there yet, its sheet is a new one.
+pub fn SheetFile.open(folder: Path) -> SheetFile {
+  claimed = folder_stat(folder) catch e { fail Failure { message: "can't open the folder: {e}" } }
+  opened = Frozen.of(load(folder) else Sheet.new())
+  SheetFile { folder, claimed, kept: opened, tried: opened }
+}
+
+fn folder_stat(folder: Path) -> io.Stat { io.stat(folder) else fail io.error(folder, :missing) }
+
+pub fn SheetFile.save(edit self, current: Sheet) {
   // What's written is this very sheet, in the file that `load` reads.
   claim if succeeds {
-    any io.save(file, written, _) returned _ {
-      file == sheet_file(folder) and written == to_json(current).bytes
+    any Snapshot.replace_if_unchanged(_, file, written, _) returned _ {
+      file == sheet_file(@folder) and written == to_json(current).bytes
     }
   }
 
-  io.save(sheet_file(folder), to_json(current))
+  // All that it may replace is a sheet that this copy opened or wrote.
+  claim before Snapshot.replace_if_unchanged(found, _, _, _) {
+    if found.bytes is some(bytes) {
+      sheet_in(bytes) == (old self).kept.value or sheet_in(bytes) == (old self).tried.value
+    }
+  }
+
+  // No other sheet ever comes to count as this copy's own.
+  claim if succeeds { @kept.value == current and @tried.value == current }
+  claim @kept == old @kept or @kept == old @tried or @kept.value == current
+  claim @tried == old @tried or @tried.value == current
+
+  {
+    found = file_changes.snapshot(sheet_file(@folder))
+    if found.bytes is some(bytes) {
+      there = sheet_in(bytes)
+      if there == @tried.value {
+        @kept = @tried
+      } else if there != @kept.value {
+        fail Failure { message: "something else has changed sheet.json, so it's left alone" }
+      }
+    }
+
+    // In a new folder, another copy may have begun an exercise that has no sheet yet.
+    is_new_folder = found.bytes is none and not folder_stat(@folder).is_same_file(@claimed)
+    _lock: io.Lock? = if is_new_folder { claim_folder(@folder) } else { none }
+
+    @tried = Frozen.of(current)
+    found.replace_if_unchanged(sheet_file(@folder), to_json(current))
+    @kept = @tried
+  } catch io.Error(e) {
+    fail Failure { message: "{e}" }
+  }
+}
+
+fn sheet_in(bytes: [u8]) -> Sheet? {
+  json.decode_saved<Sheet>(bytes) catch _ { none }
 }
 
 // Returns the file that the briefing is in.

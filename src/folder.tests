@@ -27,12 +27,27 @@ test "a sheet that breaks a rule is refused" {
 
 test "a power cut during a save leaves the old sheet or the new one" {
   _lock = claim_folder("drill")
-  save("drill", samples.bare_valley())
+  var file = SheetFile.open("drill")
+  file.save(samples.bare_valley())
   Disk.power_loss_after = each(0..8)
-  save("drill", samples.valley()) catch _ {}
+  file.save(samples.valley()) catch _ {}
   Disk.restart(each(0..6))
   expect load("drill") is some(found)
     and (found == samples.bare_valley() or found == samples.valley())
+}
+
+test "wherever two saves fail, even with their sheets in place, the next one is made" {
+  _lock = claim_folder("drill")
+  var file = SheetFile.open("drill")
+  file.save(samples.bare_valley())
+  for attempt in [samples.valley(), samples.valley_with_parties()] {
+    Fs.failing_changes = [each(0..12)]
+    file.save(attempt) catch _ {}
+  }
+
+  Fs.failing_changes = []
+  file.save(samples.langtang())
+  expect load("drill") == samples.langtang()
 }
 
 test "a sheet with two parties of one name is refused" {

@@ -10,10 +10,9 @@ import zone { Zone }
 import extra/term_ui as ui
 import ./app { App, minute_of }
 import ./briefing { briefing }
-import ./folder { Failure }
+import ./folder { Failure, SheetFile }
 import ./notation
 import ./outlook { Outlook }
-import ./sheet { Sheet }
 import ./view
 
 // Keeps track of where a missing walker is likely to be, and of where to search next.
@@ -30,27 +29,37 @@ const time_to_stop = 5s
 
 const save_interval = 100ms
 
+data Exercise { app: App, file: SheetFile }
+
 // The sheet only counts as saved once that very sheet has been written.
 claim before App.mark_saved(marked) inside save_changes {
-  folder.save(_, marked.outlook.sheet) returned _
+  SheetFile.save(_, marked.outlook.sheet) returned _
 }
 
 // `io.save` replaces whatever it finds, which only suits a file that can be made again.
 claim never uses io.save except [folder.save_briefing]
 
-fn save_changes(path: Path, edit app: App) {
+// Nor is there any other way around the check that a save makes.
+claim never uses files except [
+  files.read,
+  folder.claim_folder,
+  SheetFile.save,
+  folder.save_briefing,
+]
+
+fn save_changes(edit file: SheetFile, edit app: App) {
   claim if succeeds { app.is_saved }
   claim identical(app.outlook.sheet, (old app).outlook.sheet)
 
   if app.is_saved { return }
-  folder.save(path, app.outlook.sheet)
+  file.save(app.outlook.sheet)
   app.mark_saved()
 }
 
 // The search goes on after a failure such as a full disk, and the save is tried again.
-fn autosave(path: Path, edit app: App) {
+fn autosave(edit file: SheetFile, edit app: App) {
   if not app.is_saved and ui.every("save", save_interval) {
-    save_changes(path, edit app) catch e { app.save_problem = "NOT SAVED: {e}" }
+    save_changes(edit file, edit app) catch e { app.save_problem = "NOT SAVED: {e.message}" }
   }
 }
 
@@ -72,11 +81,12 @@ fn print_to_output(path: Path, local: Zone, now: Moment) {
 }
 
 // Takes over the terminal, runs the view until it ends, and then puts the terminal back.
-fn run_on_screen(path: Path, clock_shift: Duration, edit app: App) -> ui.Ending {
+fn run_on_screen(clock_shift: Duration, edit exercise: Exercise) -> ui.Ending {
   (ending, received) = terminal.full_screen(time_to_stop, screen => with ScreenIo = screen.io() {
-    ui.run(edit app, (edit draft, edit provider) => with ui.View = edit provider {
-      if view.show(edit draft, Clock.now() + clock_shift) { print_to_file(path, edit draft) }
-      autosave(path, edit draft)
+    ui.run(edit exercise, (edit draft, edit provider) => with ui.View = edit provider {
+      wants_print = view.show(edit draft.app, Clock.now() + clock_shift)
+      if wants_print { print_to_file(draft.file.folder, edit draft.app) }
+      autosave(edit draft.file, edit draft.app)
     })
   }) catch e {
     fail Failure { message: "can't use the terminal: {e}" }
@@ -104,12 +114,13 @@ fn run(options: Options) -> u8 {
   }
 
   _lock = folder.claim_folder(path)
-  var app = App.new(folder.load(path) else Sheet.new(), local, start)
-  app.has_exercise_clock = options.at is not none
-  ending = run_on_screen(path, start - now, edit app)
-  save_changes(path, edit app) catch e {
-    Console.print(folder.to_json(app.outlook.sheet))
-    fail Failure { message: "can't save the sheet, so it's printed above: {e}" }
+  file = SheetFile.open(path)
+  var exercise = Exercise { app: App.new(file.kept.value, local, start), file }
+  exercise.app.has_exercise_clock = options.at is not none
+  ending = run_on_screen(start - now, edit exercise)
+  save_changes(edit exercise.file, edit exercise.app) catch e {
+    Console.print(folder.to_json(exercise.app.outlook.sheet))
+    fail Failure { message: "can't save the sheet, so it's printed above: {e.message}" }
   }
 
   match ending {

@@ -67,8 +67,7 @@ test "it says so if there's no terminal" {
 
 test "a sheet that can't be read isn't taken for a new one" {
   run_as_written()
-  _ = folder.claim_folder("drill")
-  folder.save("drill", samples.valley())
+  Fs.files["drill/sheet.json"] = folder.to_json(samples.valley()).into_bytes()
   Fs.denied = ["drill/sheet.json"]
   Stdin.after(1s, add_ridge + "q")
   expect main() == 1 and has_logged("can't read the sheet")
@@ -106,8 +105,7 @@ const changes: List<Text> = [
 
 test "whatever is entered is on the disk when the program ends" (choices: List<u8>) {
   run_as_written()
-  _ = folder.claim_folder("drill")
-  folder.save("drill", samples.valley_with_parties())
+  Fs.files["drill/sheet.json"] = folder.to_json(samples.valley_with_parties()).into_bytes()
   var desk = Desk.new(samples.valley_with_parties())
   desk.now = Clock.now()
   var typed = ""
