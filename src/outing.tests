@@ -395,6 +395,52 @@ test "a party is recalled once its timetable starts back at its deadline, until 
   expect desk.paper().contains("Gaida: out in Birch forest\n  OVERDUE by 1 minute\n")
 }
 
+test "I'm told to radio a party whose pace or cutoff means that it must start back sooner" {
+  var desk = both_sent(each(false, true))
+  desk.now = npt(10, 0)
+  expect desk.on_party("Danphe", "e\r\r\r\x15200\r")
+    .contains("\nEntered Danphe.\nRadio Danphe to start back before 15:20.\n")
+  expect not desk.press("").contains("RECALL")
+  for pace in [100, 50] {
+    screen = desk.on_party("Danphe", "e\r\r\r\x15{pace}\r")
+    expect screen.contains("Entered Danphe.") and not screen.contains("Radio")
+  }
+
+  expect desk.on_party("Danphe", "e\r\x1516:00\x13")
+    .contains("\nRadio Danphe to start back before 15:10.\n")
+}
+
+test "I'm told to radio a party whose walk back is found to be longer, on the page where I am" {
+  var desk = both_sent(each(false, true))
+  desk.now = npt(10, 0)
+  _ = desk.press("1\x1b[H" + down + down)
+  for (walk_back, call) in [
+    ("64", "Radio Gaida to start back before 11:56."),
+    ("65", "Radio Gaida to start back before 11:55 (RECALL)."),
+    ("2h59", "Radio Gaida to start back before 10:01 (RECALL)."),
+    ("3h", "Radio Gaida to start back now, as its new time is 10:00 (RECALL)."),
+    ("5h", "Radio Gaida to start back now, as its new time is 08:00 (RECALL)."),
+  ] {
+    screen = desk.press("e\r\r\r\x15{walk_back}\x13")
+    expect screen.contains("\nEntered the area Birch forest.\n{call}\n") and desk.app.page is :areas
+  }
+
+  screen = desk.press(down + "e\r\r\r\x155h\x13")
+  expect screen.contains("Entered the area Tserko Ri.") and not screen.contains("Radio")
+}
+
+test "every party that's out in the area is named, whether or not it has reported" {
+  var desk = both_sent(false)
+  desk.now = npt(10, 0)
+  _ = desk.on_party("Gaida", "r40\r")
+  _ = desk.send("Himal", "Birch forest")
+  expect desk.press("1\x1b[H" + down + down + "e\r\r\r\x1565\x13")
+    .replace("\n", " ")
+    .contains(
+      "Radio Gaida to start back before 11:55 (RECALL). Radio Himal to start back before 15:08."
+    )
+}
+
 test "a form that's taller than the screen hides neither the warning nor the field in use" {
   var valley = samples.both_sent()
   for n in 0..40 { valley.add_area(samples.area("Gully {n}"), [1, 1, 1]) }
