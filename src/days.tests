@@ -110,6 +110,34 @@ fn Day.alert(self, party: Party, away: Away) -> Text {
   if away.due - away.walk_back >= @deadline(party, away) { "RECALL" } else { "" }
 }
 
+// Each party that's out, by name, and the time before which it has to start back.
+fn Day.deadlines(self) -> Map<Text, Moment> {
+  var deadlines = Map<Text, Moment>()
+  for at, party in @sheet().parties {
+    if @away[at] is some(away) { deadlines[party.name] = @deadline(party, away) }
+  }
+
+  deadlines
+}
+
+// Whatever the step was, the page asks for a call to just the parties whose times it made earlier.
+fn Day.check_radio(edit self, before: Map<Text, Moment>) {
+  screen = @desk.press("").replace("\n", " ")
+  var count = 0
+  for at, party in @sheet().parties {
+    away = @away[at] else continue
+    deadline = @deadline(party, away)
+    if deadline >= (before.get(party.name) else continue) { continue }
+    when = if deadline <= @desk.now { "now, as its new time is" } else { "before" }
+    recall = if @alert(party, away) == "RECALL" { " (RECALL)" } else { "" }
+    time = @desk.app.time_text(deadline)
+    expect screen.contains("Radio {party.name} to start back {when} {time}{recall}.")
+    count += 1
+  }
+
+  expect screen.count("Radio") == count
+}
+
 fn Day.check(edit self) {
   screen = @desk.press("5")
   (current, now, outlook) = (@sheet(), @desk.now, @desk.app.outlook.value)
@@ -178,7 +206,10 @@ test "through a day of any steps, the sheet agrees with a plain log of who is ou
   }
 
   for _ in 0..30 {
+    deadlines = day.deadlines()
+    day.desk.app.notice = ""
     day.step(edit rng)
+    day.check_radio(deadlines)
     day.check()
   }
 }
