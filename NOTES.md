@@ -31,6 +31,7 @@ None.
     walk as sent would.
 16. A save never replaces a sheet that this copy hasn't seen, and I'm told whenever my own work isn't
     saved.
+17. No form makes a party's "Start back before" earlier while it's out without telling me to radio it.
 
 ## Other rules
 - A leader's estimates are from 1 to 100 and needn't total 100, as they're scaled. They're always
@@ -64,6 +65,9 @@ None.
 - A report's search has the party's name at that time, and the minute in which the form is saved.
 - "Start back before" and "RECALL" follow the present pace and walk back even once a party has
   reported. That time is given as it is, even if it has passed or is before the party left.
+- Radio calls follow the form's own message, in page 3's order, and stay until the next message. A
+  time counts as earlier by what it was just before that form, and has come from its own minute on.
+  A party that's overdue or past its cutoff is called too, but without "RECALL", which those replace.
 - A party is "PAST CUTOFF" from the minute of its cutoff even if it isn't due yet. Reporting doesn't
   stop a party from being late. "RECALL" alone isn't in the warning that's on every page.
 - That warning names the party that's earliest past its cutoff, or else the longest overdue, and of

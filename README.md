@@ -85,6 +85,10 @@ it. "Start back before" is its present cutoff, less the longer of two walks back
 and the one by its present pace and the area's present time. Neither the party nor its area can be
 deleted until it's back.
 
+**Radio it** when you're told to. If saving a form makes that time earlier for any party that's out,
+the page that you're on names each one, as in "Radio Gaida to start back before 11:55 (RECALL)." It
+says to start back now if the new time has come.
+
 **Its report** is `r` on page 3. That records an empty search by that party and frees the area, and
 the party stays out. A Spot % of 0 means that it didn't search, and records nothing. Each outing has
 one report, which you can correct on page 4. `r` on page 1 is for somebody else's search.
@@ -150,6 +154,9 @@ best plan, or gives anyone an area at all, is only tested.
 - "Start back before" is the party's cutoff, less the longer of two walks back: the one as sent, and
   the one by its present pace and the area's present time. So correcting a pace or a walk never makes
   it later than the walk as sent would.
+- Given the sheet before and after a change, a radio call is worked out for a party that's out just
+  when its "Start back before" is earlier. It has the new time, and "RECALL" just if the party has
+  that. That every form asks for those calls, and shows them, is only tested.
 - A party counts as recalled, overdue or past its cutoff at just the times in the table above. There's
   a warning just when a party is overdue or past its cutoff. It names one, and counts the others.
 
@@ -201,7 +208,7 @@ its area, and never count as its report, is only tested.
 | odds, shares | The consensus, Bayes' rule and rounding |
 | sweeps | What several sweeps come to |
 | trip, ranking, outlook | Cutoffs, the ranking and the plan |
-| outing | Whether a party may be sent, and whether it's recalled or late |
+| outing | Whether a party may be sent, and whether it's recalled, late or to be radioed |
 | notation, form, entry | Reading what's typed, and the forms |
 | app, view, pages, briefing, main | The interface |
 | proofs/ | Lemmas for odds, shares, sweeps and ranking |

@@ -4,7 +4,7 @@ import zone { Zone }
 import ./entry { Entry }
 import ./notation
 import ./odds { Odds }
-import ./outing { Refusal, leave_now }
+import ./outing { RadioCall, Refusal, leave_now }
 import ./outlook { Outlook }
 import ./ranking { Assignment }
 import ./sheet { Sheet, Time }
@@ -115,6 +115,19 @@ pub fn App.submit(edit self) {
       @show_search(before.sheet.searches.size, before.odds)
     }
   }
+
+  @show_radio_calls(before.sheet)
+}
+
+// A party only knows the time on its paper, so it has to be told of an earlier one.
+fn App.show_radio_calls(edit self, before: Sheet) {
+  var calls = List<Text>()
+  for at in 0..before.parties.size {
+    call = RadioCall.of(at, before, @outlook.sheet, @outlook.minute) else continue
+    calls.push(call.text(@outlook.sheet.parties, @zone, @outlook.minute))
+  }
+
+  if not calls.is_empty() { @notice += "\n{calls.join(" ")}" }
 }
 
 // Selects a search that was just entered, and says how it moved its area's chance.

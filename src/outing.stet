@@ -1,6 +1,7 @@
-// Whether a party may be sent now, and whether one that's out is late.
-import ./notation { minutes_text }
-import ./sheet { Area, Outing, Party, Time, is_too_far_ahead }
+// Whether a party may be sent now, and whether one that's out is late or has to be radioed.
+import zone { Zone }
+import ./notation { minutes_text, order_time_text }
+import ./sheet { Area, Outing, Party, Sheet, Time, is_too_far_ahead }
 import ./trip { Trip, fits, is_safe, is_timetable }
 
 pub type Refusal = doubtful_cutoff | not_free(until: Time) | too_late
@@ -68,6 +69,51 @@ pub fn Alert.text(self) -> Text {
     :overdue(minutes) => "OVERDUE by {minutes_text(minutes)}"
     :past_cutoff => "PAST CUTOFF"
   }
+}
+
+// What to tell a party that's out, once a change means that it must start back sooner.
+pub data RadioCall { party: Size, deadline: Moment, is_recalled: Bool }
+
+// True if the party is out, and is in before its cutoff when it starts back at `turn`.
+spec fn may_start_back(current: Sheet, at: Size, turn: Moment) -> Bool {
+  current.parties.get(at) is some(party)
+    and party.outing is some(outing)
+    and outing.trip.can_start_back(party, current.areas[outing.area], turn)
+}
+
+// The party has to be at the same position in both sheets, as it is after any form.
+pub fn RadioCall.of(at: Size, before: Sheet, after: Sheet, minute: Time) -> RadioCall? {
+  // A party that's still out, and isn't called, is safe to start back whenever it was before.
+  claim if result is none and after.parties.get(at)?.outing is not none {
+    every turn: Moment {
+      if may_start_back(before, at, turn) { may_start_back(after, at, turn) }
+    }
+  }
+
+  // One that's called is given its new time, which is earlier than its old one.
+  claim if result is some(call) {
+    call.party == at
+      and may_start_back(before, at, call.deadline)
+      and call.is_recalled == (Alert.of(after.parties[at], after.areas, minute) == :recall)
+      and every turn: Moment { (turn < call.deadline) == may_start_back(after, at, turn) }
+  }
+
+  deadline = try deadline_of(after, at)
+  if deadline >= (try deadline_of(before, at)) { return none }
+  is_recalled = Alert.of(after.parties[at], after.areas, minute) == :recall
+  RadioCall { party: at, deadline, is_recalled }
+}
+
+fn deadline_of(current: Sheet, at: Size) -> Moment? {
+  party = try current.parties.get(at)
+  outing = try party.outing
+  outing.trip.start_back_deadline(party, current.areas[outing.area])
+}
+
+pub fn RadioCall.text(self, parties: [Party], local: Zone, minute: Time) -> Text {
+  time = order_time_text(@deadline, local, minute)
+  when = if minute < @deadline { "before {time}" } else { "now, as its new time is {time}" }
+  "Radio {parties[@party].name} to start back {when}{if @is_recalled { " (RECALL)" } else { "" }}."
 }
 
 spec fn is_late(party: Party, minute: Time) -> Bool {

@@ -441,6 +441,30 @@ test "every party that's out in the area is named, whether or not it has reporte
     )
 }
 
+// Each of these parties has searched the gully and reported, and is still on its way back.
+fn crowded_gully(names: [Text]) -> Sheet {
+  var valley = samples.gully(names.map(name => samples.party(name, npt(17, 0))))
+  for at in 0..names.size {
+    samples.send(edit valley, at, 0, npt(9, 0))
+    valley.report(at, 0, npt(9, 0))
+  }
+
+  valley
+}
+
+test "the calls to many parties are all in view, along with a late warning" {
+  (stem, count) = each(("Party", 24), ("North side of the Kyanjin Ri cairn, no", 12))
+  names = List.filled_by(count, n => "{stem} {n}")
+  var desk = Desk.in_nepal(crowded_gully(names))
+  desk.now = npt(11, 30)
+  screen = desk.press("e\r\r\r\x151h\x13")
+  for name in names {
+    expect screen.replace("\n", " ").contains("Radio {name} to start back before 16:00.")
+  }
+
+  expect screen.contains("OVERDUE")
+}
+
 test "a form that's taller than the screen hides neither the warning nor the field in use" {
   var valley = samples.both_sent()
   for n in 0..40 { valley.add_area(samples.area("Gully {n}"), [1, 1, 1]) }
