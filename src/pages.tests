@@ -163,7 +163,24 @@ test "it says so when the selected assignment itself runs out of time" {
   var desk = Desk.new(samples.valley_with_parties())
   expect desk.press("5\x1b[B").contains("* 2 Bravo Forest")
   desk.now += 30m
-  expect desk.press("").contains("Time's up for Bravo in Forest. Record its search on page 1.")
+  expect desk.press("")
+    .contains("\nForest no longer fits before Bravo's cutoff. The selection has moved.\n")
+}
+
+test "I'm not told to record a search for an assignment that ran out of time unsent" {
+  var desk = Desk.in_nepal(samples.langtang())
+  desk.now = npt(9, 39)
+  _ = desk.press("5")
+  row = desk.app.outlook.ranked.find_where(it => it.party == 1 and it.area == 2)
+    else panic("Gaida is ranked for Birch forest")
+
+  expect desk.press("\x1b[H" + "\x1b[B".repeat(row)).contains("Gaida Birch forest")
+  desk.now = npt(9, 40)
+  screen = desk.press("")
+  expect not screen.contains("Gaida Birch forest") and not screen.contains("Record")
+  expect screen.contains(
+    "\nBirch forest no longer fits before Gaida's cutoff. The selection has moved.\n"
+  )
 }
 
 fn ready() -> Party { samples.party("Ready", npt(22, 0)) }
