@@ -1,7 +1,7 @@
 import json
 import ./desk { Desk }
 import ./model
-import ./samples { Distant, Drawn, npt }
+import ./samples { Distant, Drawn, MinuteOfDay, npt }
 import ./sheet { Leader, Party, Sheet }
 
 test "the areas are listed with their chances, then off the map and the totals" {
@@ -181,6 +181,30 @@ test "I'm not told to record a search for an assignment that ran out of time uns
   expect screen.contains(
     "\nBirch forest no longer fits before Gaida's cutoff. The selection has moved.\n"
   )
+}
+
+test "the clock alone says nothing, except on page 5 that the selected assignment no longer fits" (
+  drawn: Drawn,
+  row: u8,
+  minutes: MinuteOfDay,
+) {
+  valley = drawn.sheet()
+  var desk = Desk.new(valley)
+  ranked = model.ranking(valley, desk.now)
+  if ranked.is_empty() { return }
+  (party, area) = (ranked[row % ranked.size].party, ranked[row % ranked.size].area)
+  page = each("1", "5")
+  _ = desk.press("5" + "\x1b[B".repeat(row % ranked.size) + page)
+  desk.now += 1m * minutes
+  screen = desk.press("")
+  fits = model.ranking(valley, desk.now).any(it => it.party == party and it.area == area)
+  expected: Text = if fits or page != "5" {
+    ""
+  } else {
+    "Area {area} no longer fits before Party {party}'s cutoff. The selection has moved."
+  }
+
+  expect desk.app.notice == expected and screen.contains(expected)
 }
 
 fn ready() -> Party { samples.party("Ready", npt(22, 0)) }
