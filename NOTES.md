@@ -78,7 +78,7 @@ None.
   if they differ by less than a billionth of the best one. Even then, no area goes to a party while
   an idle one would be back from it sooner.
 - As time passes, the selection on page 5 stays with its assignment. If that one runs out of time,
-  the screen says so, and the selection is left on another.
+  the screen says that it no longer fits and that the selection has moved, and advises nothing.
 - A time with no date is today's, even if it has passed. A cutoff never repeats on the next day.
   If a form is open over midnight, its times count from the day on which it was opened.
   Where clocks go back, a cutoff is the earlier of two like times, and "free from" the later.

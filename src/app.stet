@@ -84,7 +84,7 @@ pub fn App.set_time(edit self, now: Moment) {
     @selected_assignment = row
   } else if @page is :next {
     (party, area) = (@outlook.sheet.parties[followed.party], @outlook.sheet.areas[followed.area])
-    @notice = "Time's up for {party.name} in {area.name}. Record its search on page 1."
+    @notice = "{area.name} no longer fits before {party.name}'s cutoff. The selection has moved."
   }
 }
 
