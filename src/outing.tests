@@ -474,3 +474,17 @@ test "a form that's taller than the screen hides neither the warning nor the fie
   screen = desk.press("")
   expect last_line(screen) == "Gaida is OVERDUE by 1 minute." and screen.contains("Gully 23 77")
 }
+
+test "a warning of two lines hides neither the last field of a tall form nor its refusal" {
+  var desk = both_sent(false)
+  _ = desk.on_party("Gaida", "e\x15Armed Police Force Langtang Rescue Team\r\x1517:00\x13")
+  for n in 0..14 { _ = desk.press("1aGully {n}\r60\r60\r60\r50\r5\r5\r5\r") }
+  desk.now = npt(13, 30)
+  desk.pause(true)
+  warning = "\nArmed Police Force Langtang Rescue Team is OVERDUE by 1h10, and 1 other is\nlate."
+  screen = desk.press("2e" + "\r".repeat(21))
+  expect screen.contains("Off the map 5 ") and screen.ends_with(warning)
+  refused = desk.press("\x150\r")
+  expect refused.contains("Off the map 0 Type a whole number, 1 to 100.")
+  expect refused.ends_with(warning)
+}
