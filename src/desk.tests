@@ -1,6 +1,7 @@
 // Runs the view with no terminal, for the tests of what it shows.
 import zone { Zone }
 import extra/term_ui as ui
+import extra/tui { Frame }
 import ./app { App }
 import ./samples
 import ./sheet { Sheet }
@@ -20,13 +21,15 @@ pub fn Desk.in_nepal(take sheet: Sheet) -> Desk {
   Desk { app: App.new(sheet, samples.nepal(), now), session: ui.Session.new((80, 24)), now }
 }
 
-// Returns the screen after these keys, with each line's runs of spaces reduced to one.
-pub fn Desk.press(edit self, keys: Str) -> Text {
+pub fn Desk.frame_after(edit self, keys: Str) -> Frame {
   @session.send_keys(keys, uses_alt: false)
-  frame = @session.render((edit provider) => with ui.View = edit provider {
+  @session.render((edit provider) => with ui.View = edit provider {
     _ = view.show(edit @app, @now)
   })
+}
 
-  screen = frame.text()
+// Returns the screen after these keys, with each line's runs of spaces reduced to one.
+pub fn Desk.press(edit self, keys: Str) -> Text {
+  screen = @frame_after(keys).text()
   screen.lines().map(line => line.words().list().join(" ")).join("\n")
 }

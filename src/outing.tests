@@ -488,3 +488,15 @@ test "a warning of two lines hides neither the last field of a tall form nor its
   expect refused.contains("Off the map 0 Type a whole number, 1 to 100.")
   expect refused.ends_with(warning)
 }
+
+test "a warning of two lines that comes while I'm in the last row moves that row up" {
+  var valley = samples.both_sent()
+  name = "Armed Police Force Langtang Rescue Team, on loan from Dhunche"
+  valley.replace_party(1, samples.party(name, npt(17, 0)))
+  for n in 0..40 { valley.add_area(samples.area("Gully {n}"), [1, 1, 1]) }
+  var desk = Desk.in_nepal(valley)
+  _ = desk.press("2e" + "\r".repeat(30) + "\x1577")
+  desk.now = npt(12, 21)
+  screen = desk.press("")
+  expect screen.ends_with("\n{name} is OVERDUE by 1\nminute.") and screen.contains("Gully 23 77")
+}

@@ -1,6 +1,7 @@
+import random { Rng }
 import ./desk { Desk }
 import ./samples
-import ./sheet { Area, Leader, Minutes, Pace, Party, Search, Sheet }
+import ./sheet { Area, Estimate, Leader, Minutes, Pace, Party, Search, Sheet }
 
 test "the clock follows the time" {
   var desk = Desk.new(samples.valley())
@@ -147,5 +148,79 @@ test "nothing is cut off at 80 columns while parties are sent, late and back" (
     "1", "r", "\x1b", "2", "4", "5", "6", "3", "d", "r", "50\r", "r", "\x1b[Bb", "0\x13",
   ] {
     expect not desk.press(keys).contains("…")
+  }
+}
+
+// Both parties are due at 12:00, and the name of the one that's warned of takes several lines.
+fn crowded_valley(edit rng: Rng) -> Sheet {
+  var valley = Sheet.new()
+  for i in 0..rng.between(2, 30) {
+    valley.add_area(samples.area("{name_stems[rng.below(5)]} {i}"), [])
+  }
+
+  for i in 0..rng.between(1, 14) {
+    estimates = List<Estimate>.filled(valley.place_count(), 5)
+    valley.add_leader(Leader { name: "{name_stems[rng.below(5)]} {i}", estimates })
+  }
+
+  for i in 0..2 {
+    name = "Armed Police Force Langtang Rescue Team ".repeat(rng.below(7)) + "{i}"
+    valley.add_party(samples.party(name, samples.at(17, 0)))
+    samples.send(edit valley, i, i, samples.at(9, 0))
+  }
+
+  valley
+}
+
+fn unspaced(text: Str) -> Text { text.words().list().join("") }
+
+// The field that has the cursor is there in full, and so is any warning.
+fn Desk.expect_in_view(edit self, keys: Str) {
+  frame = @frame_after(keys)
+  open = @app.entry else return
+  at = @session.focused_name()?.trim_prefix("field ").to_int() else panic("no field has the focus")
+  (_, row) = frame.cursor else panic("the cursor is hidden")
+  screen = frame.text()
+  shown = screen.lines()[row..].first_items(3).join("\n")
+  field = open.fields[at]
+  refusal: Text = if open.mistake is some(it) and it.field == at { it.message } else { "" }
+  for part in [field.label, field.note else "", refusal] {
+    for word in part.words() { expect shown.contains(word.first_bytes(18)) }
+  }
+
+  expect shown.contains(field.text.last_bytes(4))
+  parties = @app.outlook.sheet.parties
+  warning = Warning.of(parties, @app.outlook.sheet.areas, @app.outlook.minute) else return
+  expect unspaced(screen).ends_with(unspaced(warning.text(parties)))
+}
+
+const form_keys: List<Text> = ["1a", "1e", "1r", "2a", "2e", "3a", "3e", "3r", "3b"]
+
+test "in any form, the field, its note and its refusal are in view with the whole warning" (
+  seed: u64,
+) {
+  var rng = random.new(seed), desk = Desk.new(crowded_valley(edit rng))
+  desk.now = samples.at(11, 58)
+  for _ in 0..30 {
+    keys: Text = if desk.app.entry is none {
+      form_keys[rng.below(form_keys.size)]
+    } else {
+      match rng.below(13) {
+        0..=2 => "\t".repeat(rng.between(1, 30))
+        3 => "\x1b[Z".repeat(rng.between(1, 10))
+        4 => "\r"
+        5 => "\x157"
+        6 => "\x1560+50"
+        7 | 8 => "\x150\x13"
+        9 => "\x1b"
+        // Page Up or Page Down scrolls the field away, and the next key brings it back.
+        10 => "\x150\x1b[{rng.between(5, 6)}~{["\r", "\x13", "5"][rng.below(3)]}"
+        else => ""
+      }
+    }
+
+    // The warning comes, and grows, with no key pressed.
+    if keys.is_empty() { desk.now += 1m * rng.between(1, 9) }
+    desk.expect_in_view(keys)
   }
 }
