@@ -32,6 +32,7 @@ None.
 16. A save never replaces a sheet that this copy hasn't seen, and I'm told whenever my own work isn't
     saved.
 17. No form makes a party's "Start back before" earlier while it's out without telling me to radio it.
+18. A warning never hides what I'm typing, or why it was refused.
 
 ## Other rules
 - A leader's estimates are from 1 to 100 and needn't total 100, as they're scaled. They're always

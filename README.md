@@ -193,6 +193,8 @@ its area, and never count as its report, is only tested.
 - That an assignment is listed only once, and the order of those that tie.
 - That a change or a deletion is made to the selected row alone, and that names are unique.
 - That nothing is cut off at 80 columns, with names up to 40 columns wide.
+- That the field in use, its note and its refusal stay in view along with the whole warning, at 80
+  columns by 24.
 - Reading what's typed, time zones and clock changes, and the screen's clock.
 - That a save is made after each change and on exit, and reads back the same, including with a full
   disk, a power cut and a second copy of the program.

@@ -500,3 +500,14 @@ test "a warning of two lines that comes while I'm in the last row moves that row
   screen = desk.press("")
   expect screen.ends_with("\n{name} is OVERDUE by 1\nminute.") and screen.contains("Gully 23 77")
 }
+
+test "a key that's pressed just as the warning comes still moves to the right field" {
+  var valley = samples.both_sent()
+  valley.replace_party(1, samples.party("Armed Police Force ".repeat(4) + "Team", npt(17, 0)))
+  var desk = Desk.in_nepal(valley)
+  _ = desk.press("2e\r\r")
+  desk.now = npt(12, 21)
+  (key, label) =
+    each(("\r", "Birch forest"), ("\t", "Birch forest"), ("\x1b[Z", "Kyanjin Ri trail"))
+  expect desk.press("{key}\x1577").contains("{label} 77")
+}

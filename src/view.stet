@@ -14,6 +14,12 @@ pub fn show(edit app: App, now: Moment) -> Bool {
   _ = ui.every("clock", 1s)
   app.set_time(now)
 
+  var wants_print = false
+  ui.with_size((_, rows) => wants_print = show_screen(edit app, now, rows))
+  wants_print
+}
+
+fn show_screen(edit app: App, now: Moment, screen_rows: Size) -> Bool {
   ui.row(() => {
     for page in Page.all { tab(edit app, page) }
     ui.spacer()
@@ -31,15 +37,24 @@ pub fn show(edit app: App, now: Moment) -> Bool {
   })
 
   // This keeps the warning's rows free. It's drawn again at the end, so that no dialog hides it.
-  late_warning(app)
+  var warning_rows: Size = 0
+  ui.with_size(height: :fit, (_, rows) => {
+    warning_rows = rows
+    late_warning(app)
+  })
 
   wants_print = ui.is_pressed(:char('p'), help: "print briefing")
   if ui.is_pressed(:char('q'), help: "quit") { ui.quit() }
-  if app.entry is not none { entry_dialog(edit app) }
+  if app.entry is not none { entry_dialog(edit app, form_rows(screen_rows, warning_rows)) }
   if app.removal is some(item) { removal_dialog(edit app, item) }
   if app.sending is some(sending) { sending_dialog(edit app, sending) }
   ui.overlay(:bottom_left, width: :fill, () => late_warning(app))
   wants_print
+}
+
+// A form is centered, and may only lose its bottom border to the warning.
+fn form_rows(screen_rows: Size, warning_rows: Size) -> Size {
+  max(screen_rows - 2 * max(warning_rows - 1, 0), 0)
 }
 
 fn late_warning(app: App) {
@@ -79,19 +94,23 @@ fn sending_dialog(edit app: App, sending: Sending) {
   })
 }
 
-fn entry_dialog(edit app: App) {
+fn entry_dialog(edit app: App, max_rows: Size) {
   edit open = app.entry else return
   var is_submitted = false, is_canceled = false
-  ui.dialog("entry", copy open.title, width: :fixed(78), () => {
+  ui.dialog("entry", copy open.title, width: :fixed(78), height: :at_most(max_rows), () => {
     if open.preface is some(preface) {
       ui.text(preface)
       ui.separator()
     }
 
+    has_resized = ui.has_changed("rows", "{max_rows}")
     for at in 0..open.fields.size {
       before = copy open.fields[at].text
       is_entered = field_row(edit open, at)
       if open.fields[at].text != before { open.update_note(at, app.outlook.sheet) }
+
+      // This scrolls to the field again, as a warning may have taken its row.
+      if has_resized and ui.has_focus(field_name(at)) { ui.focus(field_name(at)) }
       if not is_entered { continue }
       open.mistake = none
       if at + 1 < open.fields.size { ui.focus(field_name(at + 1)) } else { is_submitted = true }
