@@ -4,7 +4,8 @@ import json
 import random { Rng }
 import extra/tui
 import server/scenarios {
-  HostProcess, becomes_true, main_host, read_file, remove_file, start_command, wait, write_file,
+  HostProcess, becomes_true, main_host, read_file, remove_file, run_command, start_command, wait,
+  write_file,
 }
 import ./folder
 import ./main
@@ -185,5 +186,24 @@ test "of two copies that save in one folder at once, one is saved and the other 
     expect screen(first).contains("NOT SAVED") == is_sent
     expect saved().has_party_out() == is_sent
       and saved().searches.size == if is_sent { 2 } else { 3 }
+  })
+}
+
+fn is_refused(name: Str) -> Bool {
+  refused = run_command(name, has_terminal: true)
+  refused.exit_code == 1 and (refused.stdout + refused.stderr).contains("already open")
+}
+
+test "however its folder is written, it's the same exercise, which one copy can have open" {
+  name =
+    each("drill/.", "drill/", "drill/./", "drill/./.", "drill//.", "./drill/.", "drill/../drill/.")
+  with_example(() => {
+    window = open(name)
+    expect is_refused("drill") and press(window, record_search + "p").contains("Printed")
+    expect quit(window) == 0 and saved().searches.size == 3
+    expect read_file("drill/briefing.txt") is not none
+
+    _ = open("drill")
+    expect is_refused(name)
   })
 }
