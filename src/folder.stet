@@ -9,10 +9,7 @@ pub data Failure { message: LogLine }
 // Makes the folder if it's new, and keeps other copies of the program out until the lock is
 // dropped. Otherwise each would save over what the other had entered.
 pub fn claim_folder(folder: Path) -> io.Lock {
-  {
-    io.make_folders(folder)
-    io.lock("{folder}/", wait: 0s)
-  } catch e {
+  io.Folder.open_or_create(folder).lock(wait: 0s) catch e {
     if e.reason is :busy {
       fail Failure { message: "that sheet is already open somewhere else" }
     }
