@@ -69,6 +69,7 @@ pub fn SheetFile.save(edit self, current: Sheet) {
   }
 
   // All that it may replace is a sheet that this copy opened or wrote.
+  claim never uses files except [files.read, claim_folder, Snapshot.replace_if_unchanged]
   claim before Snapshot.replace_if_unchanged(found, _, _, _) {
     if found.bytes is some(bytes) {
       sheet_in(bytes) == (old self).kept.value or sheet_in(bytes) == (old self).tried.value

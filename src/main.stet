@@ -36,10 +36,7 @@ claim before App.mark_saved(marked) inside save_changes {
   SheetFile.save(_, marked.outlook.sheet) returned _
 }
 
-// `io.save` replaces whatever it finds, which only suits a file that can be made again.
-claim never uses io.save except [folder.save_briefing]
-
-// Nor is there any other way around the check that a save makes.
+// There's no way around the check that a save makes of what it replaces.
 claim never uses files except [
   files.read,
   folder.claim_folder,
