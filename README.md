@@ -87,7 +87,8 @@ deleted until it's back.
 
 **Radio it** when you're told to. If saving a form makes that time earlier for any party that's out,
 the page that you're on names each one, as in "Radio Gaida to start back before 11:55 (RECALL)." It
-says to start back now if the new time has come.
+says to start back now if the new time has come. A screen of 80 by 24 has room for about 30 calls at
+once. Any more end in "…" until you enlarge it, and the briefing has every party's time.
 
 **Its report** is `r` on page 3. That records an empty search by that party and frees the area, and
 the party stays out. A Spot % of 0 means that it didn't search, and records nothing. Each outing has
@@ -171,7 +172,8 @@ its area, and never count as its report, is only tested.
 - After any change, the sheet counts as unsaved until that very sheet has been written to the file
   that's read when it's opened.
 - A save only goes ahead if it finds no sheet.json, or one that holds a sheet that this copy opened
-  or wrote. That the file is still the same when it's replaced is left to Stet's library.
+  or tried to write. That it remembers the right one on opening is only tested, and seeing that the
+  file is still the same when it's replaced is left to Stet's library.
 
 ## What's only tested
 - That each figure and time is put in the right place on the screen and in the briefing, including
@@ -193,6 +195,7 @@ its area, and never count as its report, is only tested.
 - That an assignment is listed only once, and the order of those that tie.
 - That a change or a deletion is made to the selected row alone, and that names are unique.
 - That nothing is cut off at 80 columns, with names up to 40 columns wide.
+- What page 5 says when the selected assignment stops fitting.
 - That the field in use, its note and its refusal stay in view along with the whole warning, at 80
   columns by 24.
 - Reading what's typed, time zones and clock changes, and the screen's clock.
