@@ -1,5 +1,5 @@
 // Whole days are typed in at random, and followed in a plain log of who is out. The log is written
-// from the ticket's words, and calls none of the code that it checks.
+// from the rules in README.md and NOTES.md, and calls none of the code that it checks.
 import json
 import random { Rng }
 import ./briefing { briefing }

@@ -114,6 +114,15 @@ pub fn ranking(valley: Sheet, now: Moment) -> List<Choice> {
   ranked
 }
 
+// The chance of success per hour of each ranked assignment, by its party and its area.
+pub fn rates(valley: Sheet, now: Moment) -> Map<(Size, Size), F64> {
+  certain = total(posterior(valley)).mul_int(100)
+  Map.of(ranking(valley, now), choice => {
+    chance = choice.success.divide_to_float(certain) else panic("it's at most 1")
+    ((choice.party, choice.area), chance * 60.0 / F64(choice.minutes))
+  })
+}
+
 // The chance of success per hour, and then in all, as they should be shown.
 pub fn Choice.figures(self, valley: Sheet) -> Text {
   sum = total(posterior(valley))

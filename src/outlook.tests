@@ -1,3 +1,4 @@
+import ./model
 import ./samples { Drawn, at }
 import ./sheet { Area, Party }
 
@@ -27,27 +28,22 @@ test "a party stays at the base if nothing fits, or its areas are taken" {
 }
 
 // Tries every way to give areas to the parties from `party` on.
-fn best_total(outlook: Outlook, party: Size, taken: [Size]) -> F64 {
-  if party == outlook.sheet.parties.size { return 0.0 }
-  var best = best_total(outlook, party + 1, taken)
-  for option in outlook.ranked {
-    if option.party != party or taken.has(option.area) { continue }
-    rest = best_total(outlook, party + 1, taken + [option.area])
-    best = max(best, rate_of(outlook, option) + rest)
+fn best_total(rates: Map<(Size, Size), F64>, party: Size, taken: [Size]) -> F64 {
+  if not rates.any(((who, _), _) => who >= party) { return 0.0 }
+  var best = best_total(rates, party + 1, taken)
+  for (who, area), rate in rates {
+    if who != party or taken.has(area) { continue }
+    best = max(best, rate + best_total(rates, party + 1, taken + [area]))
   }
 
   best
 }
 
-fn rate_of(outlook: Outlook, assignment: Assignment) -> F64 {
-  start = outlook.ranked.map(other => other.trip.leave).min() else panic("this one is ranked")
-  samples.rate(outlook.sheet, outlook.odds.weights, assignment.party, assignment.area, start)
-}
-
 test "no other plan has more chance per hour, or work for an idle party" (drawn: Drawn) {
   outlook = Outlook.of(drawn.sheet(), at(9, 0))
-  total = outlook.plan.sum(assignment => rate_of(outlook, assignment))
-  expect total * 1.000_001 >= best_total(outlook, 0, [])
+  rates = model.rates(drawn.sheet(), at(9, 0))
+  total = outlook.plan.sum(assignment => rates[(assignment.party, assignment.area)])
+  expect total * 1.000_001 >= best_total(rates, 0, [])
   for option in outlook.ranked {
     expect outlook.plan.any(chosen => chosen.party == option.party or chosen.area == option.area)
   }

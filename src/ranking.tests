@@ -37,7 +37,6 @@ test "an area that's ruled out isn't offered, but a very unlikely one is" {
 
 test "every assignment that fits is listed once, and the best is first" (drawn: Drawn) {
   valley = drawn.sheet()
-  weights = Odds.of(valley).weights
   ranked = rank(valley, Odds.of(valley), at(9, 0))
 
   for p, party in valley.parties {
@@ -45,16 +44,14 @@ test "every assignment that fits is listed once, and the best is first" (drawn: 
       is_possible = not valley.searches.any(search => search.area == a and search.detection == 100)
       listed = ranked.count(assignment => assignment.party == p and assignment.area == a)
       free: Moment = max(party.free_from else at(9, 0), at(9, 0))
-      is_due = is_possible and free + 1m * samples.trip_minutes(party, area) < party.cutoff
+      [there, searching, back] = model.legs(party, area)
+      is_due = is_possible and free + there + searching + back < party.cutoff
       expect listed == if is_due { 1 } else { 0 }
     }
   }
 
-  departures = model.departures(valley, at(9, 0))
-  rates = ranked.map(assignment => {
-    samples.rate(valley, weights, assignment.party, assignment.area, departures[0])
-  })
-
+  expected = model.rates(valley, at(9, 0))
+  rates = ranked.map(assignment => expected[(assignment.party, assignment.area)])
   for i in 1..rates.size { expect rates[i - 1] * 1.000_000_001 >= rates[i] }
 }
 

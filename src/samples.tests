@@ -1,9 +1,7 @@
 // Sheets that several modules' tests share.
-import big { Nat }
 import json
 import random
 import zone { Zone }
-import ./shares
 import ./sheet { Area, Estimate, Leader, Party, Percent, Search, Sheet, Time }
 import ./trip { Trip }
 
@@ -133,20 +131,6 @@ fn Exercise.sheet(self) -> Sheet {
   }
 
   drawn
-}
-
-// These two are the tests' own plain versions of what the ranking works out.
-pub fn trip_minutes(who: Party, goal: Area) -> Int {
-  [goal.walk_there, goal.search_time, goal.walk_back].sum(leg => (leg * who.pace + 99) / 100)
-}
-
-// This is at 09:00, with the hours counted from `start`.
-pub fn rate(valley: Sheet, weights: [Nat], who: Size, goal: Size, start: Moment) -> F64 {
-  total = shares.sum_of(weights).to_integer()
-  chance = weights[goal].to_integer().divide_to_float(total) else panic("it's at most 1")
-  wait = (max(at(9, 0), valley.parties[who].free_from else at(9, 0)) - start) / 1m
-  hours = F64(wait + trip_minutes(valley.parties[who], valley.areas[goal])) / 60.0
-  chance * F64(valley.areas[goal].expected_detection) / 100.0 / hours
 }
 
 // At 09:00, Alpha can reach every area, and Bravo only the forest.
