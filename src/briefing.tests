@@ -1,5 +1,5 @@
 import ./model
-import ./samples { Drawn, MinuteOfDay, at, nepal, npt }
+import ./samples { Drawn, MinuteOfDay, at, london, nepal, npt, on_clock_change }
 import ./sheet { Sheet }
 
 test "a briefing has each party's orders, the chances, the alternatives and the searches" {
@@ -104,11 +104,9 @@ test "a party that obeys the printed times is back before its cutoff" (
 }
 
 test "where clocks go back, an order says which of two like times it means" {
-  london = zone.parse_posix("GMT0BST,M3.5.0/1,M10.5.0") else panic("that's a zone")
-  change = 297 * 24 + 1  // On 31 October, 02:00 BST becomes 01:00 GMT.
   var valley = samples.valley()
-  valley.add_party(samples.party("Alpha", at(change + 1, 10)))
-  expect briefing(Outlook.of(valley, at(change - 2, 0)), london).contains("""
+  valley.add_party(samples.party("Alpha", on_clock_change(2, 10)))
+  expect briefing(Outlook.of(valley, on_clock_change(-1, 0)), london()).contains("""
     Alpha: search Forest
       Leave 00:00, arrive 00:30, start back 01:30 BST, at base 01:00 GMT.
       CUTOFF 02:10. Only set out before 01:10 BST.

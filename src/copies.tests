@@ -2,15 +2,14 @@
 import io
 import json
 import random { Rng }
-import extra/tui
 import server/scenarios {
-  HostProcess, becomes_true, main_host, read_file, remove_file, run_command, start_command, wait,
-  write_file,
+  HostProcess, main_host, read_file, remove_file, run_command, start_command, wait, write_file,
 }
 import ./folder
 import ./main
 import ./samples
 import ./sheet { Search, Sheet }
+import ./windows { press, quit, screen, shows }
 
 with scenarios
 
@@ -29,32 +28,12 @@ fn with_example(scene: fn()) {
 
 fn open(name: Str) -> HostProcess {
   window = start_command("{name} --at \"2027-01-07 09:00\"", has_terminal: true)
-  expect becomes_true(2s, () => screen(window).contains("Exercise 09:00"))
+  expect shows(window, "Exercise 09:00")
   window
 }
 
-fn screen(window: HostProcess) -> Text {
-  var pane = tui.Pane.new(80, 24, 0)
-  _ = pane.push(window.terminal_output().bytes)
-  pane.frame(0).text()
-}
-
-// Returns the screen once there has been time to save.
-fn press(window: HostProcess, keys: Str) -> Text {
-  window.type_text(keys)
-  wait(300ms)
-  screen(window)
-}
-
-fn quit(window: HostProcess) -> Int? {
-  window.type_text("q")
-  window.wait_for_exit(1s)
-}
-
 fn saved() -> Sheet {
-  json.decode_saved<Sheet>(read_file(sheet_file) else panic("there's no sheet")) catch e {
-    panic("{e}")
-  }
+  samples.from_json(read_file(sheet_file) else panic("there's no sheet"))
 }
 
 fn parties_out(current: Sheet) -> List<Text> {

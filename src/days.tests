@@ -1,10 +1,8 @@
 // Whole days are typed in at random, and followed in a plain log of who is out. The log is written
 // from the rules in README.md and NOTES.md, and calls none of the code that it checks.
-import json
 import random { Rng }
 import ./briefing { briefing }
 import ./desk { Desk }
-import ./folder
 import ./model
 import ./samples { Drawn }
 import ./sheet { Name, Party, Sheet }
@@ -85,10 +83,7 @@ fn Day.step(edit self, edit rng: Rng) {
       _ = @desk.press(row(3, party) + "dy")
       if @away[party] is none { _ = @away.remove(party) }
     }
-    else => {
-      saved = json.decode_saved<Sheet>(folder.to_json(before)) catch e { panic("{e}") }
-      @desk = Desk { ..Desk.new(saved), now: @desk.now }
-    }
+    else => @desk.reopen()
   }
 }
 

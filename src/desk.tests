@@ -3,22 +3,28 @@ import zone { Zone }
 import extra/term_ui as ui
 import extra/tui { Frame }
 import ./app { App }
+import ./folder
 import ./samples
 import ./sheet { Sheet }
 import ./view
 
 pub data Desk { app: App, session: ui.Session, now: Moment }
 
-// It starts at 09:00, on a screen of 80 by 24.
-pub fn Desk.new(take sheet: Sheet) -> Desk {
-  now: Moment = samples.at(9, 0)
-  Desk { app: App.new(sheet, Zone.new_utc(), now), session: ui.Session.new((80, 24)), now }
+// The screen is 80 by 24.
+pub fn Desk.open(take sheet: Sheet, take local: Zone, now: Moment) -> Desk {
+  Desk { app: App.new(sheet, local, now), session: ui.Session.new((80, 24)), now }
 }
 
-// The same, at 09:00 in Nepal.
+// This starts at 09:00 in UTC.
+pub fn Desk.new(take sheet: Sheet) -> Desk { Desk.open(sheet, Zone.new_utc(), samples.at(9, 0)) }
+
 pub fn Desk.in_nepal(take sheet: Sheet) -> Desk {
-  now: Moment = samples.npt(9, 0)
-  Desk { app: App.new(sheet, samples.nepal(), now), session: ui.Session.new((80, 24)), now }
+  Desk.open(sheet, samples.nepal(), samples.npt(9, 0))
+}
+
+// Quits, and opens the saved sheet again at the same time.
+pub fn Desk.reopen(edit self) {
+  self = Desk.open(samples.from_json(folder.to_json(@app.outlook.sheet)), @app.zone, @now)
 }
 
 pub fn Desk.frame_after(edit self, keys: Str) -> Frame {

@@ -1,10 +1,7 @@
 // Forms are tested by typing into them. Ctrl-U (\x15) clears a field, and Ctrl-S (\x13) saves.
-import json
-import ./app { App }
 import ./desk { Desk }
-import ./folder
 import ./model
-import ./samples { Distant, Drawn, MinuteOfDay }
+import ./samples { Distant, Drawn, MinuteOfDay, on_clock_change }
 import ./sheet { Percent }
 
 test "a new area asks for each leader's estimate" {
@@ -71,10 +68,7 @@ test "several sweeps are recorded as one search" {
   var desk = Desk.in_nepal(samples.langtang())
   expect desk.press("\x1b[Br60+50").contains("Spot % 60+50 together 80%")
   expect desk.press("\x13").contains("Lirung moraine. It was 22.0%, and is 5.3%.")
-  if each(false, true) {
-    desk = Desk.in_nepal(json.decode_saved<Sheet>(folder.to_json(desk.app.outlook.sheet)))
-  }
-
+  if each(false, true) { desk.reopen() }
   expect desk.app.outlook.sheet.searches.map(search => search.detection) == [60, 50, 80]
   expect desk.press("1").contains("45% 1× 17.1% 5.3%")
   expect desk.press("4").contains("09:00 Lirung moraine 80%")
@@ -318,14 +312,10 @@ test "the selected leader, party or search is deleted, and nothing else" (seed: 
 }
 
 test "where clocks go back, a party gets the least time that its form could mean" {
-  london = zone.parse_posix("GMT0BST,M3.5.0/1,M10.5.0") else panic("that's a zone")
-  change = 297 * 24 + 1  // On 31 October, 02:00 BST becomes 01:00 GMT.
-  var desk = Desk.new(Sheet.new())
-  desk.now = samples.at(change - 2, 0)
-  desk.app = App.new(Sheet.new(), london, desk.now)
+  var desk = Desk.open(Sheet.new(), samples.london(), on_clock_change(-1, 0))
   _ = desk.press("3aAlpha\r01:50\r01:10\x13")
   party = desk.app.outlook.sheet.parties[0]
-  expect party.cutoff == samples.at(change - 1, 50) and party.free_from == samples.at(change, 10)
+  expect party.cutoff == on_clock_change(0, 50) and party.free_from == on_clock_change(1, 10)
 }
 
 test "a time more than 72 hours ahead is refused, and the form keeps what was typed" {

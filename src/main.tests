@@ -127,7 +127,7 @@ test "the example exercise opens, and its briefing has the chances that README.m
 }
 
 test "a sheet whose cutoff is years ahead opens unaltered, and its printed briefing has a warning" {
-  saved = samples.langtang_json.utf8_lossy().replace("2027-01-07T07:15", "2083-09-23T07:15")
+  saved = samples.far_cutoff_json()
   Fs.files["drill/sheet.json"] = copy saved.bytes
   Env.arguments = ["drill", "--briefing", "--at", "2027-01-07 03:15"]
   expect main() == 0 and Fs.files["drill/sheet.json"] == saved

@@ -1,6 +1,4 @@
-import ./samples { at, nepal }
-
-fn zone_of(rule: Str) -> Zone { zone.parse_posix(rule) else panic("that's a zone") }
+import ./samples { at, london, nepal, zone_of }
 
 test "a number may have a percent sign, or Devanagari digits" {
   expect parse_number(each("45", " 45% ", "४५")) == 45
@@ -41,10 +39,9 @@ test "a time that couldn't be saved is refused" {
 }
 
 test "where clocks change, a skipped time is refused and a repeated one leans as it's told" {
-  london = zone_of("GMT0BST,M3.5.0/1,M10.5.0")
-  expect parse_time("2027-03-28 01:30", london, at(0, 0), :earlier) is none
-  first = parse_time("2027-10-31 01:30", london, at(0, 0), :earlier) else panic("it occurs")
-  expect parse_time("2027-10-31 01:30", london, at(0, 0), :later) == Time.of(first + 1h)
+  expect parse_time("2027-03-28 01:30", london(), at(0, 0), :earlier) is none
+  first = parse_time("2027-10-31 01:30", london(), at(0, 0), :earlier) else panic("it occurs")
+  expect parse_time("2027-10-31 01:30", london(), at(0, 0), :later) == Time.of(first + 1h)
 }
 
 test "a time on another day is shown with its date" {

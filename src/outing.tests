@@ -1,19 +1,11 @@
-// A party's outing is followed by typing, in the example exercise in Nepal.
-import json
+// A party's outing is followed by typing, in the example exercise in Nepal. A test that has
+// `is_reopened` is run both straight through, and with the sheet opened again between its steps.
 import ./briefing { briefing }
 import ./desk { Desk }
 import ./samples { npt }
 import ./sheet { Sheet }
-import ./folder
 
 const down = "\x1b[B"
-
-// Quits and opens the saved sheet again, or else carries on. Each test is run both ways.
-fn Desk.pause(edit self, is_reopened: Bool) {
-  if not is_reopened { return }
-  saved = json.decode_saved<Sheet>(folder.to_json(@app.outlook.sheet)) catch e { panic("{e}") }
-  self = Desk { ..Desk.in_nepal(saved), now: @now }
-}
 
 // Selects an assignment on page 5, and returns the screen.
 fn Desk.select(edit self, party: Str, area: Str) -> Text {
@@ -58,17 +50,18 @@ fn Desk.warning(edit self) -> Text? {
 
 fn last_line(screen: Str) -> Text { screen.lines().last() else panic("the screen is empty") }
 
-fn both_sent(is_reopened: Bool) -> Desk {
+// Reaches `samples.both_sent` by typing.
+fn send_both(is_reopened: Bool = false) -> Desk {
   var desk = Desk.in_nepal(samples.langtang())
   _ = desk.send("Danphe", "Kyanjin Ri trail")
-  desk.pause(is_reopened)
+  if is_reopened { desk.reopen() }
   _ = desk.send("Gaida", "Birch forest")
-  desk.pause(is_reopened)
+  if is_reopened { desk.reopen() }
   desk
 }
 
 test "sent parties stay out, and no chance changes" {
-  var desk = both_sent(each(false, true))
+  var desk = send_both(is_reopened: each(false, true))
   expect desk.app.outlook.sheet == samples.both_sent()
   expect desk.app.outlook.odds == Desk.in_nepal(samples.langtang()).app.outlook.odds
   desk.now = npt(11, 30)
@@ -98,7 +91,7 @@ test "a party can't be sent until it's free" {
 test "a party leaves in the minute of confirming, on a planned assignment or not, if it still fits" {
   var desk = Desk.in_nepal(samples.langtang())
   expect desk.send("Danphe", "Tserko Ri").contains("It's due at 16:30.")
-  desk.pause(each(false, true))
+  if each(false, true) { desk.reopen() }
   _ = desk.select("Gaida", "Birch forest")
   desk.now = npt(9, each(0, 39))
   _ = desk.press("s")
@@ -116,20 +109,19 @@ test "a party leaves in the minute of confirming, on a planned assignment or not
 }
 
 test "a party that has CHECK CUTOFF can't be sent" {
-  saved = samples.langtang_json.utf8_lossy().replace("2027-01-07T07:15", "2083-09-23T07:15")
-  var desk = Desk.in_nepal(json.decode_saved<Sheet>(saved))
+  var desk = Desk.in_nepal(samples.from_json(samples.far_cutoff_json()))
   expect desk.send("Gaida", "Birch forest").contains("as it has CHECK CUTOFF")
   expect not desk.app.outlook.sheet.has_party_out() and desk.app.is_saved
 }
 
 test "a report records a search and frees the area, and the party stays out" {
   is_reopened = each(false, true)
-  var desk = both_sent(is_reopened)
+  var desk = send_both(is_reopened)
   desk.now = npt(11, 54)
   expect desk.on_party("Gaida", "r").contains("Gaida reports from Birch forest")
   desk.now = npt(11, 55)
   expect desk.press("40\r").contains("Nobody found in Birch forest. It was 21.7%, and is 14.2%.")
-  desk.pause(is_reopened)
+  if is_reopened { desk.reopen() }
   expect desk.press("4").contains("11:55 Birch forest Gaida 40%") and desk.search_count() == 3
   expect desk.press("1").contains("16.9% 14.2%") and desk.press("").count("being searched") == 1
   expect desk.press("3").contains("out in Birch forest\ndue 12:20, reported")
@@ -141,10 +133,10 @@ test "a report records a search and frees the area, and the party stays out" {
 
 test "a report or a return may have several sweeps" {
   is_reopened = each(false, true)
-  var desk = both_sent(is_reopened)
+  var desk = send_both(is_reopened)
   desk.now = npt(11, 55)
   expect desk.on_party("Gaida", "r40+30\r").contains("Birch forest. It was 21.7%, and is 10.4%.")
-  desk.pause(is_reopened)
+  if is_reopened { desk.reopen() }
   expect desk.press("4").contains("11:55 Birch forest Gaida 58%") and desk.search_count() == 3
   desk.now = npt(13, 20)
   expect desk.on_party("Danphe", "b0+0\r\r").contains("Danphe is back. No search of Kyanjin")
@@ -153,17 +145,17 @@ test "a report or a return may have several sweeps" {
 
 test "a second report is refused, even after one of 0 or once its search is deleted" {
   is_reopened = each(false, true)
-  var desk = both_sent(is_reopened)
+  var desk = send_both(is_reopened)
   (keys, count) = each(("r40\r", 3), ("r0\r", 2), ("r40\r4dy", 2))
   _ = desk.on_party("Gaida", keys)
-  desk.pause(is_reopened)
+  if is_reopened { desk.reopen() }
   expect desk.on_party("Gaida", "r").contains("already reported. Make any correction on page 4.")
   expect desk.app.entry is none and desk.search_count() == count and desk.is_offered("Birch forest")
   expect desk.press("1" + down + down + "dy").contains("until Gaida is back")
 }
 
 test "a report that's blank, out of range or dropped changes nothing" {
-  var desk = both_sent(false)
+  var desk = send_both()
   expect desk.on_party("Gaida", "r{each("", "101", "x")}\r").contains("number, 0 to 100")
   _ = desk.press("\x1540\x1b")
   expect desk.app.entry is none and desk.app.outlook.sheet == samples.both_sent()
@@ -171,13 +163,13 @@ test "a report that's blank, out of range or dropped changes nothing" {
 
 test "somebody else's search of an area that's being searched changes no party" {
   is_reopened = each(false, true)
-  var desk = both_sent(is_reopened)
+  var desk = send_both(is_reopened)
   desk.now = npt(10, 0)
   expect not desk.press("1" + down + "r").contains("is searching")
   expect desk.press("\x1b" + down + "r")
     .contains("Gaida is searching this area, and its report belongs on page 3.")
   _ = desk.press("40\rHelicopter\r")
-  desk.pause(is_reopened)
+  if is_reopened { desk.reopen() }
   expect desk.press("1").contains("14.2% ███████▏\n(being searched)\nTserko Ri")
   expect desk.app.outlook.sheet.parties == samples.both_sent().parties
   expect not desk.is_offered("Birch forest")
@@ -186,34 +178,34 @@ test "somebody else's search of an area that's being searched changes no party" 
 }
 
 test "a party at the base can neither report nor come back" {
-  var desk = both_sent(false)
+  var desk = send_both()
   expect desk.on_party("Himal", each("r", "b")).contains("Himal isn't out.")
   expect desk.app.entry is none and desk.app.outlook.sheet == samples.both_sent()
 }
 
 test "a party that has reported is asked only when it's free, and records no second search" {
   is_reopened = each(false, true)
-  var desk = both_sent(is_reopened)
+  var desk = send_both(is_reopened)
   desk.now = npt(11, 55)
   _ = desk.on_party("Gaida", "r40\r")
-  desk.pause(is_reopened)
+  if is_reopened { desk.reopen() }
   desk.now = npt(12, 20)
   form = desk.on_party("Gaida", "b")
   expect form.contains("│ Free from blank if") and not form.contains("Spot %")
   expect desk.press("\r").contains("Gaida is back.\n")
-  desk.pause(is_reopened)
+  if is_reopened { desk.reopen() }
   expect desk.press("3").contains("Gaida 100% now 13:00") and desk.search_count() == 3
 }
 
 test "marking a party back takes its report and its rest together" {
   is_reopened = each(false, true)
-  var desk = both_sent(is_reopened)
+  var desk = send_both(is_reopened)
   desk.now = npt(13, 20)
   expect desk.on_party("Danphe", "b\r13:50\r").contains("Type a whole number, 0 to 100.")
   expect desk.app.outlook.sheet == samples.both_sent()
   expect desk.press("70\x13")
     .contains("Danphe is back. Nobody found in Kyanjin Ri trail. It was 14.3%, and is 4.8%.")
-  desk.pause(is_reopened)
+  if is_reopened { desk.reopen() }
   expect desk.press("4").contains("13:20 Kyanjin Ri trail Danphe 70%")
   expect desk.press("3").contains("Danphe 100% 13:50 17:00 Yak pastures")
   plan = desk.press("5")
@@ -222,7 +214,7 @@ test "marking a party back takes its report and its rest together" {
 }
 
 test "a return that's refused or dropped saves none of its report" {
-  var desk = both_sent(false)
+  var desk = send_both()
   (typed, message) =
     each(("08:59", "That's past"), ("2027-01-10 09:01", "At most 72 hours"), ("soon", "Type 17:30"))
   expect desk.on_party("Danphe", "b70\r{typed}\r").contains(message)
@@ -231,7 +223,7 @@ test "a return that's refused or dropped saves none of its report" {
 }
 
 test "a return's \"free from\" starts blank, replaces the old one and doesn't slip a day" {
-  var desk = both_sent(false)
+  var desk = send_both()
   _ = desk.on_party("Danphe", "e\r\rtomorrow 09:00\x13")
   desk.now = npt(23, 59)
   (typed, meant): (Str, Time?) = each(("", none), ("tomorrow 04:00", some(npt(28, 0))))
@@ -243,10 +235,10 @@ test "a return's \"free from\" starts blank, replaces the old one and doesn't sl
 
 test "parties that were sent by mistake and marked back leave no trace" {
   is_reopened = each(false, true)
-  var desk = both_sent(is_reopened), before = Desk.in_nepal(samples.langtang())
+  var desk = send_both(is_reopened), before = Desk.in_nepal(samples.langtang())
   for party in ["Danphe", "Gaida"] {
     expect desk.on_party(party, "b0\r\r").contains("{party} is back. No search of ")
-    desk.pause(is_reopened)
+    if is_reopened { desk.reopen() }
   }
 
   expect desk.paper() == before.paper() and desk.app.outlook.sheet == samples.langtang()
@@ -254,13 +246,13 @@ test "parties that were sent by mistake and marked back leave no trace" {
 
 test "a party is overdue from the minute after it's due, and then past its cutoff" {
   is_reopened = each(false, true)
-  var desk = both_sent(is_reopened)
+  var desk = send_both(is_reopened)
   desk.now = npt(12, 20) + 59s
   expect desk.warning() is none and not (desk.press("3") + desk.paper()).contains("OVERDUE")
 
   desk.now += 1s
   expect last_line(desk.press("")) == "Gaida is OVERDUE by 1 minute."
-  desk.pause(is_reopened)
+  if is_reopened { desk.reopen() }
   expect desk.warning() == "Gaida is OVERDUE by 1 minute."
   expect desk.paper().contains("Gaida: out in Birch forest\n  OVERDUE by 1 minute\n")
 
@@ -270,20 +262,20 @@ test "a party is overdue from the minute after it's due, and then past its cutof
   expect desk.warning() == "Gaida is PAST CUTOFF."
 
   desk.now = npt(13, 21)
-  desk.pause(is_reopened)
+  if is_reopened { desk.reopen() }
   expect desk.warning() == "Gaida is PAST CUTOFF, and 1 other is late."
   expect desk.press("3").contains("Danphe 100% out 17:00 OVERDUE by 1 minute\nout in Kyanjin")
   desk.now = npt(14, 25)
   expect desk.press("3").contains("Danphe 100% out 17:00 OVERDUE by 1h05")
 
   desk.now = npt(24 + 9, 0)
-  desk.pause(is_reopened)
+  if is_reopened { desk.reopen() }
   expect desk.press("3").count(":00 PAST CUTOFF\nout in") == 2
   expect desk.paper().count("PAST CUTOFF") == 2 and desk.app.outlook.sheet == samples.both_sent()
 }
 
 test "a party that has reported is still late until it's back" {
-  var desk = both_sent(false)
+  var desk = send_both()
   desk.now = npt(12, 30)
   _ = desk.on_party("Gaida", "r40\r")
   expect desk.warning() == "Gaida is OVERDUE by 10 minutes."
@@ -300,7 +292,7 @@ test "the warning names the earliest past its cutoff, or else the longest overdu
     ("13:15", "13:10", "Gaida is PAST CUTOFF"),
     ("13:10", "13:10", "Danphe is PAST CUTOFF"),
   )
-  var desk = both_sent(false)
+  var desk = send_both()
   _ = desk.on_party("Danphe", "e\r\x15{danphe}\x13")
   _ = desk.on_party("Gaida", "e\r\x15{gaida}\x13")
   desk.now = npt(13, 30)
@@ -309,11 +301,11 @@ test "the warning names the earliest past its cutoff, or else the longest overdu
 
 test "a party that's found to be slower is recalled, and its cutoff moves \"Start back before\"" {
   is_reopened = each(false, true)
-  var desk = both_sent(is_reopened)
+  var desk = send_both(is_reopened)
   desk.now = npt(10, 0)
   _ = desk.on_party("Danphe", "e\x15Monal\r\r\r\x15200\r")
   _ = desk.press("1e\r\r\r\x153h\x13")
-  desk.pause(is_reopened)
+  if is_reopened { desk.reopen() }
   expect desk.paper().contains("""
     Monal: out in Kyanjin Ri trail
       RECALL
@@ -323,7 +315,7 @@ test "a party that's found to be slower is recalled, and its cutoff moves \"Star
     """)
 
   expect desk.on_party("Monal", "e\r\x1513:20\x13").contains("Monal 200% out 13:20 RECALL")
-  desk.pause(is_reopened)
+  if is_reopened { desk.reopen() }
   expect desk.paper().contains(each("Kyanjin Ri trail\n  RECALL\n", "Start back before 07:20"))
   expect desk.warning() is none
   expect desk.on_party("Monal", "e\r\x1513:21\x13").contains("Monal 200% out 13:21 RECALL")
@@ -347,9 +339,9 @@ fn Desk.expect_orders(edit self, party: Str, due: Str, deadline: Str, is_recalle
 
 test "a changed cutoff alone may call for a recall, and a faster pace doesn't lift it" {
   is_reopened = each(false, true)
-  var desk = both_sent(is_reopened)
+  var desk = send_both(is_reopened)
   _ = desk.on_party("Danphe", "e\r\x1513:20\r\r\x15{each(100, 50)}\r")
-  desk.pause(is_reopened)
+  if is_reopened { desk.reopen() }
   desk.expect_orders("Danphe", "13:20", "12:30", is_recalled: true)
   _ = desk.on_party("Danphe", "e\r\x1513:21\x13")
   desk.expect_orders("Danphe", "13:20", "12:31", is_recalled: false)
@@ -357,7 +349,7 @@ test "a changed cutoff alone may call for a recall, and a faster pace doesn't li
 
 test "\"Start back before\" allows for the longer of the walk as sent and the present one" {
   is_reopened = each(false, true)
-  var desk = both_sent(is_reopened)
+  var desk = send_both(is_reopened)
   desk.now = npt(10, 0)
   for (pace, walk_back, deadline, is_recalled) in [
     (50, "50m", "16:10", false),
@@ -370,7 +362,7 @@ test "\"Start back before\" allows for the longer of the walk as sent and the pr
   ] {
     _ = desk.on_party("Danphe", "e\r\r\r\x15{pace}\r")
     _ = desk.press("1e\r\r\r\x15{walk_back}\x13")
-    desk.pause(is_reopened)
+    if is_reopened { desk.reopen() }
     desk.expect_orders("Danphe", "13:20", deadline, is_recalled)
     desk.expect_orders("Gaida", "12:20", "12:35", is_recalled: false)
   }
@@ -378,11 +370,11 @@ test "\"Start back before\" allows for the longer of the walk as sent and the pr
 
 test "a party is recalled once its timetable starts back at its deadline, until it's overdue" {
   is_reopened = each(false, true)
-  var desk = both_sent(is_reopened)
+  var desk = send_both(is_reopened)
   desk.now = npt(10, 0)
   for (walk_back, deadline, is_recalled) in [(64, "11:56", false), (65, "11:55", true)] {
     _ = desk.press("1\x1b[H" + down + down + "e\r\r\r\x15{walk_back}\x13")
-    desk.pause(is_reopened)
+    if is_reopened { desk.reopen() }
     desk.expect_orders("Gaida", "12:20", deadline, is_recalled)
   }
 
@@ -396,7 +388,7 @@ test "a party is recalled once its timetable starts back at its deadline, until 
 }
 
 test "I'm told to radio a party whose pace or cutoff means that it must start back sooner" {
-  var desk = both_sent(each(false, true))
+  var desk = send_both(is_reopened: each(false, true))
   desk.now = npt(10, 0)
   expect desk.on_party("Danphe", "e\r\r\r\x15200\r")
     .contains("\nEntered Danphe.\nRadio Danphe to start back before 15:20.\n")
@@ -411,7 +403,7 @@ test "I'm told to radio a party whose pace or cutoff means that it must start ba
 }
 
 test "I'm told to radio a party whose walk back is found to be longer, on the page where I am" {
-  var desk = both_sent(each(false, true))
+  var desk = send_both(is_reopened: each(false, true))
   desk.now = npt(10, 0)
   _ = desk.press("1\x1b[H" + down + down)
   for (walk_back, call) in [
@@ -430,7 +422,7 @@ test "I'm told to radio a party whose walk back is found to be longer, on the pa
 }
 
 test "every party that's out in the area is named, whether or not it has reported" {
-  var desk = both_sent(false)
+  var desk = send_both()
   desk.now = npt(10, 0)
   _ = desk.on_party("Gaida", "r40\r")
   _ = desk.send("Himal", "Birch forest")
@@ -476,11 +468,11 @@ test "a form that's taller than the screen hides neither the warning nor the fie
 }
 
 test "a warning of two lines hides neither the last field of a tall form nor its refusal" {
-  var desk = both_sent(false)
+  var desk = send_both()
   _ = desk.on_party("Gaida", "e\x15Armed Police Force Langtang Rescue Team\r\x1517:00\x13")
   for n in 0..14 { _ = desk.press("1aGully {n}\r60\r60\r60\r50\r5\r5\r5\r") }
   desk.now = npt(13, 30)
-  desk.pause(true)
+  desk.reopen()
   warning = "\nArmed Police Force Langtang Rescue Team is OVERDUE by 1h10, and 1 other is\nlate."
   screen = desk.press("2e" + "\r".repeat(21))
   expect screen.contains("Off the map 5 ") and screen.ends_with(warning)

@@ -1,4 +1,3 @@
-import json
 import ./desk { Desk }
 import ./model
 import ./samples { Distant, Drawn, MinuteOfDay, npt }
@@ -287,8 +286,7 @@ test "page 5 and the briefing say when the hours run from, if any assignment wai
 }
 
 test "a saved cutoff that's years ahead is flagged until it's changed" {
-  saved = samples.langtang_json.utf8_lossy().replace("2027-01-07T07:15", "2083-09-23T07:15")
-  var desk = Desk.in_nepal(json.decode_saved<Sheet>(saved))
+  var desk = Desk.in_nepal(samples.from_json(samples.far_cutoff_json()))
   desk.session.resize((80, 60))
   (parties, paper) = (desk.press("3"), desk.press("6"))
   expect parties.contains("Gaida 100% now 2083-09-23 13:00 CHECK CUTOFF")

@@ -1,4 +1,4 @@
-// Sheets that several modules' tests share.
+// Sheets, times and zones that several modules' tests share.
 import json
 import random
 import zone { Zone }
@@ -34,10 +34,17 @@ pub fn at(hour: Int, minute: Int) -> Time {
   Moment.from_seconds(1_799_280_000) + 1h * hour + 1m * minute
 }
 
-pub fn nepal() -> Zone { zone.parse_posix("NPT-5:45") else panic("that's a zone") }
-
 // The same, in Nepal.
 pub fn npt(hour: Int, minute: Int) -> Time { at(hour - 5, minute - 45) }
+
+pub fn zone_of(rule: Str) -> Zone { zone.parse_posix(rule) else panic("that's a zone") }
+
+pub fn nepal() -> Zone { zone_of("NPT-5:45") }
+
+pub fn london() -> Zone { zone_of("GMT0BST,M3.5.0/1,M10.5.0") }
+
+// A time in UTC on 31 October 2027. At 01:00, London's clocks go back from 02:00 BST to 01:00 GMT.
+pub fn on_clock_change(hour: Int, minute: Int) -> Time { at(297 * 24 + hour, minute) }
 
 pub fn search(place: Size, detection: Percent) -> Search {
   Search { area: place, detection, searched_by: none, recorded: at(8, 0) }
@@ -155,12 +162,20 @@ pub fn send(edit valley: Sheet, who: Size, goal: Size, minute: Time) {
   valley.send(who, goal, trip)
 }
 
+pub fn from_json(saved: [u8]) -> Sheet {
+  json.decode_saved<Sheet>(saved) catch e { panic("{e}") }
+}
+
 pub const langtang_json: [u8] = embed "../example/sheet.json"
 
-// The example exercise.
-pub fn langtang() -> Sheet {
-  json.decode_saved<Sheet>(langtang_json) catch _ { panic("the example opens") }
+// The example, with Gaida's cutoff in 2083, as if a Bikram Sambat date had been typed. No form
+// would save that.
+pub fn far_cutoff_json() -> Text {
+  langtang_json.utf8_lossy().replace("2027-01-07T07:15", "2083-09-23T07:15")
 }
+
+// The example exercise.
+pub fn langtang() -> Sheet { from_json(langtang_json) }
 
 // The same, once Danphe has left for Kyanjin Ri trail and Gaida for Birch forest, at 09:00.
 pub fn both_sent() -> Sheet {

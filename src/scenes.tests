@@ -1,21 +1,13 @@
 // These tests run the real main as processes on a simulated machine.
-import extra/tui
 import server/scenarios {
-  HostProcess, becomes_true, read_file, run_command, set_disk_fault, start_command, wait,
+  becomes_true, read_file, run_command, set_disk_fault, start_command, wait,
 }
 import ./main
+import ./windows { quit, shows }
 
 with scenarios
 
 const add_ridge = "aRidge\r60\r60\r60\r50\r"
-
-fn shows(running: HostProcess, expected: Str) -> Bool {
-  becomes_true(2s, () => {
-    var pane = tui.Pane.new(80, 24, 0)
-    _ = pane.push(running.terminal_output().bytes)
-    pane.frame(0).text().contains(expected)
-  })
-}
 
 test "a second copy is kept out, and takes over after a kill with nothing lost" {
   scenarios.run(main.main, autostart: false, () => {
@@ -29,8 +21,7 @@ test "a second copy is kept out, and takes over after a kill with nothing lost" 
     first.signal(:kill)
     third = start_command("drill", has_terminal: true)
     expect shows(third, "Ridge")
-    third.type_text("q")
-    expect third.wait_for_exit(1s) == 0
+    expect quit(third) == 0
   })
 }
 
@@ -48,8 +39,7 @@ test "a save that failed is made once the disk has room" {
     )
     wait(1s)
     expect not shows(running, "NOT SAVED")
-    running.type_text("q")
-    expect running.wait_for_exit(1s) == 0
+    expect quit(running) == 0
   })
 }
 
@@ -70,8 +60,7 @@ test "p prints the briefing to a file, and --briefing prints it while the sheet 
     running.type_text("p")
     expect shows(running, "The briefing wasn't printed")
     set_disk_fault(:ok)
-    running.type_text("q")
-    expect running.wait_for_exit(1s) == 0
+    expect quit(running) == 0
 
     wait(6h)
     expect run_command("drill --briefing").stdout.contains("Alpha: no assignment")
@@ -87,8 +76,7 @@ test "--at starts an exercise's clock, which runs on from there" {
     expect shows(running, "Exercise 13:30") and shows(running, "Ridge")
     wait(30m)
     expect shows(running, "Exercise 14:00") and shows(running, "no open area fits in time")
-    running.type_text("q")
-    expect running.wait_for_exit(1s) == 0
+    expect quit(running) == 0
     expect run_command("drill --briefing --at 13:59").stdout.contains("at base 16:59")
   })
 }
