@@ -9,6 +9,7 @@ import ./folder
 import ./main
 import ./samples
 import ./sheet { Search, Sheet }
+import ./typing { add_ridge }
 import ./windows { press, quit, screen, shows }
 
 with scenarios
@@ -53,7 +54,7 @@ test "a copy that's left open doesn't save over a new exercise of the same name"
     first = open("drill")
     rename_folder("drill", "morning")
     second = open("drill")
-    expect press(second, "aRidge\r60\r60\r60\r50\r3aMonal\r17:00\x135sy").contains("Sent Monal")
+    expect press(second, add_ridge + "3aMonal\r17:00\x135sy").contains("Sent Monal")
     expect quit(second) == 0
 
     expect press(first, record_search).contains("NOT SAVED")
@@ -69,7 +70,7 @@ test "a new exercise keeps its folder even before it has saved anything" {
     rename_folder("drill", "morning")
     second = open("drill")
     expect press(first, record_search).contains("NOT SAVED: that sheet is already open")
-    expect not press(second, "aRidge\r60\r60\r60\r50\r").contains("NOT SAVED")
+    expect not press(second, add_ridge).contains("NOT SAVED")
     expect quit(second) == 0 and quit(first) == 1 and saved().areas.size == 1
   })
 }

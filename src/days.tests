@@ -1,6 +1,7 @@
 // Whole days are typed in at random, and followed in a plain log of who is out. The log is written
 // from the rules in README.md and NOTES.md, and calls none of the code that it checks.
 import random { Rng }
+import ./app { Page }
 import ./briefing { briefing }
 import ./desk { Desk }
 import ./model
@@ -12,9 +13,12 @@ data Away { area: Name, due: Moment, walk_back: Duration, has_reported: Bool = f
 // `away` has an item for each party.
 data Day { desk: Desk, away: List<Away?>, search_count: Int }
 
-fn row(page: Int, at: Size) -> Text { "{page}\x1b[H" + "\x1b[B".repeat(at) }
-
 fn Day.sheet(self) -> Sheet { @desk.app.outlook.sheet }
+
+fn Day.on_row(edit self, page: Page, row: Size, keys: Str) {
+  _ = @desk.select(page, row)
+  _ = @desk.press(keys)
+}
 
 fn Day.typed(self, moment: Moment) -> Text { @desk.app.zone.format("%Y-%m-%d %H:%M", moment) }
 
@@ -25,7 +29,7 @@ fn Day.send(edit self, edit rng: Rng) {
   at = rng.below(ranked.size)
   (party, area) = (@sheet().parties[ranked[at].party], @sheet().areas[ranked[at].area])
   was_free = model.departure(party, @desk.now) == @desk.now
-  _ = @desk.press(row(5, at) + "s")
+  @on_row(:next, at, "s")
   @desk.now += 1m * rng.below(20)
   _ = @desk.press("y")
 
@@ -39,7 +43,7 @@ fn Day.send(edit self, edit rng: Rng) {
 // `key` is r to report, or b to come back. Its other keys do nothing if it's refused.
 fn Day.call_in(edit self, at: Size, key: Str, detection: Int) {
   is_asked = @away[at]?.has_reported == false
-  _ = @desk.press(row(3, at) + key + (if is_asked { "{detection}" } else { "" }) + "\x13")
+  @on_row(:parties, at, key + (if is_asked { "{detection}" } else { "" }) + "\x13")
   if is_asked and detection > 0 { @search_count += 1 }
   if key == "b" { @away[at] = none }
   if edit @away[at] is some(away) { away.has_reported = true }
@@ -66,11 +70,11 @@ fn Day.step(edit self, edit rng: Rng) {
     }
     10 => {
       cutoff = @typed((@away[party]?.due else @desk.now + 9h) + 1m * rng.between(-2, 2))
-      _ = @desk.press(row(3, party) + "e\r\x15{cutoff}\r\r\x15{rng.between(50, 200)}\r")
+      @on_row(:parties, party, "e\r\x15{cutoff}\r\r\x15{rng.between(50, 200)}\r")
     }
-    11 => _ = @desk.press(row(1, area) + "e\r\r\r\x15{rng.below(200)}\x13")
+    11 => @on_row(:areas, area, "e\r\r\r\x15{rng.below(200)}\x13")
     12 => {
-      _ = @desk.press(row(1, area) + "r30\x13")
+      @on_row(:areas, area, "r30\x13")
       @search_count += 1
     }
     13 => {
@@ -78,9 +82,9 @@ fn Day.step(edit self, edit rng: Rng) {
       if not before.searches.is_empty() { @search_count -= 1 }
     }
     14 => if rng.chance(0.7) {
-      _ = @desk.press(row(1, area) + "dy")
+      @on_row(:areas, area, "dy")
     } else {
-      _ = @desk.press(row(3, party) + "dy")
+      @on_row(:parties, party, "dy")
       if @away[party] is none { _ = @away.remove(party) }
     }
     else => @desk.reopen()

@@ -2,10 +2,11 @@
 import zone { Zone }
 import extra/term_ui as ui
 import extra/tui { Frame }
-import ./app { App }
+import ./app { App, Page }
 import ./folder
 import ./samples
 import ./sheet { Sheet }
+import ./typing { down, home, right }
 import ./view
 
 pub data Desk { app: App, session: ui.Session, now: Moment }
@@ -38,4 +39,35 @@ pub fn Desk.frame_after(edit self, keys: Str) -> Frame {
 pub fn Desk.press(edit self, keys: Str) -> Text {
   screen = @frame_after(keys).text()
   screen.lines().map(line => line.words().list().join(" ")).join("\n")
+}
+
+// Goes to a page and selects a row, counting from 0. On the leaders' page it's a column.
+pub fn Desk.select(edit self, page: Page, row: Size) -> Text {
+  if page is not :leaders { return @press("{page.key}{home}{down.repeat(row)}") }
+  steps = (row - @app.selected_leader).floor_mod(@app.outlook.sheet.leaders.size)
+  @press("{page.key}{right.repeat(steps)}")
+}
+
+// These three select a row by name, and then press the keys.
+pub fn Desk.on_area(edit self, area: Str, keys: Str) -> Text {
+  row = @app.outlook.sheet.areas.find_where(it => it.name == area) else panic("no {area}")
+  _ = @select(:areas, row)
+  @press(keys)
+}
+
+pub fn Desk.on_party(edit self, party: Str, keys: Str) -> Text {
+  row = @app.outlook.sheet.parties.find_where(it => it.name == party) else panic("no {party}")
+  _ = @select(:parties, row)
+  @press(keys)
+}
+
+pub fn Desk.on_assignment(edit self, party: Str, area: Str, keys: Str) -> Text {
+  _ = @press("5")  // If the clock has moved, this brings the ranking up to date.
+  current = @app.outlook.sheet
+  row = @app.outlook.ranked.find_where(it => {
+    current.parties[it.party].name == party and current.areas[it.area].name == area
+  }) else panic("{party} isn't ranked for {area}")
+
+  _ = @select(:next, row)
+  @press(keys)
 }

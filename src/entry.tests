@@ -1,4 +1,5 @@
 // Forms are tested by typing into them. Ctrl-U (\x15) clears a field, and Ctrl-S (\x13) saves.
+import ./app { Page }
 import ./desk { Desk }
 import ./model
 import ./samples { Distant, Drawn, MinuteOfDay, on_clock_change }
@@ -14,7 +15,7 @@ test "a new area asks for each leader's estimate" {
 
 test "an area is changed in place, and may keep its name" {
   var desk = Desk.new(samples.valley())
-  expect desk.press("\x1b[Be\r\x1540\x13").contains("Forest 40m 1h00 30m 50% 30.0%")
+  expect desk.on_area("Forest", "e\r\x1540\x13").contains("Forest 40m 1h00 30m 50% 30.0%")
 }
 
 test "a mistake keeps the form open, at that field" {
@@ -54,7 +55,7 @@ test "a leader's estimates are entered, and can be changed" {
 
 test "an empty search is recorded for the selected area, and can be corrected" {
   var desk = Desk.new(samples.valley())
-  expect desk.press("\x1b[Br\x13").contains("number, 0 to 100")
+  expect desk.on_area("Forest", "r\x13").contains("number, 0 to 100")
   expect desk.press("50\rAlpha\r").contains("Nobody found in Forest. It was 30.0%, and is 17.6%.")
   expect desk.press("4").contains("09:00 Forest Alpha 50%")
 
@@ -66,7 +67,7 @@ test "an empty search is recorded for the selected area, and can be corrected" {
 
 test "several sweeps are recorded as one search" {
   var desk = Desk.in_nepal(samples.langtang())
-  expect desk.press("\x1b[Br60+50").contains("Spot % 60+50 together 80%")
+  expect desk.on_area("Lirung moraine", "r60+50").contains("Spot % 60+50 together 80%")
   expect desk.press("\x13").contains("Lirung moraine. It was 22.0%, and is 5.3%.")
   if each(false, true) { desk.reopen() }
   expect desk.app.outlook.sheet.searches.map(search => search.detection) == [60, 50, 80]
@@ -78,21 +79,21 @@ test "several sweeps are recorded as one search" {
 
 test "several sweeps are recorded from page 5, with spaces or in Devanagari" {
   var desk = Desk.in_nepal(samples.langtang())
-  row = desk.app.outlook.ranked.find_where(it => it.area == 5) else panic("it's ranked")
-  expect desk.press("5" + "\x1b[B".repeat(row) + "r{each("50 + 45", "४५+५०")}\x13")
+  expect desk.on_assignment("Danphe", "Yak pastures", "r{each("50 + 45", "४५+५०")}\x13")
     .contains("Nobody found in Yak pastures. It was 5.8%, and is 1.6%.")
   expect desk.app.outlook.sheet.searches[2].detection == 73
 }
 
 test "three sweeps are rounded once, in either order" {
   var desk = Desk.in_nepal(samples.langtang())
-  expect desk.press("\x1b[B".repeat(3) + "r{each("15+15+30", "30+15+15")}\x134")
+  expect desk.on_area("Tserko Ri", "r{each("15+15+30", "30+15+15")}\x134")
     .contains("09:00 Tserko Ri 49%")
 }
 
 test "a search that's corrected to several sweeps keeps its time and name" {
   var desk = Desk.in_nepal(samples.langtang())
-  expect desk.press("4\x1b[Be+40\x13").contains("08:40 River bank Lodge staff 70%")
+  _ = desk.select(:searches, 1)
+  expect desk.press("e+40\x13").contains("08:40 River bank Lodge staff 70%")
   expect desk.app.outlook.sheet.searches.size == 2
   expect desk.press("e").contains("Spot % 70 chance they'd have seen someone")
 }
@@ -107,7 +108,7 @@ test "an area's expected Spot % takes one figure" {
 
 test "imperfect sweeps don't rule an area out, though they'd round to 100%" {
   var desk = Desk.in_nepal(samples.langtang())
-  expect desk.press("\x1b[Br95+95").contains("together 99%")
+  expect desk.on_area("Lirung moraine", "r95+95").contains("together 99%")
   expect desk.press("\x13").contains("Lirung moraine. It was 22.0%, and is 0.3%.")
   expect desk.press("4").contains("Lirung moraine 99%")
   expect desk.press("e\x1595+100\x13").contains("A perfect search rules out Lirung moraine.")
@@ -171,7 +172,8 @@ test "the combined figure that's shown is the one that's recorded, in any form a
 
 test "off the map can't be searched" {
   var desk = Desk.new(samples.valley())
-  _ = desk.press("\x1b[B".repeat(each(3, 4)) + "r")
+  _ = desk.select(:areas, each(3, 4))
+  _ = desk.press("r")
   expect desk.app.entry is none
 }
 
@@ -253,38 +255,41 @@ test "a form's times count from the day it was opened, however long it's open" (
   }
 }
 
-// Goes to a row of one of the first four pages. Leaders are side by side.
-fn keys_to_select(page: Size, row: Size) -> Text {
-  "{page}" + (if page == 2 { "\x1b[C" } else { "\x1b[B" }).repeat(row)
-}
-
-fn row_count(valley: Sheet, page: Size) -> Size {
-  [valley.areas.size, valley.leaders.size, valley.parties.size, valley.searches.size][page - 1]
+fn row_count(valley: Sheet, page: Page) -> Size {
+  match page {
+    :areas => valley.areas.size
+    :leaders => valley.leaders.size
+    :parties => valley.parties.size
+    :searches => valley.searches.size
+    :next | :briefing => panic("nothing is entered on that page")
+  }
 }
 
 test "a form that's saved as it was opened changes nothing" (seed: u64, choice: u8) {
-  (valley, page) = (Drawn.full(seed).sheet(), each(1..=4))
+  (valley, page) = (Drawn.full(seed).sheet(), each(Page.areas, :leaders, :parties, :searches))
   var desk = Desk.new(valley)
 
   // A "free from" that has passed is dropped, so this starts before any has.
   desk.now = samples.at(-1, 0)
-  _ = desk.press(keys_to_select(page, choice % row_count(valley, page)) + "e\x13")
+  _ = desk.select(page, choice % row_count(valley, page))
+  _ = desk.press("e\x13")
   expect desk.app.entry is none and not desk.app.is_saved and desk.app.outlook.sheet == valley
 }
 
 test "a change is made to the selected row, and to nothing else" (seed: u64, choice: u8) {
-  (valley, page) = (Drawn.full(seed).sheet(), each(1..=4))
+  (valley, page) = (Drawn.full(seed).sheet(), each(Page.areas, :leaders, :parties, :searches))
   row = choice % row_count(valley, page)
   var desk = Desk.new(valley)
   desk.now = samples.at(-1, 0)
-  _ = desk.press(keys_to_select(page, row) + (if page == 4 { "e\r" } else { "e" }) + "\x15New\x13")
+  _ = desk.select(page, row)
+  _ = desk.press((if page is :searches { "e\r" } else { "e" }) + "\x15New\x13")
 
   var areas = copy valley.areas, leaders = copy valley.leaders
   var parties = copy valley.parties, searches = copy valley.searches
   match page {
-    1 => areas[row].name = "New"
-    2 => leaders[row].name = "New"
-    3 => parties[row].name = "New"
+    :areas => areas[row].name = "New"
+    :leaders => leaders[row].name = "New"
+    :parties => parties[row].name = "New"
     else => searches[row].searched_by = "New"
   }
 
@@ -294,15 +299,16 @@ test "a change is made to the selected row, and to nothing else" (seed: u64, cho
 }
 
 test "the selected leader, party or search is deleted, and nothing else" (seed: u64, choice: u8) {
-  (valley, page) = (Drawn.full(seed).sheet(), each(2..=4))
+  (valley, page) = (Drawn.full(seed).sheet(), each(Page.leaders, :parties, :searches))
   row = choice % row_count(valley, page)
   var desk = Desk.new(valley)
-  _ = desk.press(keys_to_select(page, row) + "dy")
+  _ = desk.select(page, row)
+  _ = desk.press("dy")
 
   var leaders = copy valley.leaders, parties = copy valley.parties, searches = copy valley.searches
   match page {
-    2 => _ = leaders.remove(row)
-    3 => _ = parties.remove(row)
+    :leaders => _ = leaders.remove(row)
+    :parties => _ = parties.remove(row)
     else => _ = searches.remove(row)
   }
 
@@ -326,7 +332,7 @@ test "a time more than 72 hours ahead is refused, and the form keeps what was ty
     (2, "2027-02-07 09:00"),
   )
   var desk = Desk.in_nepal(samples.langtang())
-  screen = desk.press("3\x1b[Be" + "\r".repeat(at) + "\x15{typed}\x13")
+  screen = desk.on_party("Gaida", "e" + "\r".repeat(at) + "\x15{typed}\x13")
   expect desk.app.outlook.sheet == samples.langtang() and desk.app.is_saved
   expect screen.contains("{["Back before", "Free from"][at - 1]} {typed} At most 72 hours ahead.")
   expect screen.contains("Dates are Gregorian.")
@@ -335,7 +341,8 @@ test "a time more than 72 hours ahead is refused, and the form keeps what was ty
 test "a cutoff exactly 72 hours ahead is accepted, with no warning" {
   var desk = Desk.in_nepal(samples.langtang())
   desk.session.resize((80, 60))
-  expect desk.press("3\x1b[Be\r\x152027-01-10 09:00\x13").contains("Gaida 100% now 10 Jan 09:00")
+  expect desk.on_party("Gaida", "e\r\x152027-01-10 09:00\x13")
+    .contains("Gaida 100% now 10 Jan 09:00")
   expect not desk.press(each("3", "6")).contains("CHECK CUTOFF")
 }
 

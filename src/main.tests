@@ -4,6 +4,7 @@ import system { FakeDisk, FakeEnv, FakeLog, FakeStdin, FakeStdout }
 import unix { FakeTerminal }
 import ./desk { Desk }
 import ./samples
+import ./typing { add_ridge }
 
 with Env = FakeEnv { arguments: ["drill"] },
   Fs, Disk, FileInfo, FileControl = FakeDisk.new(),
@@ -12,8 +13,6 @@ with Env = FakeEnv { arguments: ["drill"] },
   Stdin = FakeStdin { input: [], stays_open: true },
   Stdout, Console = FakeStdout.new(),
   Terminal = FakeTerminal.new()
-
-const add_ridge = "aRidge\r60\r60\r60\r50\r"
 
 fn saved_areas() -> List<Text> {
   saved = folder.load("drill") else return []

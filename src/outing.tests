@@ -5,29 +5,7 @@ import ./desk { Desk }
 import ./samples { npt }
 import ./sheet { Sheet }
 
-const down = "\x1b[B"
-
-// Selects an assignment on page 5, and returns the screen.
-fn Desk.select(edit self, party: Str, area: Str) -> Text {
-  _ = @press("5")
-  current = @app.outlook.sheet
-  row = @app.outlook.ranked.find_where(it => {
-    current.parties[it.party].name == party and current.areas[it.area].name == area
-  }) else panic("{party} isn't ranked for {area}")
-
-  @press("\x1b[H" + down.repeat(row))
-}
-
-fn Desk.send(edit self, party: Str, area: Str) -> Text {
-  _ = @select(party, area)
-  @press("sy")
-}
-
-// Selects a party on page 3, and presses the keys.
-fn Desk.on_party(edit self, party: Str, keys: Str) -> Text {
-  row = @app.outlook.sheet.parties.find_where(it => it.name == party) else panic("no {party}")
-  @press("3\x1b[H" + down.repeat(row) + keys)
-}
+fn Desk.send(edit self, party: Str, area: Str) -> Text { @on_assignment(party, area, "sy") }
 
 fn Desk.search_count(self) -> Size { @app.outlook.sheet.searches.size }
 
@@ -92,7 +70,7 @@ test "a party leaves in the minute of confirming, on a planned assignment or not
   var desk = Desk.in_nepal(samples.langtang())
   expect desk.send("Danphe", "Tserko Ri").contains("It's due at 16:30.")
   if each(false, true) { desk.reopen() }
-  _ = desk.select("Gaida", "Birch forest")
+  _ = desk.on_assignment("Gaida", "Birch forest", "")
   desk.now = npt(9, each(0, 39))
   _ = desk.press("s")
   before = copy desk.app.outlook.sheet
@@ -151,7 +129,7 @@ test "a second report is refused, even after one of 0 or once its search is dele
   if is_reopened { desk.reopen() }
   expect desk.on_party("Gaida", "r").contains("already reported. Make any correction on page 4.")
   expect desk.app.entry is none and desk.search_count() == count and desk.is_offered("Birch forest")
-  expect desk.press("1" + down + down + "dy").contains("until Gaida is back")
+  expect desk.on_area("Birch forest", "dy").contains("until Gaida is back")
 }
 
 test "a report that's blank, out of range or dropped changes nothing" {
@@ -165,8 +143,9 @@ test "somebody else's search of an area that's being searched changes no party" 
   is_reopened = each(false, true)
   var desk = send_both(is_reopened)
   desk.now = npt(10, 0)
-  expect not desk.press("1" + down + "r").contains("is searching")
-  expect desk.press("\x1b" + down + "r")
+  expect not desk.on_area("Lirung moraine", "r").contains("is searching")
+  _ = desk.press("\x1b")
+  expect desk.on_area("Birch forest", "r")
     .contains("Gaida is searching this area, and its report belongs on page 3.")
   _ = desk.press("40\rHelicopter\r")
   if is_reopened { desk.reopen() }
@@ -304,7 +283,7 @@ test "a party that's found to be slower is recalled, and its cutoff moves \"Star
   var desk = send_both(is_reopened)
   desk.now = npt(10, 0)
   _ = desk.on_party("Danphe", "e\x15Monal\r\r\r\x15200\r")
-  _ = desk.press("1e\r\r\r\x153h\x13")
+  _ = desk.on_area("Kyanjin Ri trail", "e\r\r\r\x153h\x13")
   if is_reopened { desk.reopen() }
   expect desk.paper().contains("""
     Monal: out in Kyanjin Ri trail
@@ -361,7 +340,7 @@ test "\"Start back before\" allows for the longer of the walk as sent and the pr
     (1000, "168h", "2026-10-29 17:00", true),
   ] {
     _ = desk.on_party("Danphe", "e\r\r\r\x15{pace}\r")
-    _ = desk.press("1e\r\r\r\x15{walk_back}\x13")
+    _ = desk.on_area("Kyanjin Ri trail", "e\r\r\r\x15{walk_back}\x13")
     if is_reopened { desk.reopen() }
     desk.expect_orders("Danphe", "13:20", deadline, is_recalled)
     desk.expect_orders("Gaida", "12:20", "12:35", is_recalled: false)
@@ -373,7 +352,7 @@ test "a party is recalled once its timetable starts back at its deadline, until 
   var desk = send_both(is_reopened)
   desk.now = npt(10, 0)
   for (walk_back, deadline, is_recalled) in [(64, "11:56", false), (65, "11:55", true)] {
-    _ = desk.press("1\x1b[H" + down + down + "e\r\r\r\x15{walk_back}\x13")
+    _ = desk.on_area("Birch forest", "e\r\r\r\x15{walk_back}\x13")
     if is_reopened { desk.reopen() }
     desk.expect_orders("Gaida", "12:20", deadline, is_recalled)
   }
@@ -405,7 +384,7 @@ test "I'm told to radio a party whose pace or cutoff means that it must start ba
 test "I'm told to radio a party whose walk back is found to be longer, on the page where I am" {
   var desk = send_both(is_reopened: each(false, true))
   desk.now = npt(10, 0)
-  _ = desk.press("1\x1b[H" + down + down)
+  _ = desk.on_area("Birch forest", "")
   for (walk_back, call) in [
     ("64", "Radio Gaida to start back before 11:56."),
     ("65", "Radio Gaida to start back before 11:55 (RECALL)."),
@@ -417,7 +396,7 @@ test "I'm told to radio a party whose walk back is found to be longer, on the pa
     expect screen.contains("\nEntered the area Birch forest.\n{call}\n") and desk.app.page is :areas
   }
 
-  screen = desk.press(down + "e\r\r\r\x155h\x13")
+  screen = desk.on_area("Tserko Ri", "e\r\r\r\x155h\x13")
   expect screen.contains("Entered the area Tserko Ri.") and not screen.contains("Radio")
 }
 
@@ -426,7 +405,7 @@ test "every party that's out in the area is named, whether or not it has reporte
   desk.now = npt(10, 0)
   _ = desk.on_party("Gaida", "r40\r")
   _ = desk.send("Himal", "Birch forest")
-  expect desk.press("1\x1b[H" + down + down + "e\r\r\r\x1565\x13")
+  expect desk.on_area("Birch forest", "e\r\r\r\x1565\x13")
     .replace("\n", " ")
     .contains(
       "Radio Gaida to start back before 11:55 (RECALL). Radio Himal to start back before 15:08."

@@ -2,6 +2,7 @@ import ./desk { Desk }
 import ./model
 import ./samples { Distant, Drawn, MinuteOfDay, npt }
 import ./sheet { Leader, Party, Sheet }
+import ./typing { end, left, right }
 
 test "the areas are listed with their chances, then off the map and the totals" {
   var valley = samples.valley()
@@ -37,8 +38,8 @@ test "the arrows reach leaders who don't fit on the screen" {
 
   var desk = Desk.new(valley)
   expect desk.press("2").contains("Area Pemba Sita No. 3 No. 4 Consensus")
-  expect desk.press("\x1b[D").contains("Area No. 9 Consensus")
-  expect desk.press("\x1b[C").contains("Leader 1 of 9: Pemba")
+  expect desk.press(left).contains("Area No. 9 Consensus")
+  expect desk.press(right).contains("Leader 1 of 9: Pemba")
 }
 
 test "a party whose only area went to another says so" {
@@ -73,14 +74,14 @@ test "an assignment leaves the screen as soon as it's too late, with no key pres
 
 test "recording an assignment's search ranks the rest again" {
   var desk = Desk.new(samples.valley_with_parties())
-  expect desk.press("5\x1b[Br50\r\r").contains("* 1 Alpha Ridge 7.53% 37.65%")
+  expect desk.on_assignment("Bravo", "Forest", "r50\r\r").contains("* 1 Alpha Ridge 7.53% 37.65%")
   expect desk.press("4").contains("09:00 Forest Bravo 50%")
 }
 
 test "the briefing is on a page that scrolls" {
   var desk = Desk.new(samples.valley_with_parties())
   expect desk.press("6").contains("ASSIGNMENTS ┃\nBravo: search Forest ┃")
-  expect desk.press("\x1b[F").contains("None so far.")
+  expect desk.press(end).contains("None so far.")
 }
 
 test "columns widen for more decimal places, and for a date" {
@@ -153,14 +154,14 @@ test "parties whose names start alike can be told apart in the ranking" {
 
 test "r records the assignment that was selected, after one above it has run out of time" {
   var desk = Desk.new(samples.valley_with_parties())
-  expect desk.press("5\x1b[B\x1b[B").contains("* 3 Alpha Ridge")
+  expect desk.select(:next, 2).contains("* 3 Alpha Ridge")
   desk.now += 30m
   expect desk.press("r").contains("Nobody was found in Ridge")
 }
 
 test "it says so when the selected assignment itself runs out of time" {
   var desk = Desk.new(samples.valley_with_parties())
-  expect desk.press("5\x1b[B").contains("* 2 Bravo Forest")
+  expect desk.select(:next, 1).contains("* 2 Bravo Forest")
   desk.now += 30m
   expect desk.press("")
     .contains("\nForest no longer fits before Bravo's cutoff. The selection has moved.\n")
@@ -169,11 +170,7 @@ test "it says so when the selected assignment itself runs out of time" {
 test "I'm not told to record a search for an assignment that ran out of time unsent" {
   var desk = Desk.in_nepal(samples.langtang())
   desk.now = npt(9, 39)
-  _ = desk.press("5")
-  row = desk.app.outlook.ranked.find_where(it => it.party == 1 and it.area == 2)
-    else panic("Gaida is ranked for Birch forest")
-
-  expect desk.press("\x1b[H" + "\x1b[B".repeat(row)).contains("Gaida Birch forest")
+  expect desk.on_assignment("Gaida", "Birch forest", "").contains("Gaida Birch forest")
   desk.now = npt(9, 40)
   screen = desk.press("")
   expect not screen.contains("Gaida Birch forest") and not screen.contains("Record")
@@ -193,7 +190,8 @@ test "the clock alone says nothing, except on page 5 that the selected assignmen
   if ranked.is_empty() { return }
   (party, area) = (ranked[row % ranked.size].party, ranked[row % ranked.size].area)
   page = each("1", "5")
-  _ = desk.press("5" + "\x1b[B".repeat(row % ranked.size) + page)
+  _ = desk.select(:next, row % ranked.size)
+  _ = desk.press(page)
   desk.now += 1m * minutes
   screen = desk.press("")
   fits = model.ranking(valley, desk.now).any(it => it.party == party and it.area == area)
@@ -295,7 +293,7 @@ test "a saved cutoff that's years ahead is flagged until it's changed" {
   expect desk.press("5").contains("Gaida Tserko Ri") and desk.app.is_saved
 
   // Saving its form as it is doesn't confirm it.
-  expect desk.press("3\x1b[Be\x13").contains("At most 72 hours ahead.")
+  expect desk.on_party("Gaida", "e\x13").contains("At most 72 hours ahead.")
   expect not (desk.press("\x1513:00\x13") + desk.press("6")).contains("CHECK CUTOFF")
   expect desk.app.outlook.sheet == samples.langtang()
 }

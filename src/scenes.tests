@@ -3,11 +3,10 @@ import server/scenarios {
   becomes_true, read_file, run_command, set_disk_fault, start_command, wait,
 }
 import ./main
+import ./typing { add_ridge }
 import ./windows { quit, shows }
 
 with scenarios
-
-const add_ridge = "aRidge\r60\r60\r60\r50\r"
 
 test "a second copy is kept out, and takes over after a kill with nothing lost" {
   scenarios.run(main.main, autostart: false, () => {

@@ -25,7 +25,8 @@ test "nothing is deleted without a y" {
 
 test "a leader or a party is deleted" {
   var desk = Desk.new(samples.valley_with_parties())
-  expect desk.press("2\x1b[Cdy").contains("Area Pemba Consensus\nRidge 50.0% 50.0%")
+  _ = desk.select(:leaders, 1)
+  expect desk.press("dy").contains("Area Pemba Consensus\nRidge 50.0% 50.0%")
   expect desk.press("3dy").contains("Deleted the party Alpha.")
   expect desk.app.outlook.sheet.parties.map(party => party.name) == ["Bravo"]
 }
@@ -115,15 +116,17 @@ test "nothing is cut off on any page or form, at 80 columns" (bulky: Bulky, toda
 
 test "neither a party that's out nor its area can be deleted" {
   var desk = Desk.in_nepal(samples.both_sent())
-  expect desk.press("3\x1b[Bdy").contains("Gaida is out, and can't be deleted until it's back.")
-  expect desk.press("1\x1b[B\x1b[Bdy").contains("can't be deleted until Gaida is back from it.")
+  expect desk.on_party("Gaida", "dy")
+    .contains("Gaida is out, and can't be deleted until it's back.")
+  expect desk.on_area("Birch forest", "dy")
+    .contains("can't be deleted until Gaida is back from it.")
   expect desk.app.outlook.sheet == samples.both_sent() and desk.app.is_saved
 }
 
 test "deleting another area or party leaves each party that's out with its own area" {
   var desk = Desk.in_nepal(samples.both_sent())
-  expect desk.press("\x1b[Bdy").contains("Deleted the area Lirung moraine.")
-  expect desk.press("3\x1b[B\x1b[Bdy").contains("Deleted the party Himal.")
+  expect desk.on_area("Lirung moraine", "dy").contains("Deleted the area Lirung moraine.")
+  expect desk.on_party("Himal", "dy").contains("Deleted the party Himal.")
   after = desk.app.outlook.sheet
   expect after.parties.filter_map(party => party.outing.map(it => after.areas[it.area].name))
     == ["Kyanjin Ri trail", "Birch forest"]
