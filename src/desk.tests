@@ -6,7 +6,7 @@ import ./app { App, Page }
 import ./folder
 import ./samples
 import ./sheet { Sheet }
-import ./typing { down, home, right }
+import ./typing { down, enter, home, right }
 import ./view
 
 pub data Desk { app: App, session: ui.Session, now: Moment }
@@ -70,4 +70,16 @@ pub fn Desk.on_assignment(edit self, party: Str, area: Str, keys: Str) -> Text {
 
   _ = @select(:next, row)
   @press(keys)
+}
+
+// The position of the open form's field that has the cursor.
+pub fn Desk.focused_field(self) -> Size {
+  @session.focused_name()?.trim_prefix("field ").to_int() else panic("no field has the focus")
+}
+
+// Presses Enter until the cursor is in this field, for a form whose labels come from the sheet.
+pub fn Desk.go_to(edit self, label: Str) -> Text {
+  open = @app.entry else panic("no form is open")
+  at = open.fields.find_where(field => field.label == label) else panic("there's no {label}")
+  @press(enter.repeat(at - @focused_field()))
 }

@@ -2,7 +2,7 @@ import ./desk { Desk }
 import ./model
 import ./samples { Distant, Drawn, MinuteOfDay, npt }
 import ./sheet { Leader, Party, Sheet }
-import ./typing { end, left, right }
+import ./typing { clear, end, enter, left, right, save }
 
 test "the areas are listed with their chances, then off the map and the totals" {
   var valley = samples.valley()
@@ -74,7 +74,8 @@ test "an assignment leaves the screen as soon as it's too late, with no key pres
 
 test "recording an assignment's search ranks the rest again" {
   var desk = Desk.new(samples.valley_with_parties())
-  expect desk.on_assignment("Bravo", "Forest", "r50\r\r").contains("* 1 Alpha Ridge 7.53% 37.65%")
+  expect desk.on_assignment("Bravo", "Forest", "r50" + enter + enter)
+    .contains("* 1 Alpha Ridge 7.53% 37.65%")
   expect desk.press("4").contains("09:00 Forest Bravo 50%")
 }
 
@@ -293,8 +294,8 @@ test "a saved cutoff that's years ahead is flagged until it's changed" {
   expect desk.press("5").contains("Gaida Tserko Ri") and desk.app.is_saved
 
   // Saving its form as it is doesn't confirm it.
-  expect desk.on_party("Gaida", "e\x13").contains("At most 72 hours ahead.")
-  expect not (desk.press("\x1513:00\x13") + desk.press("6")).contains("CHECK CUTOFF")
+  expect desk.on_party("Gaida", "e{save}").contains("At most 72 hours ahead.")
+  expect not (desk.press("{clear}13:00{save}") + desk.press("6")).contains("CHECK CUTOFF")
   expect desk.app.outlook.sheet == samples.langtang()
 }
 
@@ -352,7 +353,7 @@ test "an idle party's reason stays true while the only area is being searched" {
   expect next.contains("needs a party at the base") and not next.contains("left out")
 
   // Once it's ruled out, it wouldn't be Late's anyway.
-  expect desk.press("1r100\x133").contains("Late 100% 15:00 22:00 no open area fits in time")
+  expect desk.press("1r100{save}3").contains("Late 100% 15:00 22:00 no open area fits in time")
 }
 
 test "page 1 marks the areas that are being searched, and page 3 says who is out" {
