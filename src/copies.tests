@@ -9,7 +9,7 @@ import ./folder
 import ./main
 import ./samples
 import ./sheet { Search, Sheet }
-import ./typing { add_ridge }
+import ./typing { add_ridge, enter, party_form, save, search_form }
 import ./windows { press, quit, screen, shows }
 
 with scenarios
@@ -17,7 +17,7 @@ with scenarios
 const sheet_file = "drill/sheet.json"
 
 // A 60% search of the first area, which in the example is Kyanjin Ri trail.
-const record_search = "1r60\r\r"
+const record_search = "1r" + search_form(spot: "60") + enter + enter
 
 // Runs the scene in Nepal, with a copy of the example in drill.
 fn with_example(scene: fn()) {
@@ -54,7 +54,8 @@ test "a copy that's left open doesn't save over a new exercise of the same name"
     first = open("drill")
     rename_folder("drill", "morning")
     second = open("drill")
-    expect press(second, add_ridge + "3aMonal\r17:00\x135sy").contains("Sent Monal")
+    add_monal = "3a" + party_form("Monal", back_before: "17:00") + save
+    expect press(second, add_ridge + add_monal + "5sy").contains("Sent Monal")
     expect quit(second) == 0
 
     expect press(first, record_search).contains("NOT SAVED")

@@ -7,6 +7,7 @@ import ./desk { Desk }
 import ./model
 import ./samples { Drawn }
 import ./sheet { Name, Party, Sheet }
+import ./typing { area_form, enter, party_form, save }
 
 data Away { area: Name, due: Moment, walk_back: Duration, has_reported: Bool = false }
 
@@ -43,7 +44,7 @@ fn Day.send(edit self, edit rng: Rng) {
 // `key` is r to report, or b to come back. Its other keys do nothing if it's refused.
 fn Day.call_in(edit self, at: Size, key: Str, detection: Int) {
   is_asked = @away[at]?.has_reported == false
-  @on_row(:parties, at, key + (if is_asked { "{detection}" } else { "" }) + "\x13")
+  @on_row(:parties, at, key + (if is_asked { "{detection}" } else { "" }) + save)
   if is_asked and detection > 0 { @search_count += 1 }
   if key == "b" { @away[at] = none }
   if edit @away[at] is some(away) { away.has_reported = true }
@@ -70,11 +71,12 @@ fn Day.step(edit self, edit rng: Rng) {
     }
     10 => {
       cutoff = @typed((@away[party]?.due else @desk.now + 9h) + 1m * rng.between(-2, 2))
-      @on_row(:parties, party, "e\r\x15{cutoff}\r\r\x15{rng.between(50, 200)}\r")
+      changes = party_form(back_before: cutoff, time_taken: "{rng.between(50, 200)}")
+      @on_row(:parties, party, "e" + changes + enter)
     }
-    11 => @on_row(:areas, area, "e\r\r\r\x15{rng.below(200)}\x13")
+    11 => @on_row(:areas, area, "e" + area_form(walk_back: "{rng.below(200)}") + save)
     12 => {
-      @on_row(:areas, area, "r30\x13")
+      @on_row(:areas, area, "r30{save}")
       @search_count += 1
     }
     13 => {

@@ -4,7 +4,7 @@ import system { FakeDisk, FakeEnv, FakeLog, FakeStdin, FakeStdout }
 import unix { FakeTerminal }
 import ./desk { Desk }
 import ./samples
-import ./typing { add_ridge }
+import ./typing { add_ridge, area_form, ctrl_c, enter, leader_form, party_form, save, search_form }
 
 with Env = FakeEnv { arguments: ["drill"] },
   Fs, Disk, FileInfo, FileControl = FakeDisk.new(),
@@ -31,7 +31,7 @@ test "q saves and quits, and the terminal is put back" {
 
 test "Ctrl-C saves, but isn't a success" {
   run_as_written()
-  Stdin.after(1s, add_ridge + "\x03")
+  Stdin.after(1s, add_ridge + ctrl_c)
   expect main() == 130 and saved_areas() == ["Ridge"]
 }
 
@@ -85,21 +85,21 @@ test "the sheet is saved even if the terminal can't be put back" {
 
 // Each of these changes the sheet, if there's something for it to act on.
 const changes: List<Text> = [
-  "1r60\rAlpha\r",
-  "1r100\r\r",
-  "5r35\r\r",
-  "4e\x1520\x13",
+  "1r" + search_form(spot: "60", searched_by: "Alpha") + enter,
+  "1r" + search_form(spot: "100") + enter + enter,
+  "5r" + search_form(spot: "35") + enter + enter,
+  "4e" + search_form(spot: "20") + save,
   "4dy",
   "1dy",
   "2dy",
   "3dy",
-  "1e\r\x1545\x13",
-  "2e\r\x159\x13",
-  "3e\r\rtomorrow 06:00\x13",
-  "3aCharlie\r23:00\x13",
+  "1e" + area_form(walk_there: "45") + save,
+  "2e" + leader_form(estimates: [9]) + save,
+  "3e" + party_form(free_from: "tomorrow 06:00") + save,
+  "3a" + party_form("Charlie", back_before: "23:00") + save,
   "5sy",
-  "3r40\x13",
-  "3r0\x13b\x13",
+  "3r40{save}",
+  "3r0{save}b{save}",
 ]
 
 test "whatever is entered is on the disk when the program ends" (choices: List<u8>) {
@@ -114,7 +114,7 @@ test "whatever is entered is on the disk when the program ends" (choices: List<u
     typed.add(keys)
   }
 
-  Stdin.after(1s, typed + "\x03")
+  Stdin.after(1s, typed + ctrl_c)
   expect main() == 130 and folder.load("drill") == desk.app.outlook.sheet
 }
 

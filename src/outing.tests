@@ -4,6 +4,10 @@ import ./briefing { briefing }
 import ./desk { Desk }
 import ./samples { npt }
 import ./sheet { Sheet }
+import ./typing {
+  area_form, clear, enter, escape, next_estimates, party_form, return_form, save, search_form,
+  shift_tab, tab,
+}
 
 fn Desk.send(edit self, party: Str, area: Str) -> Text { @on_assignment(party, area, "sy") }
 
@@ -51,7 +55,7 @@ test "sending shows the timetable and asks first" {
   asked = desk.press("5s")
   expect asked.contains("Send Danphe to Kyanjin Ri trail?")
   expect asked.contains("Leave 09:00, arrive 10:30, start back 12:30, at base 13:20.")
-  _ = desk.press(each("n", "\x1b") + "y")
+  _ = desk.press(each("n", escape) + "y")
   expect desk.app.outlook.sheet == samples.langtang() and desk.app.is_saved
   expect desk.press("sy").contains("Sent Danphe to Kyanjin Ri trail. It's due at 13:20.")
   expect not desk.app.is_saved
@@ -98,7 +102,8 @@ test "a report records a search and frees the area, and the party stays out" {
   desk.now = npt(11, 54)
   expect desk.on_party("Gaida", "r").contains("Gaida reports from Birch forest")
   desk.now = npt(11, 55)
-  expect desk.press("40\r").contains("Nobody found in Birch forest. It was 21.7%, and is 14.2%.")
+  expect desk.press("40{enter}")
+    .contains("Nobody found in Birch forest. It was 21.7%, and is 14.2%.")
   if is_reopened { desk.reopen() }
   expect desk.press("4").contains("11:55 Birch forest Gaida 40%") and desk.search_count() == 3
   expect desk.press("1").contains("16.9% 14.2%") and desk.press("").count("being searched") == 1
@@ -113,18 +118,20 @@ test "a report or a return may have several sweeps" {
   is_reopened = each(false, true)
   var desk = send_both(is_reopened)
   desk.now = npt(11, 55)
-  expect desk.on_party("Gaida", "r40+30\r").contains("Birch forest. It was 21.7%, and is 10.4%.")
+  expect desk.on_party("Gaida", "r40+30{enter}")
+    .contains("Birch forest. It was 21.7%, and is 10.4%.")
   if is_reopened { desk.reopen() }
   expect desk.press("4").contains("11:55 Birch forest Gaida 58%") and desk.search_count() == 3
   desk.now = npt(13, 20)
-  expect desk.on_party("Danphe", "b0+0\r\r").contains("Danphe is back. No search of Kyanjin")
+  expect desk.on_party("Danphe", "b" + return_form(spot: "0+0") + enter + enter)
+    .contains("Danphe is back. No search of Kyanjin")
   expect desk.search_count() == 3
 }
 
 test "a second report is refused, even after one of 0 or once its search is deleted" {
   is_reopened = each(false, true)
   var desk = send_both(is_reopened)
-  (keys, count) = each(("r40\r", 3), ("r0\r", 2), ("r40\r4dy", 2))
+  (keys, count) = each(("r40{enter}", 3), ("r0{enter}", 2), ("r40{enter}4dy", 2))
   _ = desk.on_party("Gaida", keys)
   if is_reopened { desk.reopen() }
   expect desk.on_party("Gaida", "r").contains("already reported. Make any correction on page 4.")
@@ -134,8 +141,8 @@ test "a second report is refused, even after one of 0 or once its search is dele
 
 test "a report that's blank, out of range or dropped changes nothing" {
   var desk = send_both()
-  expect desk.on_party("Gaida", "r{each("", "101", "x")}\r").contains("number, 0 to 100")
-  _ = desk.press("\x1540\x1b")
+  expect desk.on_party("Gaida", "r{each("", "101", "x")}{enter}").contains("number, 0 to 100")
+  _ = desk.press("{clear}40{escape}")
   expect desk.app.entry is none and desk.app.outlook.sheet == samples.both_sent()
 }
 
@@ -144,15 +151,16 @@ test "somebody else's search of an area that's being searched changes no party" 
   var desk = send_both(is_reopened)
   desk.now = npt(10, 0)
   expect not desk.on_area("Lirung moraine", "r").contains("is searching")
-  _ = desk.press("\x1b")
+  _ = desk.press(escape)
   expect desk.on_area("Birch forest", "r")
     .contains("Gaida is searching this area, and its report belongs on page 3.")
-  _ = desk.press("40\rHelicopter\r")
+  _ = desk.press(search_form(spot: "40", searched_by: "Helicopter") + enter)
   if is_reopened { desk.reopen() }
   expect desk.press("1").contains("14.2% ███████▏\n(being searched)\nTserko Ri")
   expect desk.app.outlook.sheet.parties == samples.both_sent().parties
   expect not desk.is_offered("Birch forest")
-  expect desk.on_party("Gaida", "r30\r4").contains("Helicopter 40%\n10:00 Birch forest Gaida 30%")
+  expect desk.on_party("Gaida", "r30{enter}4")
+    .contains("Helicopter 40%\n10:00 Birch forest Gaida 30%")
   expect desk.search_count() == 4
 }
 
@@ -166,12 +174,12 @@ test "a party that has reported is asked only when it's free, and records no sec
   is_reopened = each(false, true)
   var desk = send_both(is_reopened)
   desk.now = npt(11, 55)
-  _ = desk.on_party("Gaida", "r40\r")
+  _ = desk.on_party("Gaida", "r40{enter}")
   if is_reopened { desk.reopen() }
   desk.now = npt(12, 20)
   form = desk.on_party("Gaida", "b")
   expect form.contains("│ Free from blank if") and not form.contains("Spot %")
-  expect desk.press("\r").contains("Gaida is back.\n")
+  expect desk.press(enter).contains("Gaida is back.\n")
   if is_reopened { desk.reopen() }
   expect desk.press("3").contains("Gaida 100% now 13:00") and desk.search_count() == 3
 }
@@ -180,9 +188,10 @@ test "marking a party back takes its report and its rest together" {
   is_reopened = each(false, true)
   var desk = send_both(is_reopened)
   desk.now = npt(13, 20)
-  expect desk.on_party("Danphe", "b\r13:50\r").contains("Type a whole number, 0 to 100.")
+  expect desk.on_party("Danphe", "b" + return_form(free_from: "13:50") + enter)
+    .contains("Type a whole number, 0 to 100.")
   expect desk.app.outlook.sheet == samples.both_sent()
-  expect desk.press("70\x13")
+  expect desk.press("70{save}")
     .contains("Danphe is back. Nobody found in Kyanjin Ri trail. It was 14.3%, and is 4.8%.")
   if is_reopened { desk.reopen() }
   expect desk.press("4").contains("13:20 Kyanjin Ri trail Danphe 70%")
@@ -196,19 +205,20 @@ test "a return that's refused or dropped saves none of its report" {
   var desk = send_both()
   (typed, message) =
     each(("08:59", "That's past"), ("2027-01-10 09:01", "At most 72 hours"), ("soon", "Type 17:30"))
-  expect desk.on_party("Danphe", "b70\r{typed}\r").contains(message)
-  _ = desk.press("\x1510:00\x1b")
+  expect desk.on_party("Danphe", "b" + return_form(spot: "70", free_from: typed) + enter)
+    .contains(message)
+  _ = desk.press("{clear}10:00{escape}")
   expect desk.app.entry is none and desk.app.outlook.sheet == samples.both_sent()
 }
 
 test "a return's \"free from\" starts blank, replaces the old one and doesn't slip a day" {
   var desk = send_both()
-  _ = desk.on_party("Danphe", "e\r\rtomorrow 09:00\x13")
+  _ = desk.on_party("Danphe", "e" + party_form(free_from: "tomorrow 09:00") + save)
   desk.now = npt(23, 59)
   (typed, meant): (Str, Time?) = each(("", none), ("tomorrow 04:00", some(npt(28, 0))))
-  _ = desk.press("b0\r{typed}")
+  _ = desk.press("b" + return_form(spot: "0") + enter + typed)
   desk.now += 2m
-  expect desk.press("\r").contains("Danphe is back.")
+  expect desk.press(enter).contains("Danphe is back.")
   expect desk.app.outlook.sheet.parties[0].free_from == meant
 }
 
@@ -216,7 +226,8 @@ test "parties that were sent by mistake and marked back leave no trace" {
   is_reopened = each(false, true)
   var desk = send_both(is_reopened), before = Desk.in_nepal(samples.langtang())
   for party in ["Danphe", "Gaida"] {
-    expect desk.on_party(party, "b0\r\r").contains("{party} is back. No search of ")
+    expect desk.on_party(party, "b" + return_form(spot: "0") + enter + enter)
+      .contains("{party} is back. No search of ")
     if is_reopened { desk.reopen() }
   }
 
@@ -256,9 +267,9 @@ test "a party is overdue from the minute after it's due, and then past its cutof
 test "a party that has reported is still late until it's back" {
   var desk = send_both()
   desk.now = npt(12, 30)
-  _ = desk.on_party("Gaida", "r40\r")
+  _ = desk.on_party("Gaida", "r40{enter}")
   expect desk.warning() == "Gaida is OVERDUE by 10 minutes."
-  _ = desk.on_party("Gaida", "b\r")
+  _ = desk.on_party("Gaida", "b{enter}")
   expect desk.warning() is none
 }
 
@@ -272,8 +283,8 @@ test "the warning names the earliest past its cutoff, or else the longest overdu
     ("13:10", "13:10", "Danphe is PAST CUTOFF"),
   )
   var desk = send_both()
-  _ = desk.on_party("Danphe", "e\r\x15{danphe}\x13")
-  _ = desk.on_party("Gaida", "e\r\x15{gaida}\x13")
+  _ = desk.on_party("Danphe", "e" + party_form(back_before: danphe) + save)
+  _ = desk.on_party("Gaida", "e" + party_form(back_before: gaida) + save)
   desk.now = npt(13, 30)
   expect desk.warning() == "{expected}, and 1 other is late."
 }
@@ -282,8 +293,8 @@ test "a party that's found to be slower is recalled, and its cutoff moves \"Star
   is_reopened = each(false, true)
   var desk = send_both(is_reopened)
   desk.now = npt(10, 0)
-  _ = desk.on_party("Danphe", "e\x15Monal\r\r\r\x15200\r")
-  _ = desk.on_area("Kyanjin Ri trail", "e\r\r\r\x153h\x13")
+  _ = desk.on_party("Danphe", "e" + party_form("Monal", time_taken: "200") + enter)
+  _ = desk.on_area("Kyanjin Ri trail", "e" + area_form(walk_back: "3h") + save)
   if is_reopened { desk.reopen() }
   expect desk.paper().contains("""
     Monal: out in Kyanjin Ri trail
@@ -293,15 +304,19 @@ test "a party that's found to be slower is recalled, and its cutoff moves \"Star
       Start back before 11:00, finished or not.
     """)
 
-  expect desk.on_party("Monal", "e\r\x1513:20\x13").contains("Monal 200% out 13:20 RECALL")
+  expect desk.on_party("Monal", "e" + party_form(back_before: "13:20") + save)
+    .contains("Monal 200% out 13:20 RECALL")
   if is_reopened { desk.reopen() }
   expect desk.paper().contains(each("Kyanjin Ri trail\n  RECALL\n", "Start back before 07:20"))
   expect desk.warning() is none
-  expect desk.on_party("Monal", "e\r\x1513:21\x13").contains("Monal 200% out 13:21 RECALL")
+  expect desk.on_party("Monal", "e" + party_form(back_before: "13:21") + save)
+    .contains("Monal 200% out 13:21 RECALL")
   expect desk.paper().contains(each("Kyanjin Ri trail\n  RECALL\n", "Start back before 07:21"))
 
   // A cutoff that has passed counts, though the party isn't due yet.
-  expect not (desk.on_party("Monal", "e\r\x1510:00\x13") + desk.paper()).contains("RECALL")
+  expect not (
+    desk.on_party("Monal", "e" + party_form(back_before: "10:00") + save) + desk.paper()
+  ).contains("RECALL")
   expect desk.warning() == "Monal is PAST CUTOFF."
 }
 
@@ -319,10 +334,11 @@ fn Desk.expect_orders(edit self, party: Str, due: Str, deadline: Str, is_recalle
 test "a changed cutoff alone may call for a recall, and a faster pace doesn't lift it" {
   is_reopened = each(false, true)
   var desk = send_both(is_reopened)
-  _ = desk.on_party("Danphe", "e\r\x1513:20\r\r\x15{each(100, 50)}\r")
+  changes = party_form(back_before: "13:20", time_taken: each("100", "50"))
+  _ = desk.on_party("Danphe", "e" + changes + enter)
   if is_reopened { desk.reopen() }
   desk.expect_orders("Danphe", "13:20", "12:30", is_recalled: true)
-  _ = desk.on_party("Danphe", "e\r\x1513:21\x13")
+  _ = desk.on_party("Danphe", "e" + party_form(back_before: "13:21") + save)
   desk.expect_orders("Danphe", "13:20", "12:31", is_recalled: false)
 }
 
@@ -339,8 +355,8 @@ test "\"Start back before\" allows for the longer of the walk as sent and the pr
     (100, "0", "16:10", false),
     (1000, "168h", "2026-10-29 17:00", true),
   ] {
-    _ = desk.on_party("Danphe", "e\r\r\r\x15{pace}\r")
-    _ = desk.on_area("Kyanjin Ri trail", "e\r\r\r\x15{walk_back}\x13")
+    _ = desk.on_party("Danphe", "e" + party_form(time_taken: "{pace}") + enter)
+    _ = desk.on_area("Kyanjin Ri trail", "e" + area_form(walk_back: walk_back) + save)
     if is_reopened { desk.reopen() }
     desk.expect_orders("Danphe", "13:20", deadline, is_recalled)
     desk.expect_orders("Gaida", "12:20", "12:35", is_recalled: false)
@@ -352,7 +368,7 @@ test "a party is recalled once its timetable starts back at its deadline, until 
   var desk = send_both(is_reopened)
   desk.now = npt(10, 0)
   for (walk_back, deadline, is_recalled) in [(64, "11:56", false), (65, "11:55", true)] {
-    _ = desk.on_area("Birch forest", "e\r\r\r\x15{walk_back}\x13")
+    _ = desk.on_area("Birch forest", "e" + area_form(walk_back: "{walk_back}") + save)
     if is_reopened { desk.reopen() }
     desk.expect_orders("Gaida", "12:20", deadline, is_recalled)
   }
@@ -369,15 +385,15 @@ test "a party is recalled once its timetable starts back at its deadline, until 
 test "I'm told to radio a party whose pace or cutoff means that it must start back sooner" {
   var desk = send_both(is_reopened: each(false, true))
   desk.now = npt(10, 0)
-  expect desk.on_party("Danphe", "e\r\r\r\x15200\r")
+  expect desk.on_party("Danphe", "e" + party_form(time_taken: "200") + enter)
     .contains("\nEntered Danphe.\nRadio Danphe to start back before 15:20.\n")
   expect not desk.press("").contains("RECALL")
   for pace in [100, 50] {
-    screen = desk.on_party("Danphe", "e\r\r\r\x15{pace}\r")
+    screen = desk.on_party("Danphe", "e" + party_form(time_taken: "{pace}") + enter)
     expect screen.contains("Entered Danphe.") and not screen.contains("Radio")
   }
 
-  expect desk.on_party("Danphe", "e\r\x1516:00\x13")
+  expect desk.on_party("Danphe", "e" + party_form(back_before: "16:00") + save)
     .contains("\nRadio Danphe to start back before 15:10.\n")
 }
 
@@ -392,20 +408,20 @@ test "I'm told to radio a party whose walk back is found to be longer, on the pa
     ("3h", "Radio Gaida to start back now, as its new time is 10:00 (RECALL)."),
     ("5h", "Radio Gaida to start back now, as its new time is 08:00 (RECALL)."),
   ] {
-    screen = desk.press("e\r\r\r\x15{walk_back}\x13")
+    screen = desk.press("e" + area_form(walk_back: walk_back) + save)
     expect screen.contains("\nEntered the area Birch forest.\n{call}\n") and desk.app.page is :areas
   }
 
-  screen = desk.on_area("Tserko Ri", "e\r\r\r\x155h\x13")
+  screen = desk.on_area("Tserko Ri", "e" + area_form(walk_back: "5h") + save)
   expect screen.contains("Entered the area Tserko Ri.") and not screen.contains("Radio")
 }
 
 test "every party that's out in the area is named, whether or not it has reported" {
   var desk = send_both()
   desk.now = npt(10, 0)
-  _ = desk.on_party("Gaida", "r40\r")
+  _ = desk.on_party("Gaida", "r40{enter}")
   _ = desk.send("Himal", "Birch forest")
-  expect desk.on_area("Birch forest", "e\r\r\r\x1565\x13")
+  expect desk.on_area("Birch forest", "e" + area_form(walk_back: "65") + save)
     .replace("\n", " ")
     .contains(
       "Radio Gaida to start back before 11:55 (RECALL). Radio Himal to start back before 15:08."
@@ -428,7 +444,7 @@ test "the calls to many parties are all in view, along with a late warning" {
   names = List.filled_by(count, n => "{stem} {n}")
   var desk = Desk.in_nepal(crowded_gully(names))
   desk.now = npt(11, 30)
-  screen = desk.press("e\r\r\r\x151h\x13")
+  screen = desk.press("e" + area_form(walk_back: "1h") + save)
   for name in names {
     expect screen.replace("\n", " ").contains("Radio {name} to start back before 16:00.")
   }
@@ -440,7 +456,9 @@ test "a form that's taller than the screen hides neither the warning nor the fie
   var valley = samples.both_sent()
   for n in 0..40 { valley.add_area(samples.area("Gully {n}"), [1, 1, 1]) }
   var desk = Desk.in_nepal(valley)
-  _ = desk.press("2e" + "\r".repeat(30) + "\x1577")
+  _ = desk.press("2e")
+  _ = desk.go_to("Gully 23")
+  _ = desk.press("{clear}77")
   desk.now = npt(12, 21)
   screen = desk.press("")
   expect last_line(screen) == "Gaida is OVERDUE by 1 minute." and screen.contains("Gully 23 77")
@@ -448,14 +466,22 @@ test "a form that's taller than the screen hides neither the warning nor the fie
 
 test "a warning of two lines hides neither the last field of a tall form nor its refusal" {
   var desk = send_both()
-  _ = desk.on_party("Gaida", "e\x15Armed Police Force Langtang Rescue Team\r\x1517:00\x13")
-  for n in 0..14 { _ = desk.press("1aGully {n}\r60\r60\r60\r50\r5\r5\r5\r") }
+  _ = desk.on_party(
+    "Gaida",
+    "e" + party_form("Armed Police Force Langtang Rescue Team", back_before: "17:00") + save,
+  )
+  for n in 0..14 {
+    gully = area_form("Gully {n}", "60", "60", "60", "50") + next_estimates([5, 5, 5])
+    _ = desk.press("1a" + gully + enter)
+  }
+
   desk.now = npt(13, 30)
   desk.reopen()
   warning = "\nArmed Police Force Langtang Rescue Team is OVERDUE by 1h10, and 1 other is\nlate."
-  screen = desk.press("2e" + "\r".repeat(21))
+  _ = desk.press("2e")
+  screen = desk.go_to("Off the map")
   expect screen.contains("Off the map 5 ") and screen.ends_with(warning)
-  refused = desk.press("\x150\r")
+  refused = desk.press("{clear}0{enter}")
   expect refused.contains("Off the map 0 Type a whole number, 1 to 100.")
   expect refused.ends_with(warning)
 }
@@ -466,7 +492,9 @@ test "a warning of two lines that comes while I'm in the last row moves that row
   valley.replace_party(1, samples.party(name, npt(17, 0)))
   for n in 0..40 { valley.add_area(samples.area("Gully {n}"), [1, 1, 1]) }
   var desk = Desk.in_nepal(valley)
-  _ = desk.press("2e" + "\r".repeat(30) + "\x1577")
+  _ = desk.press("2e")
+  _ = desk.go_to("Gully 23")
+  _ = desk.press("{clear}77")
   desk.now = npt(12, 21)
   screen = desk.press("")
   expect screen.ends_with("\n{name} is OVERDUE by 1\nminute.") and screen.contains("Gully 23 77")
@@ -476,9 +504,10 @@ test "a key that's pressed just as the warning comes still moves to the right fi
   var valley = samples.both_sent()
   valley.replace_party(1, samples.party("Armed Police Force ".repeat(4) + "Team", npt(17, 0)))
   var desk = Desk.in_nepal(valley)
-  _ = desk.press("2e\r\r")
+  _ = desk.press("2e")
+  _ = desk.go_to("Lirung moraine")
   desk.now = npt(12, 21)
   (key, label) =
-    each(("\r", "Birch forest"), ("\t", "Birch forest"), ("\x1b[Z", "Kyanjin Ri trail"))
-  expect desk.press("{key}\x1577").contains("{label} 77")
+    each((enter, "Birch forest"), (tab, "Birch forest"), (shift_tab, "Kyanjin Ri trail"))
+  expect desk.press("{key}{clear}77").contains("{label} 77")
 }

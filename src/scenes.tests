@@ -3,7 +3,7 @@ import server/scenarios {
   becomes_true, read_file, run_command, set_disk_fault, start_command, wait,
 }
 import ./main
-import ./typing { add_ridge }
+import ./typing { add_alpha, add_ridge, enter, return_form }
 import ./windows { quit, shows }
 
 with scenarios
@@ -48,7 +48,7 @@ test "p prints the briefing to a file, and --briefing prints it while the sheet 
     expect missing.exit_code == 1 and missing.stderr.contains("there's no sheet")
 
     running = start_command("drill", has_terminal: true)
-    running.type_text(add_ridge + "3aAlpha\r17:00\x13p")
+    running.type_text(add_ridge + add_alpha + "p")
     expect shows(running, "to drill/briefing.txt")
     wait(1s)
     printed = run_command("drill --briefing")
@@ -71,7 +71,7 @@ test "--at starts an exercise's clock, which runs on from there" {
     expect run_command("drill --at noon").exit_code == 2
 
     running = start_command("drill --at 13:30", has_terminal: true)
-    running.type_text(add_ridge + "3aAlpha\r17:00\x13")
+    running.type_text(add_ridge + add_alpha)
     expect shows(running, "Exercise 13:30") and shows(running, "Ridge")
     wait(30m)
     expect shows(running, "Exercise 14:00") and shows(running, "no open area fits in time")
@@ -83,7 +83,7 @@ test "--at starts an exercise's clock, which runs on from there" {
 test "a party that was sent is still out after a kill, and is warned of with no key pressed" {
   scenarios.run(main.main, autostart: false, () => {
     first = start_command("drill --at 09:00", has_terminal: true)
-    first.type_text(add_ridge + "3aAlpha\r17:00\x135sy")
+    first.type_text(add_ridge + add_alpha + "5sy")
     expect shows(first, "Sent Alpha to Ridge. It's due at 12:00.")
     wait(200ms)
     first.signal(:kill)
@@ -93,7 +93,7 @@ test "a party that was sent is still out after a kill, and is warned of with no 
     wait(1m)
     expect shows(second, "Alpha is OVERDUE by 1 minute.")
     expect run_command("drill --briefing --at 12:01").stdout.contains("OVERDUE by 1 minute")
-    second.type_text("3b50\r\rq")
+    second.type_text("3b" + return_form(spot: "50") + enter + enter + "q")
     expect second.wait_for_exit(1s) == 0
     printed = run_command("drill --briefing --at 12:01").stdout
     expect not printed.contains("PARTIES OUT") and printed.contains("50%  Alpha")

@@ -21,7 +21,7 @@ pub fn show(edit app: App, now: Moment) -> Bool {
 
 fn show_screen(edit app: App, now: Moment, screen_rows: Size) -> Bool {
   ui.row(() => {
-    for page in Page.all { tab(edit app, page) }
+    for page in Page.all { page_tab(edit app, page) }
     ui.spacer()
     pattern = if app.has_exercise_clock { "Exercise %H:%M " } else { "%a %-d %b %H:%M " }
     ui.label(app.zone.format(pattern, now), style: Style { bold: true })
@@ -63,7 +63,7 @@ fn late_warning(app: App) {
   ui.text(" {warning.text(parties)}", style: Style { ..alarm, reverse: true })
 }
 
-fn tab(edit app: App, page: Page) {
+fn page_tab(edit app: App, page: Page) {
   ui.row(width: :fit, () => {
     ui.label(" {page.key} {page.title} ", style: Style { reverse: page == app.page })
     if ui.is_pressed(:char(page.key)) or ui.is_clicked() { app.page = page }

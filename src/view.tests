@@ -2,6 +2,10 @@ import random { Rng }
 import ./desk { Desk }
 import ./samples
 import ./sheet { Area, Estimate, Leader, Minutes, Pace, Party, Search, Sheet }
+import ./typing {
+  area_form, clear, down, end, enter, escape, leader_form, left, next_estimates, page_down, page_up,
+  party_form, right, save, shift_tab, tab, up,
+}
 
 test "the clock follows the time" {
   var desk = Desk.new(samples.valley())
@@ -19,7 +23,7 @@ test "the clock fits on a day with two digits" {
 test "nothing is deleted without a y" {
   var desk = Desk.new(samples.valley_with_parties())
   expect desk.press(each("1", "2", "3") + "d").contains("Delete ")
-  _ = desk.press(each("n", "\x1b") + "y")
+  _ = desk.press(each("n", escape) + "y")
   expect desk.app.outlook.sheet == samples.valley_with_parties() and desk.app.is_saved
 }
 
@@ -48,13 +52,23 @@ test "an area that was searched stays until its searches are deleted" {
   expect desk.press("dy").contains("Deleted the area Ridge.")
 }
 
-// Single keys, and then whole forms, since single keys would seldom fill one in.
-const steps: List<Text> = [
-  "1", "2", "3", "4", "5", "a", "e", "d", "y", "r", "s", "b", "\r", "\t", "\x13", "\x15", "\x1b",
-  "\x1b[A", "\x1b[B", "\x1b[C", "\x1b[D", "\x1b[F", "dy", "r99\x13", "r100\x13",
-  "1aLake\r5\r5\r5\r5\r5\r5\r", "2aDawa\r1\r2\r3\r4\r", "3aCharlie\r13:00\x13",
-  "5sy", "3r40\r", "3b0\x13",
+const single_keys: List<Text> = ["1", "2", "3", "4", "5", "a", "e", "d", "y", "r", "s", "b"]
+const control_keys: List<Text> = [enter, tab, save, clear, escape, up, down, right, left, end]
+
+// Single keys would seldom fill in a form.
+const whole_steps: List<Text> = [
+  "dy",
+  "r99{save}",
+  "r100{save}",
+  "1a" + area_form("Lake", "5", "5", "5", "5") + next_estimates([5, 5]) + enter,
+  "2a" + leader_form("Dawa", [1, 2, 3, 4]) + enter,
+  "3a" + party_form("Charlie", back_before: "13:00") + save,
+  "5sy",
+  "3r40{enter}",
+  "3b0{save}",
 ]
+
+const steps: List<Text> = single_keys + control_keys + whole_steps
 
 test "no keys break the screen, at any size" (presses: List<(u8, u8)>, width: u8, height: u8) {
   var desk = Desk.new(samples.valley_with_parties())
@@ -108,7 +122,7 @@ test "nothing is cut off on any page or form, at 80 columns" (bulky: Bulky, toda
   var desk = Desk.new(bulky.sheet(today))
   desk.now += 24h * today
   for page in ["1", "2", "3", "4", "5", "6"] {
-    for keys in [page, "\x1b[D", "a", "\x1b", "e", "\x13", "d", "\x1b", "r", "50\x13"] {
+    for keys in [page, left, "a", escape, "e", save, "d", escape, "r", "50{save}"] {
       expect not desk.press(keys).contains("…")
     }
   }
@@ -147,11 +161,9 @@ test "nothing is cut off at 80 columns while parties are sent, late and back" (
   for keys in ["5s", "y", "s", "y"] { expect not desk.press(keys).contains("…") }
   expect desk.app.outlook.sheet.parties.all(party => party.outing is not none)
   desk.now += 24h * days_late + 15h
-  for keys in [
-    "1", "r", "\x1b", "2", "4", "5", "6", "3", "d", "r", "50\r", "r", "\x1b[Bb", "0\x13",
-  ] {
-    expect not desk.press(keys).contains("…")
-  }
+  other_pages: List<Text> = ["1", "r", escape, "2", "4", "5", "6"]
+  parties_page: List<Text> = ["3", "d", "r", "50{enter}", "r", "{down}b", "0{save}"]
+  for keys in other_pages + parties_page { expect not desk.press(keys).contains("…") }
 }
 
 // Both parties are due at 12:00, and the name of the one that's warned of takes several lines.
@@ -181,7 +193,7 @@ fn unspaced(text: Str) -> Text { text.words().list().join("") }
 fn Desk.expect_in_view(edit self, keys: Str) {
   frame = @frame_after(keys)
   open = @app.entry else return
-  at = @session.focused_name()?.trim_prefix("field ").to_int() else panic("no field has the focus")
+  at = @focused_field()
   (_, row) = frame.cursor else panic("the cursor is hidden")
   screen = frame.text()
   shown = screen.lines()[row..].first_items(3).join("\n")
@@ -209,15 +221,15 @@ test "in any form, the field, its note and its refusal are in view with the whol
       form_keys[rng.below(form_keys.size)]
     } else {
       match rng.below(13) {
-        0..=2 => "\t".repeat(rng.between(1, 30))
-        3 => "\x1b[Z".repeat(rng.between(1, 10))
-        4 => "\r"
-        5 => "\x157"
-        6 => "\x1560+50"
-        7 | 8 => "\x150\x13"
-        9 => "\x1b"
+        0..=2 => tab.repeat(rng.between(1, 30))
+        3 => shift_tab.repeat(rng.between(1, 10))
+        4 => enter
+        5 => "{clear}7"
+        6 => "{clear}60+50"
+        7 | 8 => "{clear}0{save}"
+        9 => escape
         // Page Up or Page Down scrolls the field away, and the next key brings it back.
-        10 => "\x150\x1b[{rng.between(5, 6)}~{["\r", "\x13", "5"][rng.below(3)]}"
+        10 => "{clear}0" + [page_up, page_down][rng.below(2)] + [enter, save, "5"][rng.below(3)]
         else => ""
       }
     }

@@ -29,6 +29,8 @@ fn main() {
   terminal = Exec.stream(child, :input) else panic("it has no terminal")
   var screen = tui.Pane.new(80, 24, 0)
   wait_for(terminal, edit screen, "Off the map")
+
+  // Add Ridge, with an hour for each leg and a Spot % of 50, and record a 50% search of it.
   terminal.add("aRidge\r60\r60\r60\r50\rr50\r\r".bytes)
   wait_for(terminal, edit screen, "It was 50.0%, and is 33.3%.")
 
