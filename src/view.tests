@@ -1,6 +1,6 @@
 import random { Rng }
 import ./desk { Desk }
-import ./samples
+import ./samples { npt }
 import ./sheet { Area, Estimate, Leader, Minutes, Pace, Party, Search, Sheet }
 import ./typing {
   area_form, clear, down, end, enter, escape, leader_form, left, next_estimates, page_down, page_up,
@@ -164,6 +164,66 @@ test "nothing is cut off at 80 columns while parties are sent, late and back" (
   other_pages: List<Text> = ["1", "r", escape, "2", "4", "5", "6"]
   parties_page: List<Text> = ["3", "d", "r", "50{enter}", "r", "{down}b", "0{save}"]
   for keys in other_pages + parties_page { expect not desk.press(keys).contains("…") }
+}
+
+test "a form that's taller than the screen hides neither the warning nor the field in use" {
+  var valley = samples.both_sent()
+  for n in 0..40 { valley.add_area(samples.area("Gully {n}"), [1, 1, 1]) }
+  var desk = Desk.in_nepal(valley)
+  _ = desk.press("2e")
+  _ = desk.go_to("Gully 23")
+  _ = desk.press("{clear}77")
+  desk.now = npt(12, 21)
+  screen = desk.press("")
+  expect screen.ends_with("\nGaida is OVERDUE by 1 minute.") and screen.contains("Gully 23 77")
+}
+
+test "a warning of two lines hides neither the last field of a tall form nor its refusal" {
+  var desk = Desk.in_nepal(samples.both_sent())
+  _ = desk.on_party(
+    "Gaida",
+    "e" + party_form("Armed Police Force Langtang Rescue Team", back_before: "17:00") + save,
+  )
+  for n in 0..14 {
+    gully = area_form("Gully {n}", "60", "60", "60", "50") + next_estimates([5, 5, 5])
+    _ = desk.press("1a" + gully + enter)
+  }
+
+  desk.now = npt(13, 30)
+  desk.reopen()
+  warning = "\nArmed Police Force Langtang Rescue Team is OVERDUE by 1h10, and 1 other is\nlate."
+  _ = desk.press("2e")
+  screen = desk.go_to("Off the map")
+  expect screen.contains("Off the map 5 ") and screen.ends_with(warning)
+  refused = desk.press("{clear}0{enter}")
+  expect refused.contains("Off the map 0 Type a whole number, 1 to 100.")
+  expect refused.ends_with(warning)
+}
+
+test "a warning of two lines that comes while I'm in the last row moves that row up" {
+  var valley = samples.both_sent()
+  name = "Armed Police Force Langtang Rescue Team, on loan from Dhunche"
+  valley.replace_party(1, samples.party(name, npt(17, 0)))
+  for n in 0..40 { valley.add_area(samples.area("Gully {n}"), [1, 1, 1]) }
+  var desk = Desk.in_nepal(valley)
+  _ = desk.press("2e")
+  _ = desk.go_to("Gully 23")
+  _ = desk.press("{clear}77")
+  desk.now = npt(12, 21)
+  screen = desk.press("")
+  expect screen.ends_with("\n{name} is OVERDUE by 1\nminute.") and screen.contains("Gully 23 77")
+}
+
+test "a key that's pressed just as the warning comes still moves to the right field" {
+  var valley = samples.both_sent()
+  valley.replace_party(1, samples.party("Armed Police Force ".repeat(4) + "Team", npt(17, 0)))
+  var desk = Desk.in_nepal(valley)
+  _ = desk.press("2e")
+  _ = desk.go_to("Lirung moraine")
+  desk.now = npt(12, 21)
+  (key, label) =
+    each((enter, "Birch forest"), (tab, "Birch forest"), (shift_tab, "Kyanjin Ri trail"))
+  expect desk.press("{key}{clear}77").contains("{label} 77")
 }
 
 // Both parties are due at 12:00, and the name of the one that's warned of takes several lines.
