@@ -100,6 +100,17 @@ test "a sheet that's copied over the open one is left alone, and saving resumes 
   })
 }
 
+test "a sheet that's laid out afresh is still this copy's own, and a missing one is written again" {
+  with_example(() => {
+    window = open("drill")
+    write_file(sheet_file, json.encode(samples.langtang()))
+    _ = press(window, record_search)
+    remove_file(sheet_file)
+    expect press(window, record_search).contains("It was 6.3%, and is 2.6%.")
+    expect not window.terminal_output().contains("NOT SAVED") and saved().searches.size == 4
+  })
+}
+
 test "a party that's sent in a folder that was reset stays out" {
   with_example(() => {
     first = open("drill")

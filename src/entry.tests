@@ -6,7 +6,7 @@ import ./samples { Distant, Drawn, MinuteOfDay, on_clock_change }
 import ./sheet { Percent }
 import ./typing {
   area_form, backspace, clear, enter, escape, leader_form, next_estimates, party_form, save,
-  search_form, tab,
+  search_form, shift_tab, tab,
 }
 
 test "a form for something new starts blank, apart from a party's usual pace" {
@@ -427,6 +427,14 @@ test "an estimate that isn't valid has the total and no percentage, before and a
     .contains("{typed} others total 28 │")
   expect desk.press(save).contains("{typed} others total 28 │\n│ Type a whole number, 1 to 100.")
   expect desk.press("{clear}१०").contains("others total 28, this is 26.3%")
+}
+
+test "changing a new area's Spot % leaves each leader's note as it is, and has none itself" {
+  var desk = Desk.in_nepal(samples.langtang())
+  form = desk.press(lake + next_estimates([25]) + shift_tab + clear + "60")
+  expect form.contains("Pemba 25 others total 100, this is 20.0%")
+  expect form.contains("Sita others total 100 │")
+  expect form.contains("Spot % 60 chance a sweep sees someone there │\n│ Pemba")
 }
 
 test "no other form shows a leader's total" {

@@ -198,6 +198,20 @@ test "marking a party back takes its report and its rest together" {
   expect desk.app.outlook.planned_for(2)?.area == 4 and not desk.is_offered("Birch forest")
 }
 
+test "a return's perfect search rules out its area, and is then selected on page 4" {
+  var desk = send_both()
+  desk.now = npt(13, 20)
+  form = desk.on_party("Danphe", "b60+100")
+  expect form.contains("together 100%") and form.contains("0 if they didn't search")
+  expect desk.press(save)
+    .replace("\n", " ")
+    .contains(
+      "Danphe is back. A perfect search rules out Kyanjin Ri trail. It was 14.3%, and is 0.0%."
+    )
+  correction = desk.press("4{enter}")
+  expect correction.contains("Spot % 100") and correction.contains("Searched by Danphe")
+}
+
 test "a return that's refused or dropped saves none of its report" {
   var desk = send_both()
   (typed, message) =
@@ -411,6 +425,14 @@ test "I'm told to radio a party whose walk back is found to be longer, on the pa
 
   screen = desk.on_area("Tserko Ri", "e" + area_form(walk_back: "5h") + save)
   expect screen.contains("Entered the area Tserko Ri.") and not screen.contains("Radio")
+}
+
+test "I'm told to radio a party that's overdue, but without RECALL" {
+  var desk = send_both()
+  desk.now = npt(12, 30)
+  screen = desk.on_area("Birch forest", "e" + area_form(walk_back: "40") + save)
+  expect screen.contains("\nRadio Gaida to start back now, as its new time is 12:20.\n")
+  expect not screen.contains("RECALL") and last_line(screen) == "Gaida is OVERDUE by 10 minutes."
 }
 
 test "every party that's out in the area is named, whether or not it has reported" {

@@ -2,7 +2,24 @@ import ./desk { Desk }
 import ./model
 import ./samples { Distant, Drawn, MinuteOfDay, npt }
 import ./sheet { Leader, Party, Sheet }
-import ./typing { clear, end, enter, left, right, save }
+import ./typing { add_ridge, clear, end, enter, left, right, save }
+
+test "each page of a new exercise says what to do first" {
+  var desk = Desk.in_nepal(Sheet.new())
+  for (page, hint) in [
+    ("1", "Divide the valley into areas. Press a to add the first."),
+    ("2", "Press a to enter the first leader's estimates."),
+    ("3", "Press a to add a search party and its cutoff."),
+    ("4", "To record an empty search, select its area on page 1 and press r."),
+    ("5", "An assignment needs a party (page 3) and an area that isn't ruled out."),
+  ] {
+    expect desk.press(page).contains(hint)
+  }
+
+  screen = desk.press(add_ridge)
+  expect screen.contains("Ridge 1h00 1h00 1h00 50% 50.0% 50.0%")
+  expect screen.contains("Every place counts equally until a leader estimates. Press 2.")
+}
 
 test "the areas are listed with their chances, then off the map and the totals" {
   var valley = samples.valley()

@@ -18,6 +18,12 @@ pub const ctrl_c = "\x03"
 pub const clear = "\x15"
 pub const save = "\x13"
 
+// Presses and releases the mouse's left button. Columns and rows count from 0.
+pub fn click(column: Size, row: Size) -> Text {
+  place = "0;{column + 1};{row + 1}"
+  "\x1b[<{place}M\x1b[<{place}m"
+}
+
 // Each of these fills in a form that has just opened. It replaces the text of the fields that are
 // given, and stops in the last of them without saving.
 pub fn area_form(

@@ -3,8 +3,8 @@ import ./desk { Desk }
 import ./samples { npt }
 import ./sheet { Area, Estimate, Leader, Minutes, Pace, Party, Search, Sheet }
 import ./typing {
-  area_form, clear, down, end, enter, escape, leader_form, left, next_estimates, page_down, page_up,
-  party_form, right, save, shift_tab, tab, up,
+  area_form, clear, click, down, end, enter, escape, leader_form, left, next_estimates, page_down,
+  page_up, party_form, right, save, shift_tab, tab, up,
 }
 
 test "the clock follows the time" {
@@ -20,6 +20,16 @@ test "the clock fits on a day with two digits" {
   expect desk.press("").contains("Sun 17 Jan 09:00")
 }
 
+test "a click on a page's title opens it, and Enter changes its selected row" {
+  var desk = Desk.in_nepal(samples.langtang())
+  column = desk.frame_after("").text().find_bytes("3 Parties") else panic("there's no such title")
+  _ = desk.press(click(column, 0))
+  form = desk.press(enter)
+  expect form.contains("Change a party") and form.contains("Name Danphe")
+  expect form.contains("Back before 2027-01-07 17:00") and form.contains("Free from blank if")
+  expect form.contains("Time taken % 100")
+}
+
 test "nothing is deleted without a y" {
   var desk = Desk.new(samples.valley_with_parties())
   expect desk.press(each("1", "2", "3") + "d").contains("Delete ")
@@ -33,6 +43,21 @@ test "a leader or a party is deleted" {
   expect desk.press("dy").contains("Area Pemba Consensus\nRidge 50.0% 50.0%")
   expect desk.press("3dy").contains("Deleted the party Alpha.")
   expect desk.app.outlook.sheet.parties.map(party => party.name) == ["Bravo"]
+}
+
+test "deleting the last leader selects the one before, and the chances follow" {
+  var desk = Desk.in_nepal(samples.langtang())
+  expect desk.press("2{left}d").contains("Delete Dawa's estimates? This can't be undone.")
+  expect desk.press("y").contains("Leader 2 of 2: Sita")
+  areas = desk.press("1")
+  expect areas.contains("Kyanjin Ri trail 1h30 2h00 50m 70% 1× 27.5% 14.2%")
+  expect areas.contains("Birch forest 25m 2h30 25m 35% 20.0% 25.9%")
+}
+
+test "deleting a search gives its area's chance back" {
+  var desk = Desk.in_nepal(samples.langtang())
+  expect desk.press("4dy").contains("Deleted the 60% search of Kyanjin Ri trail.")
+  expect desk.press("1").contains("Kyanjin Ri trail 1h30 2h00 50m 70% 27.9% 29.4%")
 }
 
 test "an area goes with its estimates, and searches stay with their own areas" {
