@@ -24,6 +24,7 @@ pub data Entry {
 }
 
 const estimate_hint = "estimate before any search, 1-100"
+const detection_hint = "chance they'd have seen someone"
 
 pub fn Entry.for_area(current: Sheet, at: Size?) -> Entry {
   area = at.map(index => current.areas[index])
@@ -42,9 +43,9 @@ pub fn Entry.for_area(current: Sheet, at: Size?) -> Entry {
     return Entry { subject: :area(at), title: "Change an area", fields }
   }
 
-  for leader in current.leaders {
-    blank = Field { label: leader.name, hint: estimate_hint }
-    fields.push(Field { ..blank, note: scale_note(leader, blank) })
+  for index, leader in current.leaders {
+    blank = Field { label: leader.name, hint: estimate_hint, preview: :share(index) }
+    fields.push(Field { ..blank, note: share_note(leader, blank) })
   }
 
   Entry { subject: :area(none), title: "New area", fields }
@@ -52,35 +53,23 @@ pub fn Entry.for_area(current: Sheet, at: Size?) -> Entry {
 
 // Call this when a field's text changes. On a large sheet, it's too slow to do for each frame.
 pub fn Entry.update_note(edit self, at: Size, current: Sheet) {
-  match @subject {
-    :area(none) => {
-      // The leaders' fields come last.
-      leader = current.leaders.get(at - (@fields.size - current.leaders.size)) else return
-      @fields[at].note = scale_note(leader, @fields[at])
-    }
-    :search(_, _) if at == 0 => @fields[at].note = sweeps_note(@fields[at])
-    :report(party) | :back(party, _) if at == 0 and not has_reported(current, party) => {
-      @fields[at].note = sweeps_note(@fields[at]) else report_field().note
-    }
-    else => {}
+  edit typed = @fields[at]
+  typed.note = match typed.preview {
+    none => none
+    some(:sweeps) => sweeps_note(typed)
+    some(:share(leader)) => share_note(current.leaders[leader], typed)
   }
 }
 
 // Says what will be recorded for this Spot %, if it holds several valid figures.
 fn sweeps_note(typed: Field) -> Text? {
-  if not typed.text.has('+') { return none }
-  fields = [typed]
-  var reader = Reader.new(fields)
-  detection = reader.detection() catch _ { return none }
-  "together {detection}%"
+  if typed.text.has('+') { "together {try typed.detection()}%" } else { none }
 }
 
 // Says what the leader's estimates total, and what page 2 will show for the new one in this field.
-fn scale_note(take leader: Leader, typed: Field) -> Text {
+fn share_note(take leader: Leader, typed: Field) -> Text {
   (total, new_place) = ("others total {leader.estimates.sum()}", leader.estimates.size - 1)
-  fields = [typed]
-  var reader = Reader.new(fields)
-  leader.add_estimate(read_estimate(edit reader) catch _ { return total })
+  leader.add_estimate(typed.estimate() else return total)
   "{total}, this is {leader_shares(leader).text(new_place)}"
 }
 
@@ -146,7 +135,7 @@ fn search_entry(current: Sheet, at: Size?, area: Size, detection: Text?, party: 
     subject: :search(at, area),
     title: "Nobody was found in {current.areas[area].name}",
     fields: [
-      field("Spot %", "chance they'd have seen someone", detection),
+      Field { ..field("Spot %", detection_hint, detection), preview: :sweeps },
       field("Searched by", "optional", party),
     ],
   }
@@ -180,8 +169,9 @@ fn has_reported(current: Sheet, party: Size) -> Bool {
 fn report_field() -> Field {
   Field {
     label: "Spot %",
-    note: "chance they'd have seen someone",
+    description: detection_hint,
     hint: "0 if they didn't search",
+    preview: :sweeps,
   }
 }
 
@@ -356,11 +346,9 @@ fn search_notice(area: Str, detection: Int) -> Text {
   if detection == 100 { "A perfect search rules out {area}." } else { "Nobody found in {area}." }
 }
 
-fn read_estimate(edit reader: Reader) -> Estimate { reader.number(1, 100) }
-
 fn read_estimates(count: Size, edit reader: Reader) -> List<Estimate> {
   var estimates = List<Estimate>()
-  for _ in 0..count { estimates.push(read_estimate(edit reader)) }
+  for _ in 0..count { estimates.push(reader.estimate()) }
   estimates
 }
 

@@ -2,11 +2,30 @@
 import unicode
 import zone { Zone }
 import ./notation { Leaning }
-import ./sheet { Minutes, Name, Percent, Time, is_too_far_ahead, max_hours_ahead }
+import ./sheet { Estimate, Minutes, Name, Percent, Time, is_too_far_ahead, max_hours_ahead }
 import ./sweeps { combined }
 
-// A note is shown above the hint, and stays when there's a mistake.
-pub data Field { label: Text, hint: Text = "", text: Text = "", note: Text? = none }
+// What a field works out from its text as it's typed: what several sweeps come to, or a new area's
+// share of one leader's estimates.
+pub type Preview = sweeps | share(leader: Size)
+
+pub data Field {
+  label: Text,
+  text: Text = "",
+  hint: Text = "",
+  // This is shown above the hint, and stays when there's a mistake.
+  description: Text? = none,
+  preview: Preview? = none,
+  // What the preview has worked out, which takes the place of the description.
+  note: Text? = none,
+}
+
+pub fn Field.note_or_description(self) -> Text? { @note else @description }
+
+// The chance of spotting someone in one sweep, or in several together, if the text is valid.
+pub fn Field.detection(self) -> Percent? { combined(try notation.parse_sweeps(@text)) }
+
+pub fn Field.estimate(self) -> Estimate? { Estimate.of(try notation.parse_number(@text)) }
 
 // The message takes the place of the hint, so keep each line of both within 33 columns.
 pub data Mistake { field: Size, message: Text }
@@ -18,10 +37,12 @@ pub type Reader { fields: [Field], next: Size = 0 }
 
 pub fn Reader.new(fields: [Field]) -> Reader { Reader { fields } }
 
-fn Reader.text(edit self) -> Text {
+fn Reader.field(edit self) -> read Field {
   @next += 1
-  unicode.trim(@fields[@next - 1].text)
+  @fields[@next - 1]
 }
+
+fn Reader.text(edit self) -> Text { unicode.trim(@field().text) }
 
 // A mistake in the field that was read last.
 fn Reader.mistake(self, message: Str) -> Mistake { Mistake { field: @next - 1, message } }
@@ -46,10 +67,13 @@ pub fn Reader.number(edit self, low: Int, high: Int) -> Int {
   fail @mistake("Type a whole number, {low} to {high}.")
 }
 
-// The chance of spotting someone in one sweep, or in several together.
+pub fn Reader.estimate(edit self) -> Estimate {
+  @field().estimate() else fail @mistake("Type a whole number, 1 to 100.")
+}
+
 pub fn Reader.detection(edit self) -> Percent {
-  if notation.parse_sweeps(@text()) is some(sweeps) { return combined(sweeps) }
-  fail @mistake("Type a whole number, 0 to 100.\nJoin sweeps with +, as in 60+50.")
+  @field().detection()
+    else fail @mistake("Type a whole number, 0 to 100.\nJoin sweeps with +, as in 60+50.")
 }
 
 pub fn Reader.minutes(edit self, least: Int) -> Minutes {

@@ -137,7 +137,7 @@ fn field_row(edit open: Entry, at: Size) -> Bool {
     ui.text(field.label, style: style, align: :right, width: :fixed(18))
     is_entered = ui.text_input(field_name(at), edit field.text, width: :fixed(21))
     ui.column(width: :fill, () => {
-      if field.note is some(note) { ui.text(note) }
+      if field.note_or_description() is some(note) { ui.text(note) }
       if open.mistake is some(mistake) and mistake.field == at {
         ui.text(mistake.message, style: alarm)
       } else {

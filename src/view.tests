@@ -284,7 +284,7 @@ fn Desk.expect_in_view(edit self, keys: Str) {
   shown = screen.lines()[row..].first_items(3).join("\n")
   field = open.fields[at]
   refusal: Text = if open.mistake is some(it) and it.field == at { it.message } else { "" }
-  for part in [field.label, field.note else "", refusal] {
+  for part in [field.label, field.note_or_description() else "", refusal] {
     for word in part.words() { expect shown.contains(word.first_bytes(18)) }
   }
 
