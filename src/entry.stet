@@ -1,6 +1,6 @@
 // The form for each thing on a sheet: what it asks, and what saving it does.
 import zone { Zone }
-import ./form { Field, Mistake, Reader }
+import ./form { Field, FormClock, Mistake, Reader }
 import ./notation { full_time_text, minutes_text }
 import ./odds { leader_shares }
 import ./sheet { Area, Estimate, Leader, Party, Search, Sheet, Time, off_map_name, stays_out }
@@ -236,10 +236,14 @@ pub fn Entry.applied_to(self, current: Sheet, local: Zone, minute: Time) -> (She
   notice = match @subject {
     :area(at) => enter_area(edit changed, at, edit reader)
     :leader(at) => enter_leader(edit changed, at, edit reader)
-    :party(at, opened) => enter_party(edit changed, at, local, opened, minute, edit reader)
+    :party(at, opened) => {
+      enter_party(edit changed, at, FormClock { local, opened, minute }, edit reader)
+    }
     :search(at, area) => enter_search(edit changed, at, area, minute, edit reader)
     :report(party) => enter_report(edit changed, party, minute, edit reader)
-    :back(party, opened) => enter_return(edit changed, party, local, opened, minute, edit reader)
+    :back(party, opened) => {
+      enter_return(edit changed, party, FormClock { local, opened, minute }, edit reader)
+    }
   }
 
   (changed, notice)
@@ -271,29 +275,13 @@ fn enter_leader(edit changed: Sheet, at: Size?, edit reader: Reader) -> Text {
   "Entered {name}'s estimates."
 }
 
-fn enter_party(
-  edit changed: Sheet,
-  at: Size?,
-  local: Zone,
-  opened: Time,
-  minute: Time,
-  edit reader: Reader,
-) -> Text {
+fn enter_party(edit changed: Sheet, at: Size?, clock: FormClock, edit reader: Reader) -> Text {
   name = reader.name(others(changed.parties.map(party => party.name), at))
-
-  // If midnight passed while the form was open, the earlier day is the safer one for the cutoff.
-  // Both times count from it, so that "tomorrow" means one day.
-  today: Moment = min(opened, minute)
-  cutoff = reader.deadline(local, today, minute)
-  party = Party {
-    name,
-    cutoff,
-    free_from: reader.optional_start(local, today, minute),
-    pace: reader.number(10, 1000),
-  }
-
+  cutoff = reader.deadline(clock)
+  free_from = reader.optional_start(clock)
+  party = Party { name, cutoff, free_from, pace: reader.number(10, 1000) }
   if at is some(index) { changed.replace_party(index, party) } else { changed.add_party(party) }
-  if cutoff <= minute {
+  if cutoff <= clock.minute {
     "Entered {name}, but its cutoff has already passed."
   } else {
     "Entered {name}."
@@ -325,20 +313,13 @@ fn enter_report(edit changed: Sheet, party: Size, minute: Time, edit reader: Rea
   if detection == 0 { "No search of {area} was recorded." } else { search_notice(area, detection) }
 }
 
-fn enter_return(
-  edit changed: Sheet,
-  party: Size,
-  local: Zone,
-  opened: Time,
-  minute: Time,
-  edit reader: Reader,
-) -> Text {
+fn enter_return(edit changed: Sheet, party: Size, clock: FormClock, edit reader: Reader) -> Text {
   var notice = "{changed.parties[party].name} is back."
   if not has_reported(changed, party) {
-    notice += " {enter_report(edit changed, party, minute, edit reader)}"
+    notice += " {enter_report(edit changed, party, clock.minute, edit reader)}"
   }
 
-  changed.mark_back(party, reader.optional_start(local, min(opened, minute), minute))
+  changed.mark_back(party, reader.optional_start(clock))
   notice
 }
 

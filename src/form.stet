@@ -30,6 +30,13 @@ pub fn Field.estimate(self) -> Estimate? { Estimate.of(try notation.parse_number
 // The message takes the place of the hint, so keep each line of both within 33 columns.
 pub data Mistake { field: Size, message: Text }
 
+// When a form was opened, and the minute in which it's saved.
+pub data FormClock { local: read Zone, opened: Time, minute: Time }
+
+// The day of a time that has no date. If midnight passed while the form was open, the earlier day
+// is the safer one for a cutoff. Every time counts from it, so that "tomorrow" means one day.
+fn FormClock.today(self) -> Moment { min(@opened, @minute) }
+
 const time_help = "Type 17:30 or tomorrow 02:00."
 
 // Takes a form's fields in order.
@@ -84,34 +91,28 @@ pub fn Reader.minutes(edit self, least: Int) -> Minutes {
 }
 
 // Reads `text`, which is from the field that was read last.
-fn Reader.time(
-  self,
-  text: Str,
-  local: Zone,
-  today: Moment,
-  minute: Time,
-  leaning: Leaning,
-) -> Time {
-  time = notation.parse_time(text, local, today, leaning) else fail @mistake(time_help)
-  if is_too_far_ahead(time, minute) {
+fn Reader.time(self, text: Str, clock: FormClock, leaning: Leaning) -> Time {
+  time =
+    notation.parse_time(text, clock.local, clock.today(), leaning) else fail @mistake(time_help)
+  if is_too_far_ahead(time, clock.minute) {
     fail @mistake("At most {max_hours_ahead} hours ahead.\nDates are Gregorian.")
   }
 
   time
 }
 
-pub fn Reader.deadline(edit self, local: Zone, today: Moment, minute: Time) -> Time {
+pub fn Reader.deadline(edit self, clock: FormClock) -> Time {
   text = @text()
-  @time(text, local, today, minute, :earlier)
+  @time(text, clock, :earlier)
 }
 
 // A time that has passed is refused. It's likely a slip for the afternoon or for tomorrow, and
 // would free a party too soon.
-pub fn Reader.optional_start(edit self, local: Zone, today: Moment, minute: Time) -> Time? {
+pub fn Reader.optional_start(edit self, clock: FormClock) -> Time? {
   text = @text()
   if text.is_empty() { return none }
-  start = @time(text, local, today, minute, :later)
-  if start < minute { fail @mistake("That's past. Blank means now.") }
+  start = @time(text, clock, :later)
+  if start < clock.minute { fail @mistake("That's past. Blank means now.") }
 
   start
 }
