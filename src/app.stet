@@ -6,7 +6,7 @@ import ./notation
 import ./odds { Odds }
 import ./outing { RadioCall, Refusal, leave_now }
 import ./outlook { Outlook }
-import ./ranking { Assignment }
+import ./ranking { Assignment, Task }
 import ./sheet { Sheet, Time }
 import ./trip { Trip, is_timetable }
 
@@ -20,8 +20,6 @@ pub table Page | key: Char | title: Str {
 }
 
 pub type Item = area(Size) | leader(Size) | party(Size) | search(Size)
-
-pub data Sending { party: Size, area: Size }
 
 pub type App {
   // The app is copied before each event, which a Frozen makes cheap.
@@ -40,7 +38,7 @@ pub type App {
   // What will be deleted if the coordinator confirms it.
   pub readonly removal: Item? = none,
   // Who will be sent where if the coordinator confirms it, wherever the selection moves meanwhile.
-  pub readonly sending: Sending? = none,
+  pub readonly sending: Task? = none,
   // What was done last.
   pub notice: Text = "",
   pub readonly is_saved: Bool = true,
@@ -70,17 +68,17 @@ pub fn App.set_time(edit self, now: Moment) {
 
   // An assignment stays selected for as long as it's ranked, wherever its row moves to.
   claim if (old self).chosen_assignment() is some(chosen)
-      and @outlook.ranked.any(other => other.is_same_task(chosen)) {
-    @chosen_assignment() is some(kept) and kept.is_same_task(chosen)
+      and @outlook.ranked.any(other => other.task() == chosen.task()) {
+    @chosen_assignment() is some(kept) and kept.task() == chosen.task()
   }
 
   minute = minute_of(now)
   if minute == @outlook.minute { return }
 
-  before = @chosen_assignment()
+  before = @chosen_assignment()?.task()
   @outlook = Frozen.of(Outlook.of(copy @outlook.sheet, minute))
   followed = before else return
-  if @outlook.ranked.find_where(other => other.is_same_task(followed)) is some(row) {
+  if @outlook.ranked.find_where(other => other.task() == followed) is some(row) {
     @selected_assignment = row
   } else if @page is :next {
     (party, area) = (@outlook.sheet.parties[followed.party], @outlook.sheet.areas[followed.area])
@@ -202,28 +200,28 @@ pub fn App.confirm_removal(edit self) {
 }
 
 // The timetable that the party would have if it left now. This fails with a Refusal if it can't.
-pub fn App.trip_for(self, sending: Sending) -> Trip {
+pub fn App.trip_for(self, task: Task) -> Trip {
   current = @outlook.sheet
-  leave_now(current.parties[sending.party], current.areas[sending.area], @outlook.minute)
+  leave_now(current.parties[task.party], current.areas[task.area], @outlook.minute)
 }
 
-pub fn App.refusal_text(self, sending: Sending, refusal: Refusal) -> Text {
+pub fn App.refusal_text(self, task: Task, refusal: Refusal) -> Text {
   reason: Text = match refusal {
     :doubtful_cutoff => "it has CHECK CUTOFF. Correct that on page 3"
     :not_free(until) => "it's free from {@time_text(until)}"
     :too_late => "it wouldn't be back before its cutoff"
   }
 
-  "{@outlook.sheet.parties[sending.party].name} can't be sent, as {reason}."
+  "{@outlook.sheet.parties[task.party].name} can't be sent, as {reason}."
 }
 
-pub fn App.ask_to_send(edit self, sending: Sending) {
-  _ = @trip_for(sending) catch refusal {
-    @notice = @refusal_text(sending, refusal)
+pub fn App.ask_to_send(edit self, task: Task) {
+  _ = @trip_for(task) catch refusal {
+    @notice = @refusal_text(task, refusal)
     return
   }
 
-  @sending = sending
+  @sending = task
 }
 
 pub fn App.cancel_sending(edit self) { @sending = none }
@@ -234,23 +232,23 @@ pub fn App.confirm_sending(edit self) {
   claim every i, before in (old @outlook).sheet.parties {
     @outlook.sheet.parties[i] == before
       or (@outlook.sheet.parties[i].outing is some(sent)
-        and old @sending == Sending { party: i, area: sent.area }
+        and old @sending == Task { party: i, area: sent.area }
         and sent.trip.leave == @outlook.minute
         and before.cutoff <= @outlook.minute + 72h
         and is_timetable(sent.trip, before, @outlook.sheet.areas[sent.area], @outlook.minute))
   }
 
-  sending = @sending.take() else return
-  timetable = @trip_for(sending) catch refusal {
-    @notice = @refusal_text(sending, refusal)
+  task = @sending.take() else return
+  timetable = @trip_for(task) catch refusal {
+    @notice = @refusal_text(task, refusal)
     return
   }
 
   var changed = copy @outlook.sheet
 
   // allow(slow-guard): each sending checks once that nobody is searching the area.
-  changed.send(sending.party, sending.area, timetable)
-  (party, area) = (changed.parties[sending.party], changed.areas[sending.area])
+  changed.send(task.party, task.area, timetable)
+  (party, area) = (changed.parties[task.party], changed.areas[task.area])
   notice = "Sent {party.name} to {area.name}. It's due at {@time_text(timetable.back)}."
   @change(changed, notice)
 }

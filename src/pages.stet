@@ -2,7 +2,7 @@
 import unicode
 import extra/term_ui as ui
 import extra/tui { Style }
-import ./app { App, Sending }
+import ./app { App }
 import ./briefing { briefing, wait_note }
 import ./entry { Entry }
 import ./notation { minutes_text }
@@ -351,10 +351,7 @@ fn next_page(edit app: App) {
     "* The plan: one area for each party, with the most chance per hour in all.",
     style: Style { dim: true },
   )
-  if ui.is_pressed(:char('s'), help: "send") {
-    app.ask_to_send(Sending { party: chosen.party, area: chosen.area })
-  }
-
+  if ui.is_pressed(:char('s'), help: "send") { app.ask_to_send(chosen.task()) }
   if is_record_pressed() {
     party = app.outlook.sheet.parties[chosen.party]
     app.entry = Entry.for_new_search(app.outlook.sheet, chosen.area, party.name)

@@ -19,10 +19,10 @@ pub data Assignment {
 // The time that the chance of success is divided by.
 fn Assignment.counted_minutes(self) -> Int { (@trip.back - @hours_from) / 1m }
 
-// True if both send the same party to the same area, whatever their times.
-pub fn Assignment.is_same_task(self, other: Assignment) -> Bool {
-  @party == other.party and @area == other.area
-}
+// Which party is to search which area, whatever the times.
+pub data Task { party: Size, area: Size }
+
+pub fn Assignment.task(self) -> Task { Task { party: @party, area: @area } }
 
 // True if the party is at the base, and no party has been sent to the area and has yet to report.
 pub spec fn is_available(party: Int, area: Int, sheet: Sheet) -> Bool {

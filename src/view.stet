@@ -1,11 +1,12 @@
 // What surrounds each page of the screen, and the keys that work on all of them.
 import extra/term_ui as ui
 import extra/tui { Style }
-import ./app { App, Item, Page, Sending }
+import ./app { App, Item, Page }
 import ./briefing { timetable_text }
 import ./entry { Entry }
 import ./outing { Warning }
 import ./pages { alarm }
+import ./ranking { Task }
 
 // This runs again after every key or timer, so change the state only inside a handler.
 // Returns true if the coordinator asked for the briefing to be printed.
@@ -47,7 +48,7 @@ fn show_screen(edit app: App, now: Moment, screen_rows: Size) -> Bool {
   if ui.is_pressed(:char('q'), help: "quit") { ui.quit() }
   if app.entry is not none { entry_dialog(edit app, form_rows(screen_rows, warning_rows)) }
   if app.removal is some(item) { removal_dialog(edit app, item) }
-  if app.sending is some(sending) { sending_dialog(edit app, sending) }
+  if app.sending is some(task) { sending_dialog(edit app, task) }
   ui.overlay(:bottom_left, width: :fill, () => late_warning(app))
   wants_print
 }
@@ -80,12 +81,12 @@ fn removal_dialog(edit app: App, item: Item) {
 }
 
 // The timetable follows the clock, so what's shown is what the party is sent with.
-fn sending_dialog(edit app: App, sending: Sending) {
+fn sending_dialog(edit app: App, task: Task) {
   ui.dialog("sending", "Send", width: :fixed(78), () => {
     current = app.outlook.sheet
-    ui.text("Send {current.parties[sending.party].name} to {current.areas[sending.area].name}?")
-    ui.text(timetable_text(app.trip_for(sending), app.zone, app.outlook.minute)) catch refusal {
-      ui.text(app.refusal_text(sending, refusal), style: alarm)
+    ui.text("Send {current.parties[task.party].name} to {current.areas[task.area].name}?")
+    ui.text(timetable_text(app.trip_for(task), app.zone, app.outlook.minute)) catch refusal {
+      ui.text(app.refusal_text(task, refusal), style: alarm)
     }
 
     if ui.is_pressed(:char('y'), help: "send") { app.confirm_sending() }
