@@ -137,12 +137,12 @@ fn App.show_search(edit self, at: Size, before: Odds) {
 
 pub fn App.ask_for_report(edit self, at: Size) {
   party = @outlook.sheet.parties[at]
-  match party.outing {
-    none => @notice = "{party.name} isn't out."
-    some(outing) if outing.has_reported => {
-      @notice = "{party.name} has already reported. Make any correction on page 4."
-    }
-    some(_) => @entry = Entry.for_report(@outlook.sheet, at)
+  if party.outing is none {
+    @notice = "{party.name} isn't out."
+  } else if party.owes_report() {
+    @entry = Entry.for_report(@outlook.sheet, at)
+  } else {
+    @notice = "{party.name} has already reported. Make any correction on page 4."
   }
 }
 

@@ -152,7 +152,7 @@ pub fn Entry.for_report(current: Sheet, at: Size) -> Entry {
 
 pub fn Entry.for_return(current: Sheet, at: Size, minute: Time) -> Entry {
   var fields = List<Field>()
-  if not has_reported(current, at) { fields.push(report_field()) }
+  if current.parties[at].owes_report() { fields.push(report_field()) }
   fields.push(field("Free from", "blank if it needs no rest", none))
   Entry {
     subject: :back(at, minute),
@@ -160,10 +160,6 @@ pub fn Entry.for_return(current: Sheet, at: Size, minute: Time) -> Entry {
     preface: "{current.parties[at].name} is back from {outing_area(current, at)}.",
     fields,
   }
-}
-
-fn has_reported(current: Sheet, party: Size) -> Bool {
-  current.parties[party].outing is some(outing) and outing.has_reported
 }
 
 fn report_field() -> Field {
@@ -184,6 +180,10 @@ fn field(label: Str, hint: Str, text: Text?) -> Field { Field { label, hint, tex
 
 spec fn is_within_72_hours(party: Party, minute: Time) -> Bool {
   party.cutoff <= minute + 72h and (party.free_from else minute) <= minute + 72h
+}
+
+spec fn has_reported(current: Sheet, party: Size) -> Bool {
+  current.parties[party].outing is some(outing) and outing.has_reported
 }
 
 // Returns the sheet with this entry made, and a line that says what was done.
@@ -315,7 +315,7 @@ fn enter_report(edit changed: Sheet, party: Size, minute: Time, edit reader: Rea
 
 fn enter_return(edit changed: Sheet, party: Size, clock: FormClock, edit reader: Reader) -> Text {
   var notice = "{changed.parties[party].name} is back."
-  if not has_reported(changed, party) {
+  if changed.parties[party].owes_report() {
     notice += " {enter_report(edit changed, party, clock.minute, edit reader)}"
   }
 

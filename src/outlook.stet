@@ -103,10 +103,9 @@ pub fn Outlook.idle_reason(self, party: Size) -> Text {
 // True if the party would be ranked for an area, were another not searching it.
 fn Outlook.is_kept_out(self, party: Size) -> Bool {
   @sheet.parties.any(other => {
-    other.outing is some(outing)
-      and not outing.has_reported
-      and not @odds.weights[outing.area].is_zero()
-      and Trip.plan(@sheet.parties[party], @sheet.areas[outing.area], @minute) is not none
+    other.unreported_area() is some(area)
+      and not @odds.weights[area].is_zero()
+      and Trip.plan(@sheet.parties[party], @sheet.areas[area], @minute) is not none
   })
 }
 

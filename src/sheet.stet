@@ -60,10 +60,14 @@ pub data Outing { area: Size, trip: Trip, has_reported: Bool }
 // free.
 pub data Party { name: Name, cutoff: Time, free_from: Time?, pace: Pace, outing: Outing? = none }
 
-// A party searches its area from when it's sent until it reports.
-pub fn Party.is_searching(self, area: Size) -> Bool {
-  @outing is some(outing) and outing.area == area and not outing.has_reported
+// The area that the party is searching, which it does from when it's sent until it reports.
+pub fn Party.unreported_area(self) -> Size? {
+  if @outing is some(outing) and not outing.has_reported { outing.area } else { none }
 }
+
+pub fn Party.is_searching(self, area: Size) -> Bool { @unreported_area() == area }
+
+pub fn Party.owes_report(self) -> Bool { @unreported_area() is not none }
 
 pub type Sheet {
   pub readonly areas: List<Area> = [],
