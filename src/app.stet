@@ -3,11 +3,10 @@
 import zone { Zone }
 import ./entry { Entry }
 import ./notation
-import ./odds { Odds }
 import ./outing { RadioCall, Refusal, leave_now }
 import ./outlook { Outlook }
 import ./ranking { Assignment, Task }
-import ./sheet { Sheet, Time }
+import ./sheet { Item, Sheet, Time }
 import ./trip { Trip, is_timetable }
 
 pub table Page | key: Char | title: Str {
@@ -18,8 +17,6 @@ pub table Page | key: Char | title: Str {
   next         | '5'       | "Next"
   briefing     | '6'       | "Briefing"
 }
-
-pub type Item = area(Size) | leader(Size) | party(Size) | search(Size)
 
 pub type App {
   // The app is copied before each event, which a Frozen makes cheap.
@@ -96,43 +93,47 @@ pub fn App.time_text(self, moment: Moment) -> Text {
 // Saves the open form and closes it, or else marks its first mistake.
 pub fn App.submit(edit self) {
   edit open = @entry else return
-  (changed, notice) = open.applied_to(@outlook.sheet, @zone, @outlook.minute) catch mistake {
+  outcome = open.applied_to(@outlook.sheet, @zone, @outlook.minute) catch mistake {
     open.mistake = mistake
     return
   }
 
-  (subject, before) = (open.subject, @outlook)
+  before = @outlook
   @entry = none
-  @change(changed, notice)
-  match subject {
-    :area(at) => @selected_place = at else before.sheet.areas.size
-    :leader(at) => @selected_leader = at else before.sheet.leaders.size
-    :party(at, _) => @selected_party = at else before.sheet.parties.size
-    :search(at, _) => @show_search(at else before.sheet.searches.size, before.odds)
-    :report(_) | :back(_, _) => if @outlook.sheet.searches.size > before.sheet.searches.size {
-      @show_search(before.sheet.searches.size, before.odds)
-    }
+  @change(take outcome.sheet)
+  @notice = @saved_notice(outcome.notice, outcome.entered, before.value)
+  if outcome.entered is some(item) { @select(item) }
+}
+
+// The form's own line, then how a search moved its area's chance, and then any radio calls.
+fn App.saved_notice(self, take notice: Text, entered: Item?, before: Outlook) -> Text {
+  if entered is some(:search(at)) {
+    area = @outlook.sheet.searches[at].area
+    notice += " It was {before.odds.now.text(area)}, and is {@outlook.odds.now.text(area)}."
   }
 
-  @show_radio_calls(before.sheet)
+  calls = @radio_calls(before.sheet)
+  if calls.is_empty() { notice } else { "{notice}\n{calls.join(" ")}" }
 }
 
 // A party only knows the time on its paper, so it has to be told of an earlier one.
-fn App.show_radio_calls(edit self, before: Sheet) {
+fn App.radio_calls(self, before: Sheet) -> List<Text> {
   var calls = List<Text>()
   for at in 0..before.parties.size {
     call = RadioCall.of(at, before, @outlook.sheet, @outlook.minute) else continue
     calls.push(call.text(@outlook.sheet.parties, @zone, @outlook.minute))
   }
 
-  if not calls.is_empty() { @notice += "\n{calls.join(" ")}" }
+  calls
 }
 
-// Selects a search that was just entered, and says how it moved its area's chance.
-fn App.show_search(edit self, at: Size, before: Odds) {
-  area = @outlook.sheet.searches[at].area
-  @selected_search = at
-  @notice += " It was {before.now.text(area)}, and is {@outlook.odds.now.text(area)}."
+fn App.select(edit self, item: Item) {
+  match item {
+    :area(at) => @selected_place = at
+    :leader(at) => @selected_leader = at
+    :party(at) => @selected_party = at
+    :search(at) => @selected_search = at
+  }
 }
 
 pub fn App.ask_for_report(edit self, at: Size) {
@@ -196,7 +197,8 @@ pub fn App.confirm_removal(edit self) {
     :search(at) => changed.remove_search(at)
   }
 
-  @change(changed, "Deleted {@describe(item)}.")
+  @notice = "Deleted {@describe(item)}."
+  @change(changed)
 }
 
 // The timetable that the party would have if it left now. This fails with a Refusal if it can't.
@@ -249,13 +251,12 @@ pub fn App.confirm_sending(edit self) {
   // allow(slow-guard): each sending checks once that nobody is searching the area.
   changed.send(task.party, task.area, timetable)
   (party, area) = (changed.parties[task.party], changed.areas[task.area])
-  notice = "Sent {party.name} to {area.name}. It's due at {@time_text(timetable.back)}."
-  @change(changed, notice)
+  @notice = "Sent {party.name} to {area.name}. It's due at {@time_text(timetable.back)}."
+  @change(changed)
 }
 
-fn App.change(edit self, take changed: Sheet, take notice: Text) {
+fn App.change(edit self, take changed: Sheet) {
   @outlook = Frozen.of(Outlook.of(changed, @outlook.minute))
-  @notice = notice
   @is_saved = false
 }
 

@@ -3,7 +3,7 @@ import zone { Zone }
 import ./form { Field, FormClock, Mistake, Reader }
 import ./notation { full_time_text, minutes_text }
 import ./odds { leader_shares }
-import ./sheet { Area, Estimate, Leader, Party, Search, Sheet, Time, off_map_name, stays_out }
+import ./sheet { Area, Estimate, Item, Leader, Party, Search, Sheet, Time, off_map_name, stays_out }
 
 // Each has the position of what's being changed, or none if it's new.
 pub type Subject =
@@ -186,12 +186,20 @@ spec fn has_reported(current: Sheet, party: Size) -> Bool {
   current.parties[party].outing is some(outing) and outing.has_reported
 }
 
-// Returns the sheet with this entry made, and a line that says what was done.
-pub fn Entry.applied_to(self, current: Sheet, local: Zone, minute: Time) -> (Sheet, Text) {
+// What saving a form comes to.
+pub data Outcome {
+  sheet: Sheet,
+  // A line that says what was done.
+  notice: Text,
+  // What was added or changed. For a report or a return that's its search, if one was recorded.
+  entered: Item? = none,
+}
+
+pub fn Entry.applied_to(self, current: Sheet, local: Zone, minute: Time) -> Outcome {
   // No form saves a party's time that's more than 72 hours ahead. One that the sheet already has
   // only stays if the form isn't the one that changes that party.
   claim if succeeds {
-    every i, party in result.0.parties {
+    every i, party in result.sheet.parties {
       is_within_72_hours(party, minute)
         or (current.parties.get(i) == party and not (@subject is :party(at, _) and at == i))
         or (@subject == :report(i)
@@ -208,48 +216,42 @@ pub fn Entry.applied_to(self, current: Sheet, local: Zone, minute: Time) -> (She
   claim if succeeds {
     every i, before in current.parties {
       (@subject is :back(at, _) and at == i)
-        or (i < result.0.parties.size and stays_out(before, result.0.parties[i]))
+        or (i < result.sheet.parties.size and stays_out(before, result.sheet.parties[i]))
     }
   }
 
   // A report or a return records at most one search, and none if the party had already reported.
   // Either way, the outing has no report left to make.
   claim if succeeds and @subject is :report(at) | :back(at, _) {
-    result.0.searches.size
+    result.sheet.searches.size
         <= current.searches.size + (if has_reported(current, at) { 0 } else { 1 })
-      and result.0.parties[at].outing?.has_reported != false
+      and result.sheet.parties[at].outing?.has_reported != false
   }
 
   // The combined figure that's worked out for the form's note is the one that's recorded.
   claim if succeeds and @subject is :search(at, _) and sweeps_note(@fields[0]) is some(note) {
-    note == "together {result.0.searches[at else current.searches.size].detection}%"
+    note == "together {result.sheet.searches[at else current.searches.size].detection}%"
   }
 
   claim if succeeds
       and @subject is :report(at) | :back(at, _)
       and not has_reported(current, at)
       and sweeps_note(@fields[0]) is some(note) {
-    note == "together {result.0.searches.get(current.searches.size)?.detection else 0}%"
+    note == "together {result.sheet.searches.get(current.searches.size)?.detection else 0}%"
   }
 
-  var changed = current, reader = Reader.new(@fields)
-  notice = match @subject {
-    :area(at) => enter_area(edit changed, at, edit reader)
-    :leader(at) => enter_leader(edit changed, at, edit reader)
-    :party(at, opened) => {
-      enter_party(edit changed, at, FormClock { local, opened, minute }, edit reader)
-    }
-    :search(at, area) => enter_search(edit changed, at, area, minute, edit reader)
-    :report(party) => enter_report(edit changed, party, minute, edit reader)
-    :back(party, opened) => {
-      enter_return(edit changed, party, FormClock { local, opened, minute }, edit reader)
-    }
+  var reader = Reader.new(@fields)
+  match @subject {
+    :area(at) => enter_area(current, at, edit reader)
+    :leader(at) => enter_leader(current, at, edit reader)
+    :party(at, opened) => enter_party(current, at, FormClock { local, opened, minute }, edit reader)
+    :search(at, area) => enter_search(current, at, area, minute, edit reader)
+    :report(at) => enter_report(current, at, minute, edit reader)
+    :back(at, opened) => enter_return(current, at, FormClock { local, opened, minute }, edit reader)
   }
-
-  (changed, notice)
 }
 
-fn enter_area(edit changed: Sheet, at: Size?, edit reader: Reader) -> Text {
+fn enter_area(take changed: Sheet, at: Size?, edit reader: Reader) -> Outcome {
   name = reader.name(others(changed.areas.map(area => area.name), at) + [off_map_name])
   area = Area {
     name,
@@ -259,68 +261,78 @@ fn enter_area(edit changed: Sheet, at: Size?, edit reader: Reader) -> Text {
     expected_detection: reader.number(1, 100),
   }
 
+  entered = Item.area(at else changed.areas.size)
   if at is some(index) {
     changed.replace_area(index, area)
   } else {
     changed.add_area(area, read_estimates(changed.leaders.size, edit reader))
   }
 
-  "Entered the area {name}."
+  Outcome { sheet: changed, notice: "Entered the area {name}.", entered }
 }
 
-fn enter_leader(edit changed: Sheet, at: Size?, edit reader: Reader) -> Text {
+fn enter_leader(take changed: Sheet, at: Size?, edit reader: Reader) -> Outcome {
   name = reader.name(others(changed.leaders.map(leader => leader.name), at))
   leader = Leader { name, estimates: read_estimates(changed.place_count(), edit reader) }
+  entered = Item.leader(at else changed.leaders.size)
   if at is some(index) { changed.replace_leader(index, leader) } else { changed.add_leader(leader) }
-  "Entered {name}'s estimates."
+  Outcome { sheet: changed, notice: "Entered {name}'s estimates.", entered }
 }
 
-fn enter_party(edit changed: Sheet, at: Size?, clock: FormClock, edit reader: Reader) -> Text {
+fn enter_party(take changed: Sheet, at: Size?, clock: FormClock, edit reader: Reader) -> Outcome {
   name = reader.name(others(changed.parties.map(party => party.name), at))
   cutoff = reader.deadline(clock)
   free_from = reader.optional_start(clock)
   party = Party { name, cutoff, free_from, pace: reader.number(10, 1000) }
+  entered = Item.party(at else changed.parties.size)
   if at is some(index) { changed.replace_party(index, party) } else { changed.add_party(party) }
-  if cutoff <= clock.minute {
-    "Entered {name}, but its cutoff has already passed."
-  } else {
-    "Entered {name}."
-  }
+  caveat = if cutoff <= clock.minute { ", but its cutoff has already passed" } else { "" }
+  Outcome { sheet: changed, notice: "Entered {name}{caveat}.", entered }
 }
 
 fn enter_search(
-  edit changed: Sheet,
+  take changed: Sheet,
   at: Size?,
   area: Size,
   minute: Time,
   edit reader: Reader,
-) -> Text {
+) -> Outcome {
   detection = reader.detection()
   searched_by = reader.optional_name()
+  entered = Item.search(at else changed.searches.size)
   if at is some(index) {
     changed.replace_search(index, Search { ..changed.searches[index], detection, searched_by })
   } else {
     changed.add_search(Search { area, detection, searched_by, recorded: minute })
   }
 
-  search_notice(changed.areas[area].name, detection)
+  notice = search_notice(changed.areas[area].name, detection)
+  Outcome { sheet: changed, notice, entered }
 }
 
-fn enter_report(edit changed: Sheet, party: Size, minute: Time, edit reader: Reader) -> Text {
+fn enter_report(take changed: Sheet, party: Size, minute: Time, edit reader: Reader) -> Outcome {
   detection = reader.detection()
   changed.report(party, detection, minute)
   area = outing_area(changed, party)
-  if detection == 0 { "No search of {area} was recorded." } else { search_notice(area, detection) }
-}
-
-fn enter_return(edit changed: Sheet, party: Size, clock: FormClock, edit reader: Reader) -> Text {
-  var notice = "{changed.parties[party].name} is back."
-  if changed.parties[party].owes_report() {
-    notice += " {enter_report(edit changed, party, clock.minute, edit reader)}"
+  if detection == 0 {
+    return Outcome { sheet: changed, notice: "No search of {area} was recorded." }
   }
 
-  changed.mark_back(party, reader.optional_start(clock))
-  notice
+  entered = Item.search(changed.searches.size - 1)
+  Outcome { sheet: changed, notice: search_notice(area, detection), entered }
+}
+
+fn enter_return(current: Sheet, party: Size, clock: FormClock, edit reader: Reader) -> Outcome {
+  is_back = "{current.parties[party].name} is back."
+  var outcome = if current.parties[party].owes_report() {
+    report = enter_report(current, party, clock.minute, edit reader)
+    Outcome { ..report, notice: "{is_back} {report.notice}" }
+  } else {
+    Outcome { sheet: current, notice: is_back }
+  }
+
+  outcome.sheet.mark_back(party, reader.optional_start(clock))
+  outcome
 }
 
 fn search_notice(area: Str, detection: Int) -> Text {

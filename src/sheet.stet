@@ -101,6 +101,9 @@ pub type Sheet {
 
 pub Sheet is Json { is_saved = true }
 
+// One thing on a sheet, by its position in its list.
+pub type Item = area(Size) | leader(Size) | party(Size) | search(Size)
+
 // True if a party that was out still is, with the same timetable, and no report is taken back.
 pub spec fn stays_out(before: Party, after: Party) -> Bool {
   sent = before.outing else return true

@@ -1,12 +1,13 @@
 // What surrounds each page of the screen, and the keys that work on all of them.
 import extra/term_ui as ui
 import extra/tui { Style }
-import ./app { App, Item, Page }
+import ./app { App, Page }
 import ./briefing { timetable_text }
 import ./entry { Entry }
 import ./outing { Warning }
 import ./pages { alarm }
 import ./ranking { Task }
+import ./sheet { Item }
 
 // This runs again after every key or timer, so change the state only inside a handler.
 // Returns true if the coordinator asked for the briefing to be printed.
