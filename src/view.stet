@@ -96,38 +96,67 @@ fn sending_dialog(edit app: App, task: Task) {
   })
 }
 
+// What a key did in a form. The first two are positions of fields.
+data FormInput {
+  typed_in: Size? = none,
+  entered: Size? = none,
+  wants_save: Bool = false,
+  wants_cancel: Bool = false,
+}
+
 fn entry_dialog(edit app: App, max_rows: Size) {
   edit open = app.entry else return
-  var is_submitted = false, is_canceled = false
+  input = draw_form(edit open, max_rows)
+  if input.typed_in is some(at) { open.update_note(at, app.outlook.sheet) }
+
+  var wants_save = input.wants_save
+  if input.entered is some(at) {
+    open.mistake = none
+    if at + 1 < open.fields.size { ui.focus(field_name(at + 1)) } else { wants_save = true }
+  }
+
+  if input.wants_cancel { app.entry = none }
+  if wants_save { save_form(edit app) }
+}
+
+// If the form is refused, the cursor goes to its mistake.
+fn save_form(edit app: App) {
+  app.submit()
+  if app.entry?.mistake is some(mistake) { ui.focus(field_name(mistake.field)) }
+}
+
+// All that this changes in the form is the text that's typed.
+fn draw_form(edit open: Entry, max_rows: Size) -> FormInput {
+  var input = FormInput {}
   ui.dialog("entry", copy open.title, width: :fixed(78), height: :at_most(max_rows), () => {
     if open.preface is some(preface) {
       ui.text(preface)
       ui.separator()
     }
 
-    has_resized = ui.has_changed("rows", "{max_rows}")
     for at in 0..open.fields.size {
       before = copy open.fields[at].text
-      is_entered = field_row(edit open, at)
-      if open.fields[at].text != before { open.update_note(at, app.outlook.sheet) }
-
-      // This scrolls to the field again, as a warning may have taken its row.
-      if has_resized and ui.has_focus(field_name(at)) { ui.focus(field_name(at)) }
-      if not is_entered { continue }
-      open.mistake = none
-      if at + 1 < open.fields.size { ui.focus(field_name(at + 1)) } else { is_submitted = true }
+      if field_row(edit open, at) { input.entered = at }
+      if open.fields[at].text != before { input.typed_in = at }
     }
 
+    keep_cursor_in_view(open.fields.size, max_rows)
     ui.separator()
     ui.label("Enter next field, then save   Ctrl-S save   Esc cancel", style: Style { dim: true })
-    if ui.is_pressed(:char('s'), mods: :ctrl) { is_submitted = true }
-    if ui.is_pressed(:escape) { is_canceled = true }
+    input.wants_save = ui.is_pressed(:char('s'), mods: :ctrl)
+    input.wants_cancel = ui.is_pressed(:escape)
   })
 
-  if is_canceled { app.entry = none }
-  if not is_submitted { return }
-  app.submit()
-  if app.entry?.mistake is some(mistake) { ui.focus(field_name(mistake.field)) }
+  input
+}
+
+// A form's room changes with the terminal's size, and with the warning's. Either may take the row
+// of the field that's in use, and focusing that field again scrolls to it.
+fn keep_cursor_in_view(field_count: Size, max_rows: Size) {
+  if not ui.has_changed("rows", "{max_rows}") { return }
+  for at in 0..field_count {
+    if ui.has_focus(field_name(at)) { ui.focus(field_name(at)) }
+  }
 }
 
 // Returns true at Enter. A mistake is shown beside its field, where it can't be scrolled away.
