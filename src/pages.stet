@@ -1,5 +1,6 @@
 // The screen's pages. Most are a table, with keys that act on its selected row.
 import unicode
+import zone { Zone }
 import extra/term_ui as ui
 import extra/tui { Style }
 import ./app { App }
@@ -90,6 +91,12 @@ fn show_table(
   })
 }
 
+// A line below a table that says what to do next, or what's missing from it.
+fn hint(text: Str) { ui.label(text, style: hint_style) }
+
+// A line below a table that says how to read it.
+fn footnote(text: Str) { ui.label(text, style: Style { dim: true }) }
+
 fn is_edit_pressed() -> Bool {
   ui.is_pressed(:char('e'), help: "edit") or ui.is_pressed(:enter)
 }
@@ -116,9 +123,9 @@ fn areas_page(edit app: App) {
   })
 
   if app.outlook.sheet.areas.is_empty() {
-    ui.label("Divide the valley into areas. Press a to add the first.", style: hint_style)
+    hint("Divide the valley into areas. Press a to add the first.")
   } else if app.outlook.sheet.leaders.is_empty() {
-    ui.label("Every place counts equally until a leader estimates. Press 2.", style: hint_style)
+    hint("Every place counts equally until a leader estimates. Press 2.")
   }
 
   if ui.is_pressed(:char('a'), help: "add") { app.entry = Entry.for_area(app.outlook.sheet, none) }
@@ -176,10 +183,7 @@ fn leaders_page(edit app: App) {
   })
 
   count = app.outlook.sheet.leaders.size
-  if count == 0 {
-    ui.label("Press a to enter the first leader's estimates.", style: hint_style)
-  }
-
+  if count == 0 { hint("Press a to enter the first leader's estimates.") }
   if ui.is_pressed(:char('a'), help: "add") {
     app.entry = Entry.for_leader(app.outlook.sheet, none)
   }
@@ -235,10 +239,7 @@ fn parties_page(edit app: App) {
   app.selected_party =
     show_table("parties", party_columns, count, app.selected_party, at => party_row(app, at))
 
-  if count == 0 {
-    ui.label("Press a to add a search party and its cutoff.", style: hint_style)
-  }
-
+  if count == 0 { hint("Press a to add a search party and its cutoff.") }
   if ui.is_pressed(:char('a'), help: "add") { open_party(edit app, none) }
   if count == 0 { return }
   if is_edit_pressed() { open_party(edit app, app.selected_party) }
@@ -301,10 +302,7 @@ fn searches_page(edit app: App) {
   })
 
   if count == 0 {
-    return ui.label(
-      "To record an empty search, select its area on page 1 and press r.",
-      style: hint_style,
-    )
+    return hint("To record an empty search, select its area on page 1 and press r.")
   }
 
   if is_edit_pressed() {
@@ -324,37 +322,34 @@ fn next_page(edit app: App) {
     at => { assignment_row(app, at) },
   )
 
-  late = app.outlook.too_late_count()
-  if late > 0 {
-    ui.label(
-      "{late.with_noun("assignment", "assignments")} left out, as the party wouldn't be back before its cutoff.",
-      style: hint_style,
-    )
-  } else if count == 0 and app.outlook.sheet.has_party_out() {
-    ui.label(
-      "An assignment needs a party at the base, and an area that's open to search.",
-      style: hint_style,
-    )
-  } else if count == 0 {
-    ui.label(
-      "An assignment needs a party (page 3) and an area that isn't ruled out.",
-      style: hint_style,
-    )
-  }
-
-  if wait_note(app.outlook.value, app.zone) is some(note) {
-    ui.label(note, style: Style { dim: true })
-  }
-
+  explain_ranking(app.outlook.value, app.zone)
   chosen = app.chosen_assignment() else return
-  ui.label(
-    "* The plan: one area for each party, with the most chance per hour in all.",
-    style: Style { dim: true },
-  )
   if ui.is_pressed(:char('s'), help: "send") { app.ask_to_send(chosen.task()) }
   if is_record_pressed() {
     party = app.outlook.sheet.parties[chosen.party]
     app.entry = Entry.for_new_search(app.outlook.sheet, chosen.area, party.name)
+  }
+}
+
+fn explain_ranking(outlook: Outlook, local: Zone) {
+  if missing_assignments_hint(outlook) is some(text) { hint(text) }
+  if wait_note(outlook, local) is some(note) { footnote(note) }
+  if not outlook.ranked.is_empty() {
+    footnote("* The plan: one area for each party, with the most chance per hour in all.")
+  }
+}
+
+fn missing_assignments_hint(outlook: Outlook) -> Text? {
+  late = outlook.too_late_count()
+  if late > 0 {
+    count = late.with_noun("assignment", "assignments")
+    "{count} left out, as the party wouldn't be back before its cutoff."
+  } else if not outlook.ranked.is_empty() {
+    none
+  } else if outlook.sheet.has_party_out() {
+    "An assignment needs a party at the base, and an area that's open to search."
+  } else {
+    "An assignment needs a party (page 3) and an area that isn't ruled out."
   }
 }
 
