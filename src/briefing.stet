@@ -133,23 +133,27 @@ fn chances(outlook: Outlook) -> Text {
 }
 
 fn alternatives(outlook: Outlook, local: Zone) -> Text {
-  current = outlook.sheet
   var rows: List<List<Text>> = [["Party", "Area", "Per hour", "Success", "Takes", "Back at"]]
   for assignment in outlook.ranked {
     if rows.size > alternative_count { break }
-    if outlook.plan.has(assignment) { continue }
-    rows.push([
-      current.parties[assignment.party].name,
-      current.areas[assignment.area].name,
-      assignment.rate_text(current, outlook.odds),
-      assignment.success_text(current, outlook.odds),
-      minutes_text(assignment.trip.minutes()),
-      time_text(assignment.trip.back, local, outlook.minute),
-    ])
+    if not outlook.plan.has(assignment) { rows.push(assignment_cells(outlook, assignment, local)) }
   }
 
   if rows.size == 1 { return "" }
   unicode.format_table(rows, [:left, :left, :right, :right, :right, :right])
+}
+
+// The party, the area, the chance per hour and in all, how long it takes, and when it's back.
+pub fn assignment_cells(outlook: Outlook, assignment: Assignment, local: Zone) -> List<Text> {
+  current = outlook.sheet
+  [
+    current.parties[assignment.party].name,
+    current.areas[assignment.area].name,
+    assignment.rate_text(current, outlook.odds),
+    assignment.success_text(current, outlook.odds),
+    minutes_text(assignment.trip.minutes()),
+    time_text(assignment.trip.back, local, outlook.minute),
+  ]
 }
 
 fn searches(outlook: Outlook, local: Zone) -> Text {

@@ -4,7 +4,7 @@ import zone { Zone }
 import extra/term_ui as ui
 import extra/tui { Style }
 import ./app { App }
-import ./briefing { briefing, wait_note }
+import ./briefing { assignment_cells, briefing, wait_note }
 import ./entry { Entry }
 import ./notation { minutes_text }
 import ./odds { leader_shares }
@@ -319,7 +319,7 @@ fn next_page(edit app: App) {
     assignment_columns,
     count,
     app.selected_assignment,
-    at => { assignment_row(app, at) },
+    at => assignment_row(app, at),
   )
 
   explain_ranking(app.outlook.value, app.zone)
@@ -354,20 +354,13 @@ fn missing_assignments_hint(outlook: Outlook) -> Text? {
 }
 
 fn assignment_row(app: App, at: Size) -> Row {
-  (current, chances, assignment) = (app.outlook.sheet, app.outlook.odds, app.outlook.ranked[at])
-  party = current.parties[assignment.party]
+  assignment = app.outlook.ranked[at]
   is_planned = app.outlook.plan.has(assignment)
+  rank: Text = if is_planned { "* {at + 1}" } else { "{at + 1}" }
+  cutoff = app.outlook.sheet.parties[assignment.party].cutoff
+  spare = minutes_text((cutoff - assignment.trip.back) / 1m)
   Row {
-    cells: [
-      if is_planned { "* {at + 1}" } else { "{at + 1}" },
-      party.name,
-      current.areas[assignment.area].name,
-      assignment.rate_text(current, chances),
-      assignment.success_text(current, chances),
-      minutes_text(assignment.trip.minutes()),
-      app.time_text(assignment.trip.back),
-      minutes_text((party.cutoff - assignment.trip.back) / 1m),
-    ],
+    cells: [rank] + assignment_cells(app.outlook.value, assignment, app.zone) + [spare],
     style: if is_planned { Style { color: :green, bold: true } } else { Style {} },
   }
 }
