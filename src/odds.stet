@@ -3,6 +3,7 @@
 part proofs/odds
 
 import big { Nat }
+import ./exact { nat }
 import ./shares { Shares, is_rounding_of, sum_of }
 import ./sheet { Leader, Search, Sheet }
 
@@ -162,10 +163,4 @@ pub fn leader_shares(leader: Leader) -> Shares {
   claim is_rounding_of(result, leader.estimates.map(n => nat(n)))
 
   Shares.of(leader.estimates.map(n => nat(n)))
-}
-
-pub fn nat(n: Size) -> Nat {
-  claim result.value() == n
-
-  Nat.from_u64(u64(n))
 }

@@ -1,6 +1,7 @@
 // A sheet, with all that follows from it in one minute. The screen and the briefing show only this.
 import graph
-import ./odds { Odds, is_ruled_out, nat }
+import ./exact { nat }
+import ./odds { Odds, is_ruled_out }
 import ./ranking { Assignment, has_head_start, is_best_first, is_rated, is_sound, rank, rate_ratio }
 import ./sheet { Sheet, Time }
 import ./trip { Trip }

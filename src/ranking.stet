@@ -2,7 +2,8 @@
 part proofs/ranking
 
 import big { Nat }
-import ./odds { Odds, nat }
+import ./exact { nat }
+import ./odds { Odds }
 import ./shares { read_percent }
 import ./sheet { Sheet, Time, micros_per_minute }
 import ./trip { Trip, fits, is_safe, is_timetable, minutes_needed }

@@ -2,6 +2,7 @@
 part proofs/shares
 
 import big { Integer, Nat }
+import ./exact { nat }
 
 // One column of percentages. Each is a whole number of parts, of which `whole` make 100%.
 pub type Shares {
@@ -77,7 +78,7 @@ pub fn Shares.of(weights: [Nat]) -> Shares {
       parts[i] == first_guess(weights[i].value(), total.value(), whole)
     }
 
-    exact = weight.mul(Nat.from_u64(u64(whole)))
+    exact = weight.mul(nat(whole))
     division = exact.div_rem(total) else panic("some weight is above zero")
     floor = division.quotient.to_u64() else panic("a share is at most the whole")
     part = if weight.is_zero() { 0 } else { max(Size(floor), 1) }
@@ -141,7 +142,7 @@ fn precision_for(weights: [Nat], total: Nat) -> (Size, Size) {
 fn tiny_count(weights: [Nat], total: Nat, whole: Size) -> Size {
   claim result == weights.count(weight => is_tiny(weight.value(), total.value(), whole))
 
-  scale = Nat.from_u64(u64(whole))
+  scale = nat(whole)
   weights.count(weight => not weight.is_zero() and weight.mul(scale).compare(total) < 0)
 }
 

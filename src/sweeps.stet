@@ -1,7 +1,7 @@
 // What several sweeps of one area come to, as a single chance of spotting someone.
 part proofs/sweeps
 
-import ./odds { nat }
+import ./exact { nat }
 import ./sheet { Percent }
 
 // The chance that every sweep misses someone who is there, times 100 for each sweep.
