@@ -2,7 +2,7 @@
 part proofs/ranking
 
 import big { Nat }
-import ./exact { nat }
+import ./exact { nat, nearest_hundredths }
 import ./odds { Odds }
 import ./shares { read_percent }
 import ./sheet { Sheet, Time, micros_per_minute }
@@ -276,7 +276,6 @@ pub fn Assignment.rate_text(self, sheet: Sheet, chances: Odds) -> Text {
 fn rounded_percent(numerator: Nat, denominator: Nat) -> Text {
   claim shows(result, numerator.value(), denominator.value())
 
-  division = numerator.mul(nat(200)).div_rem(denominator) else panic("the weights aren't all zero")
-  halves = division.quotient.to_u64() else panic("no rate is above 100% a minute")
-  if halves == 0 { "<0.01%" } else { shares.percent_text(Size((halves + 1) / 2), 2) }
+  hundredths = nearest_hundredths(numerator, denominator)
+  if hundredths == 0 { "<0.01%" } else { shares.percent_text(hundredths, 2) }
 }

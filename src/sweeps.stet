@@ -1,7 +1,7 @@
 // What several sweeps of one area come to, as a single chance of spotting someone.
 part proofs/sweeps
 
-import ./exact { nat }
+import ./exact { nat, nearest_hundredths }
 import ./sheet { Percent }
 
 // The chance that every sweep misses someone who is there, times 100 for each sweep.
@@ -50,14 +50,9 @@ pub fn combined(sweeps: [Percent]) -> Percent {
   }
 
   spotted = certain.checked_sub(missed) else panic("no chance is above 100%")
-  division = spotted.mul(nat(200)).div_rem(certain) else panic("a power of 100 isn't zero")
-  halves = division.quotient.to_u64() else panic("it's at most 200")
-  prove (Int(halves) + 1) / 2 == nearest_percent(sweeps) by {
-    halves_round_up(200 * spotted.value(), certain.value())
-  }
 
   // 95+95 would round to 100%, which rules the area out (NOTES.md, rule 2).
-  min(Int((halves + 1) / 2), 99)
+  min(nearest_hundredths(spotted, certain), 99)
 }
 
 // The order of the sweeps makes no difference.

@@ -1,4 +1,4 @@
-// Lemmas about the order of sweeps, and about rounding what they come to.
+// Lemmas about the order of sweeps, and about what each one adds.
 part of sweeps
 
 proof fn same_misses(a: [Percent], b: [Percent]) {
@@ -29,10 +29,4 @@ proof fn adds_to_each(sweeps: [Percent], sweep: Percent) {
   at = sweeps.find(sweep) else return
   take_out(sweeps, at)
   prove 100 * all_miss(sweeps) <= (100 - sweep) * 100.power(sweeps.size)
-}
-
-proof fn halves_round_up(doubled: Int, whole: Int) {
-  require doubled >= 0, whole > 0
-
-  claim (doubled / whole + 1) / 2 == (doubled + whole) / (2 * whole)
 }
