@@ -2,13 +2,12 @@
 import file_changes { Snapshot }
 import io
 import json
+import ./failure { Failure }
 import ./sheet { Sheet }
-
-pub data Failure { message: LogLine }
 
 // Makes the folder if it's new, and keeps other copies of the program out until the lock is
 // dropped. Otherwise each would save over what the other had entered.
-pub fn claim_folder(folder: Path) -> io.Lock {
+pub fn lock_folder(folder: Path) -> io.Lock {
   io.Folder.open_or_create(folder).lock(wait: 0s) catch e {
     if e.reason is :busy {
       fail Failure { message: "that sheet is already open somewhere else" }
@@ -43,19 +42,19 @@ pub fn load(folder: Path) -> Sheet? {
 // copied over, so each save looks at what's there first.
 pub type SheetFile {
   pub readonly folder: Path,
-  // The folder that had that name when it was claimed.
-  claimed: io.Stat,
+  // The folder that had that name when it was locked.
+  locked: io.Stat,
   // The sheet that this copy opened or last saved.
   pub readonly kept: Frozen<Sheet>,
   // The last that it tried to write, as a save can fail with its sheet already in place.
   pub readonly tried: Frozen<Sheet>,
 }
 
-// Claim the folder first. If nothing has been saved there yet, its sheet is a new one.
+// Lock the folder first. If nothing has been saved there yet, its sheet is a new one.
 pub fn SheetFile.open(folder: Path) -> SheetFile {
-  claimed = folder_stat(folder) catch e { fail Failure { message: "can't open the folder: {e}" } }
+  locked = folder_stat(folder) catch e { fail Failure { message: "can't open the folder: {e}" } }
   opened = Frozen.of(load(folder) else Sheet.new())
-  SheetFile { folder, claimed, kept: opened, tried: opened }
+  SheetFile { folder, locked, kept: opened, tried: opened }
 }
 
 fn folder_stat(folder: Path) -> io.Stat { io.stat(folder) else fail io.error(folder, :missing) }
@@ -69,7 +68,7 @@ pub fn SheetFile.save(edit self, current: Sheet) {
   }
 
   // All that it may replace is a sheet that this copy opened or wrote.
-  claim never uses files except [files.read, claim_folder, Snapshot.replace_if_unchanged]
+  claim never uses files except [files.read, lock_folder, Snapshot.replace_if_unchanged]
   claim before Snapshot.replace_if_unchanged(found, _, _, _) {
     if found.bytes is some(bytes) {
       sheet_in(bytes) == (old self).kept.value or sheet_in(bytes) == (old self).tried.value
@@ -93,8 +92,8 @@ pub fn SheetFile.save(edit self, current: Sheet) {
     }
 
     // In a new folder, another copy may have begun an exercise that has no sheet yet.
-    is_new_folder = found.bytes is none and not folder_stat(@folder).is_same_file(@claimed)
-    _lock: io.Lock? = if is_new_folder { claim_folder(@folder) } else { none }
+    is_new_folder = found.bytes is none and not folder_stat(@folder).is_same_file(@locked)
+    _lock: io.Lock? = if is_new_folder { lock_folder(@folder) } else { none }
 
     @tried = Frozen.of(current)
     found.replace_if_unchanged(sheet_file(@folder), to_json(current))

@@ -26,7 +26,7 @@ test "a sheet that breaks a rule is refused" {
 }
 
 test "a power cut during a save leaves the old sheet or the new one" {
-  _lock = claim_folder("drill")
+  _lock = lock_folder("drill")
   var file = SheetFile.open("drill")
   file.save(samples.bare_valley())
   Disk.power_loss_after = each(0..8)
@@ -37,7 +37,7 @@ test "a power cut during a save leaves the old sheet or the new one" {
 }
 
 test "wherever two saves fail, even with their sheets in place, the next one is made" {
-  _lock = claim_folder("drill")
+  _lock = lock_folder("drill")
   var file = SheetFile.open("drill")
   file.save(samples.bare_valley())
   for attempt in [samples.valley(), samples.valley_with_parties()] {

@@ -10,7 +10,8 @@ import zone { Zone }
 import extra/term_ui as ui
 import ./app { App, minute_of }
 import ./briefing { briefing }
-import ./folder { Failure, SheetFile }
+import ./failure { Failure }
+import ./folder { SheetFile }
 import ./notation
 import ./outlook { Outlook }
 import ./view
@@ -37,12 +38,7 @@ claim before App.mark_saved(marked) inside save_changes {
 }
 
 // There's no way around the check that a save makes of what it replaces.
-claim never uses files except [
-  files.read,
-  folder.claim_folder,
-  SheetFile.save,
-  folder.save_briefing,
-]
+claim never uses files except [files.read, folder.lock_folder, SheetFile.save, folder.save_briefing]
 
 fn save_changes(edit file: SheetFile, edit app: App) {
   claim if succeeds { app.is_saved }
@@ -110,7 +106,7 @@ fn run(options: Options) -> u8 {
     return 0
   }
 
-  _lock = folder.claim_folder(path)
+  _lock = folder.lock_folder(path)
   file = SheetFile.open(path)
   var exercise = Exercise { app: App.new(file.kept.value, local, start), file }
   exercise.app.has_exercise_clock = options.at is not none
@@ -128,5 +124,5 @@ fn run(options: Options) -> u8 {
 
 pub fn main() -> u8 {
   options = cli.read<Options>("searchsheet") catch e { return cli.report(e) }
-  run(options) catch failure { io.report(1, "searchsheet: {failure.message}") }
+  run(options) catch e { io.report(1, "searchsheet: {e.message}") }
 }
