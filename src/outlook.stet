@@ -24,12 +24,16 @@ pub type Outlook {
   claim every assignment in @ranked { is_rated(assignment, @sheet, @odds) }
   claim every assignment in @plan { is_rated(assignment, @sheet, @odds) }
 
-  // Of two equally fast parties, the one that can leave sooner ranks higher for an area, and isn't
-  // left without an assignment while the other is given that area.
+  // Of two equally fast parties, the one that can leave sooner ranks higher for an area.
   claim every i in 0..@ranked.size {
     every j in 0..i { not has_head_start(@ranked[i], @ranked[j], @sheet) }
   }
 
+  // Whatever their paces, no area goes to a party while an idle one would be back from it sooner.
+  claim every option in @ranked { not is_passed_over(option, @plan) }
+
+  // So a party with a head start isn't left idle while the other is given that area. This follows
+  // from the claim above, and is kept because it's the coordinator's rule (NOTES.md, rule 6).
   claim every option in @ranked {
     every chosen in @plan {
       if has_head_start(option, chosen, @sheet) {
@@ -37,9 +41,6 @@ pub type Outlook {
       }
     }
   }
-
-  // Whatever their paces, no area goes to a party while an idle one would be back from it sooner.
-  claim every option in @ranked { not is_passed_over(option, @plan) }
 
   // No party is sent to two areas, and no two parties to one.
   claim has_no_clash(@plan)
@@ -164,9 +165,7 @@ fn hand_over(ranked: [Assignment], take plan: List<Assignment>) -> List<Assignme
 // Puts the proposed assignments in the order of the ranking.
 fn accept(ranked: [Assignment], proposed: [Assignment]) -> List<Assignment> {
   claim has_no_clash(result)
-  claim every assignment in result { ranked.has(assignment) }
   claim result == ranked.filter(assignment => proposed.has(assignment))
-  claim every assignment in ranked { result.has(assignment) == proposed.has(assignment) }
 
   var plan = List<Assignment>()
   for assignment in ranked {

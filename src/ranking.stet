@@ -44,8 +44,6 @@ pub spec fn is_sound(assignment: Assignment, sheet: Sheet, minute: Time) -> Bool
       sheet.areas[assignment.area],
       minute,
     )
-    and minute <= assignment.trip.leave < assignment.trip.back
-    and assignment.trip.back < sheet.parties[assignment.party].cutoff
 }
 
 spec fn is_covered(

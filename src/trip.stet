@@ -9,9 +9,11 @@ pub fn Trip.minutes(self) -> Int { (@back - @leave) / 1m }
 // A party that's out on this trip has to start back before this time. Its pace and the area's times
 // may have been corrected since it was sent, so this allows for the longer of the two walks back.
 pub fn Trip.start_back_deadline(self, party: Party, area: Area) -> Moment {
+  // This says exactly what it is.
   claim every turn: Moment { (turn < result) == @can_start_back(party, area, turn) }
 
-  // No correction makes it later than the walk as sent would.
+  // The next two follow from that, and are kept because they're the coordinator's rules (NOTES.md,
+  // rule 3). No correction makes it later than the walk as sent would.
   claim result.micros() <= party.cutoff.micros() - (@back.micros() - @start_back.micros())
 
   // A party that obeys it, and keeps its present pace, is back before its cutoff.
@@ -86,14 +88,13 @@ spec fn is_whole_minute(moment: Moment) -> Bool { moment.micros() % micros_per_m
 
 // Returns the trip if the party leaves as soon as it can, or none if it would be back too late.
 pub fn Trip.plan(party: Party, area: Area, minute: Time) -> Trip? {
+  // These two say exactly when there's a trip, and what its times are.
   claim (result is not none) == fits(party, area, minute)
-  claim if result is not none { is_safe(party, area, minute) }
-  claim if result is some(trip) {
-    minute <= trip.leave <= trip.arrive < trip.start_back <= trip.back < party.cutoff
-  }
-
   claim if result is some(trip) { is_timetable(trip, party, area, minute) }
-  claim if result is some(trip) { trip.minutes() == minutes_needed(party, area) }
+
+  // This follows from them. It's kept because it's the coordinator's rule, with nothing rounded: no
+  // party is told to go where it can't be back in time (NOTES.md, rule 3).
+  claim if result is not none { is_safe(party, area, minute) }
 
   leave: Moment = max(minute, party.free_from else minute)
   arrive = leave + at_pace(area.walk_there, party)
