@@ -1,9 +1,22 @@
 # Mountain search probability sheet
-A search coordinator's table, in the terminal. Divide a valley into areas, and have each leader
-estimate where the missing walker is. After every empty search, enter the chance that the party would
-have spotted someone, and Bayes' rule moves the probability to the other areas and off the map. The
-sheet ranks the next assignments by chance of success per hour, keeps track of who is out, and prints
-a briefing.
+This terminal program helps a search coordinator decide where to look next for a missing walker. You
+divide a valley into areas, and several leaders estimate how likely each is to hold the walker. After
+every empty search, you enter the chance that the party would have spotted someone there, and Bayes'
+rule moves the probability to the other areas and off the map. The program ranks the next assignments
+by chance of success per hour, keeps track of who is out, and prints a briefing.
+
+## One exercise, from a sending to the next briefing
+The folder example/ holds a made-up exercise in Langtang. You need a terminal of 80 columns or more.
+
+**1. Open a copy of the example.** `TZ` sets Nepal's time zone, and `--at` starts the exercise's clock
+at 09:00. That clock runs on, so your times will be later than these if you take over a minute.
+
+    stet build
+    cp -r example tmp/langtang
+    TZ=NPT-5:45 tmp/main tmp/langtang --at "2027-01-07 09:00"
+
+Page 1 lists the areas. "Start" is the leaders' consensus, and "Now" is the chance that's left after
+this morning's two empty searches.
 
 ```
  1 Areas  2 Leaders  3 Parties  4 Searches  5 Next  6 Briefing   Exercise 09:00
@@ -19,49 +32,116 @@ a briefing.
  Total                                              100.0% 100.0%
 ```
 
-## Running it
-`stet build` writes the program to tmp/main. It wants a terminal of 80 columns or more.
+**2. Send a party.** Press `5` for the ranking. A `*` marks the plan, which has at most one area for
+each party. The list begins like this:
 
-    tmp/main tmp/drill               # opens the exercise in that folder, or starts one
-    tmp/main tmp/drill --briefing    # prints its briefing, to pipe to a printer
+```
+      Party         Area                  Per hour Success Takes Back at Spare
+  * 1 Danphe        Kyanjin Ri trail         2.31%  10.01%  4h20   13:20  3h40
+    2 Danphe        Birch forest             2.28%   7.59%  3h20   12:20  4h40
+  * 3 Gaida         Birch forest             2.28%   7.59%  3h20   12:20   40m
+```
 
-The sheet is saved in the folder as it changes. Times follow the computer's clock and time zone. For
-a tabletop exercise, `--at` starts the clock at another time, as for this made-up one in Langtang:
+The first row is selected. Press `s` to see Danphe's timetable, and `y` to send it.
 
-    cp -r example tmp/langtang
-    TZ=NPT-5:45 tmp/main tmp/langtang --at "2027-01-07 09:00"
+```
+ Sent Danphe to Kyanjin Ri trail. It's due at 13:20.
+```
 
-| Key | What it does |
+**3. Take its report.** Every change is saved as you make it, so you can skip the wait. Press `q` to
+quit, and open the exercise again at 12:30, when Danphe radios that it has found nobody.
+
+    TZ=NPT-5:45 tmp/main tmp/langtang --at "2027-01-07 12:30"
+
+Press `3` for the parties, where Danphe is selected, and `r` for its report. Danphe thinks that it had
+a 60% chance of seeing someone, so type `60` and press Enter. The area's chance falls.
+
+```
+ Nobody found in Kyanjin Ri trail. It was 14.3%, and is 6.3%.
+```
+
+**4. Print the next briefing.** You can read it on page 6, or press `p` to write it to briefing.txt in
+the exercise's folder. Or press `q` and run this, which you can pipe to a printer:
+
+    TZ=NPT-5:45 tmp/main tmp/langtang --briefing --at "2027-01-07 12:30"
+
+It begins as follows, and goes on to the chances, the next best assignments and the searches so far.
+
+```
+SEARCH BRIEFING, Thursday 7 January 2027, 12:30 (UTC+05:45)
+
+PARTIES OUT
+Danphe: out in Kyanjin Ri trail
+  Left 09:00, arrive 10:30, start back 12:30.
+  Due at base 13:20. CUTOFF 17:00.
+  Start back before 16:10, finished or not.
+  It has reported.
+
+ASSIGNMENTS
+Himal: search Yak pastures
+  Leave 12:30, arrive 13:27, start back 14:42, at base 15:32.
+  CUTOFF 16:30. Only set out before 13:28.
+  Start back before 15:40, finished or not.
+  Chance of success 5.40%, or 1.78% per hour.
+  Afterward, report the chance that you'd have spotted someone: ____%
+
+Gaida: no assignment, as no open area fits in time.
+```
+
+Danphe stays out until you press `b` on page 3 to mark it back, as the clock never does that.
+
+## Running your own
+`tmp/main FOLDER` opens the exercise in that folder, or starts a new one. Add its areas on page 1, its
+leaders on page 2 and its parties on page 3. Without `--at` and `TZ`, times follow the computer's clock
+and time zone. When you reopen a tabletop exercise, give `--at` the time that it had reached, since
+lateness goes by that clock.
+
+The keys `1` to `6` choose a page, and the arrows select a row, or a leader on page 2. The line below
+each page lists its keys, such as `a` to add, `e` to edit and `d` to delete. In a form, Enter or Tab
+goes to the next field, Ctrl-U clears one, and Ctrl-S, or Enter on the last field, saves.
+
+**Times.** Type a length of time as `45` or `1h30`, and a time as `17:30`, `tomorrow 02:00` or
+`2027-01-08 02:00`. Devanagari digits work too, but dates are Gregorian. A party's "Back before" and
+"Free from" can be at most 72 hours ahead. If a saved cutoff is further off, page 3 and the briefing
+say "CHECK CUTOFF" for as long as it is, and that party's form can't be saved until it's corrected.
+
+**Estimates.** Each leader uses their own scale, which needn't total 100. A new area's form shows what
+each leader's other estimates total and, as you type, the percentage that page 2 will give it.
+
+**Searches.** A party that you sent reports once, on page 3, and a Spot % of 0 there means that it
+didn't search. Press `r` on page 1 or 5 to record anybody else's search, and correct either kind on
+page 4. A search's Spot % can be several sweeps from 0 to 100, joined by `+`. Their chances of missing
+someone are multiplied, so the form says "together 80%" for `60+50`. That's rounded once, to a whole
+percent with halves going up, and recorded as one search. Only a sweep of 100 rules an area out, so
+`95+95` is 99%. An area's expected Spot % takes one figure.
+
+**The ranking.** "Takes" is the trip alone, but "Per hour" counts waiting too. Its hours run from the
+earliest departure of any ranked assignment until this one is back at the base, and when a wait is
+counted, page 5 and the briefing say from what time. The selection stays with its assignment as the
+rows move.
+
+**Sending.** You can send any ranked assignment, and the party leaves in the minute in which you press
+`y`. It's refused if the trip no longer fits, if the party isn't free yet, or if it has "CHECK CUTOFF".
+Nobody is ranked for its area until it reports. It isn't ranked itself until it's back, and until then
+neither it nor its area can be deleted. Marking it back asks for its Spot %, unless it has reported,
+and for a new "Free from" if it needs a rest. To undo a sending, mark the party back with 0.
+
+**Radio calls.** A party's timetable is fixed when it's sent, but its "Start back before" follows your
+corrections. That's its present cutoff, less the longer of two walks back: the one as sent, and the one
+by its present pace and the area's present time. If a form makes it earlier, you're told whom to call,
+as in "Radio Gaida to start back before 11:55 (RECALL).", or to start back now if the time has come. A
+screen of 80 by 24 has room for about 30 calls. Any more end in "…" until you enlarge it, and the
+briefing has every party's time.
+
+**Late parties.** Page 3 and the briefing mark a party in three ways, each of which replaces those
+above it. For the last two, the bottom line of every page also names the worst party and counts the
+others, with no key pressed.
+
+| Mark | When it's shown |
 |-|-|
-| `1` | Areas: times to walk and search, the expected chance of spotting someone, and the chances now |
-| `2` | Leaders: their estimates side by side. Left and Right choose a leader |
-| `3` | Parties: each one's cutoff, pace and next area, or where it's out and when it's due |
-| `4` | Searches: the empty searches so far, to correct or delete |
-| `5` | Next: the ranked assignments. A `*` marks the plan, which has one area for each party |
-| `6` | Briefing |
-| `a` `e` `d` | Add, edit or delete |
-| `r` | Record an empty search of the selected area, on page 1 or 5 |
-| `s` | Send the selected assignment, on page 5 |
-| `r` `b` | Take the selected party's report by radio, or mark it back, on page 3 |
-| `p` | Print the briefing to briefing.txt in the folder |
-| `q` | Quit |
-
-In a form, Enter or Tab goes to the next field, Ctrl-U clears one, and Enter on the last or Ctrl-S
-saves. Type lengths of time as `45` or `1h30`, and times as `17:30`, `tomorrow 02:00` or
-`2027-01-08 02:00`. Devanagari digits work too. Dates are Gregorian, and a party's "Back before" and
-"Free from" can be at most 72 hours ahead.
-
-**Several sweeps.** Wherever you enter or correct an empty search, Spot % takes several figures from
-0 to 100, joined by `+`. The chances of missing someone are multiplied, so `60+50` is 80%, and the
-form says "together 80%" as you type. That's rounded once, to the nearest whole percent with halves
-going up, and recorded as one search. Only a sweep of 100 makes it 100%, which rules the area out,
-so `95+95` is 99%. An area's expected Spot % takes one figure.
-
-A new area's estimates are on each leader's own scale. Its form shows what each leader's others
-total, and, as you type, the percentage that page 2 will give it.
-
-"Per hour" counts waiting: the hours run from the earliest departure of any ranked assignment until
-this one is back at the base. "Takes" is the trip alone.
+| RECALL | After a change, its timetable starts back at or after "Start back before". |
+| OVERDUE | It's shown from the minute after the party is due, and says by how long. |
+| PAST CUTOFF | It's shown from the minute of the party's cutoff. |
 
 **If the folder changes while it's open.** A save never replaces a sheet other than the one that this
 copy opened or last saved, even a damaged one. The screen says "NOT SAVED" and why. You can go on
@@ -73,39 +153,9 @@ remain:
   Two copies of this program take turns, so they can't do that to each other.
 - `p` writes briefing.txt in whichever folder has the name now.
 
-## Parties that are out
-**Send** a party with `s` on page 5, whether or not the assignment is in the plan. You're shown the
-timetable, and the party leaves in the minute in which you press `y`. It's refused if the trip no
-longer fits, if the party isn't free yet, or if it has "CHECK CUTOFF". From then on the party has no
-ranked assignments, page 1 marks its area as being searched, and nobody is ranked for that area.
-Page 3 says where it is and when it's due, and the briefing begins with "PARTIES OUT".
-
-The timetable is fixed at sending. Changing the pace, "Free from" or the area's times doesn't move
-it. "Start back before" is its present cutoff, less the longer of two walks back: the one as sent,
-and the one by its present pace and the area's present time. Neither the party nor its area can be
-deleted until it's back.
-
-**Radio it** when you're told to. If saving a form makes that time earlier for any party that's out,
-the page that you're on names each one, as in "Radio Gaida to start back before 11:55 (RECALL)." It
-says to start back now if the new time has come. A screen of 80 by 24 has room for about 30 calls at
-once. Any more end in "…" until you enlarge it, and the briefing has every party's time.
-
-**Its report** is `r` on page 3. That records an empty search by that party and frees the area, and
-the party stays out. A Spot % of 0 means that it didn't search, and records nothing. Each outing has
-one report, which you can correct on page 4. `r` on page 1 is for somebody else's search.
-
-**Mark it back** with `b` on page 3, as the clock never does. That asks for its Spot %, unless it has
-reported, and for a new "Free from" if it needs a rest. To undo a sending, mark it back with 0.
-
-| Page 3 and the briefing say | When |
-|-|-|
-| RECALL | After a change, its timetable starts back at or after "Start back before" |
-| OVERDUE, and by how long | From the minute after it's due |
-| PAST CUTOFF | From the minute of its cutoff |
-
-Each replaces those above it. For the last two, the bottom line of every page names the worst party
-and counts the others, with no key pressed. All of this is saved. If you reopen a tabletop exercise,
-give `--at` the time that it had reached, since lateness goes by that clock.
+**Size.** A sheet of 200 areas, 40 parties and 2,000 searches takes up to about a tenth of a second to
+work out. That's done at each change and each minute, so 1,000 areas and 10,000 searches pause for
+seconds.
 
 ## What's proved
 The proofs cover how each figure, time and warning is worked out. Reading what you type, putting it
@@ -203,8 +253,6 @@ its area, and never count as its report, is only tested.
   disk, a power cut and a second copy of the program.
 - That "NOT SAVED" is shown for just as long as another sheet is in the way. Random changes to the
   folder are made while the program runs, in src/copies.tests.
-- Size: 200 areas, 40 parties and 2,000 searches take about a tenth of a second. The sheet is worked
-  out again at each change and each minute, so 1,000 areas and 10,000 searches pause for seconds.
 
 ## The code
 | In src/ | What it has |
