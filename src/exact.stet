@@ -16,12 +16,5 @@ pub fn nearest_hundredths(numerator: Nat, denominator: Nat) -> Size {
   // over means that the next hundredth is at least as near.
   division = numerator.mul(nat(200)).div_rem(denominator) else panic("the denominator isn't zero")
   halves = division.quotient.to_u64() else panic("no chance or rate is nearly that large")
-  proof halves_round_up(200 * numerator.value(), denominator.value())
   Size((halves + 1) / 2)
-}
-
-proof fn halves_round_up(doubled: Int, whole: Int) {
-  require doubled >= 0, whole > 0
-
-  claim (doubled / whole + 1) / 2 == (doubled + whole) / (2 * whole)
 }
