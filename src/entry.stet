@@ -182,6 +182,7 @@ spec fn is_within_72_hours(party: Party, minute: Time) -> Bool {
   party.cutoff <= minute + 72h and (party.free_from else minute) <= minute + 72h
 }
 
+// The claims ask this, and the code asks `Party.owes_report`, so that one slip can't change both.
 spec fn has_reported(current: Sheet, party: Size) -> Bool {
   current.parties[party].outing is some(outing) and outing.has_reported
 }
